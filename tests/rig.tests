@@ -1,0 +1,73 @@
+// Drives a tree of named workers as a caller would, and writes down its instructions.
+
+import supervision { Run, Tree }
+import ../helpers { at }
+
+pub data Rig {
+  tree: Tree<Text>,
+  elapsed: Duration = 0s,
+
+  // Each worker's latest run.
+  runs: Map<Text, Run> = Map(),
+
+  // These workers ignore their instructions. The others obey at once.
+  slow: List<Text> = [],
+}
+
+// Returns a rig whose root has these workers.
+pub fn Rig.new(names: [Str]) -> Rig {
+  var tree = Tree<Text>.new()
+  for name in names { tree.add_worker(tree.root(), name) }
+  Rig { tree }
+}
+
+// Follows instructions until there are none, and lists them. A deadline is given as elapsed time.
+pub fn Rig.settle(edit self) -> Text {
+  var log = List<Text>()
+  loop {
+    match @tree.next(at(@elapsed)) {
+      :start(run, name) => {
+        log.push("start {name}")
+        @runs[name] = run
+        if not @slow.has(name) { @tree.started(run) }
+      }
+      :stop(run, name) => {
+        log.push("stop {name}")
+        if not @slow.has(name) { @tree.exited(run) }
+      }
+      :kill(_, name) => log.push("kill {name}")
+      :wait(deadline) => {
+        if deadline is some(time) { log.push("until {time - at(0s)}") }
+        break
+      }
+      :done => {
+        log.push("done")
+        break
+      }
+    }
+  }
+
+  log.join(", ")
+}
+
+pub fn Rig.run(self, name: Str) -> Run { @runs.get(name) else panic("{name} never started") }
+
+pub fn Rig.wait(edit self, time: Duration) -> Text {
+  @elapsed += time
+  @settle()
+}
+
+pub fn Rig.ready(edit self, name: Str) -> Text {
+  @tree.started(@run(name))
+  @settle()
+}
+
+pub fn Rig.exit(edit self, name: Str) -> Text {
+  @tree.exited(@run(name))
+  @settle()
+}
+
+pub fn Rig.shut_down(edit self) -> Text {
+  @tree.shut_down()
+  @settle()
+}
