@@ -61,7 +61,7 @@ type Branch { supervisor: Supervisor }
 // Makes a tree that has just its root supervisor. Nothing starts until you call `next`.
 pub fn Tree.new() -> Tree<Worker> {
   var tree = Tree<Worker> { supervisors: Map() }
-  tree.supervisors[root_id] = Branch { supervisor: Supervisor.new() }
+  tree.supervisors[root_id] = Branch { supervisor: Supervisor.new(supervisor.Policy {}) }
   tree.wake(root_id).start()
   tree
 }
@@ -88,7 +88,7 @@ pub fn Tree.next(edit self, now: MonotonicTime) -> Instruction<Worker> {
   if deadline is some(due) and due.time <= now { return @kill(due.run) }
 
   while @agenda.pop_first() is some(id) {
-    action = @branch(id).supervisor.next() else continue
+    action = @branch(id).supervisor.next(now) else continue
     _ = @agenda.add(id)
     if @perform(action, now) is some(instruction) { return instruction }
   }

@@ -4,17 +4,29 @@
 // added later has a higher number, so the numbers are the start order.
 
 import sorted { SortedMap }
+import ./budget { Budget, Window }
+
+// Which children are restarted when one fails: just that one, all of them, or that one and those
+// that start after it.
+pub type Strategy = one_for_one | one_for_all | rest_for_one
+
+// A supervisor gives up rather than make more than max_restarts restarts within any one window.
+pub data Policy { strategy: Strategy = :one_for_one, max_restarts: Size = 3, window: Window = 5s }
 
 pub type Status = idle | starting | running | stopping
 
 // What the supervisor wants done next. The last two are news for its parent.
 pub type Action = start(Int) | stop(Int) | report_running | report_stopped
 
+pub type Response = restart | give_up
+
 // A sorted set. It's a map because proofs can't see into a SortedSet.
 type Children = SortedMap<Int, ()>
 
 // Each child is in just one of waiting, kept, doomed and stopping.
 pub type Supervisor {
+  strategy: Strategy,
+  budget: Budget,
   pub readonly status: Status = :idle,
 
   // The children that aren't alive.
@@ -33,11 +45,17 @@ pub type Supervisor {
   starting: Int? = none,
 }
 
-pub fn Supervisor.new() -> Supervisor { Supervisor {} }
+pub fn Supervisor.new(policy: Policy) -> Supervisor {
+  Supervisor { strategy: policy.strategy, budget: Budget.new(policy.max_restarts, policy.window) }
+}
 
 pub fn Supervisor.add(edit self, child: Int) { _ = @waiting.put(child, ()) }
 
-pub fn Supervisor.start(edit self) { @status = :starting }
+// Begins a new life, with a fresh count of restarts.
+pub fn Supervisor.start(edit self) {
+  @status = :starting
+  @budget = Budget.new(@budget.max_restarts, @budget.window)
+}
 
 pub fn Supervisor.stop(edit self) {
   @status = :stopping
@@ -54,7 +72,26 @@ pub fn Supervisor.child_ended(edit self, child: Int) {
   @add(child)
 }
 
+// Notes that a kept child has ended and should be restarted. If the limit doesn't allow that, the
+// supervisor begins to stop.
+pub fn Supervisor.child_failed(edit self, child: Int, now: MonotonicTime) -> Response {
+  @child_ended(child)
+  if not @budget.grant(child, now) {
+    @stop()
+    return :give_up
+  }
+
+  match @strategy {
+    :one_for_one => {}
+    :one_for_all => @doom_from(Int.min_value())
+    :rest_for_one => @doom_from(child)
+  }
+
+  :restart
+}
+
 pub fn Supervisor.forget(edit self, child: Int) {
+  @budget.cancel(child)
   _ = @waiting.remove(child)
   _ = @kept.remove(child)
   _ = @doomed.remove(child)
@@ -63,7 +100,7 @@ pub fn Supervisor.forget(edit self, child: Int) {
 }
 
 // Returns the next thing to do, which counts as done from now on, or none if it has to wait.
-pub fn Supervisor.next(edit self) -> Action? {
+pub fn Supervisor.next(edit self, now: MonotonicTime) -> Action? {
   if @stopping is none and @doomed.pop_last() is some(last) {
     @stopping = last.key
     if @starting == last.key { @starting = none }
@@ -72,7 +109,7 @@ pub fn Supervisor.next(edit self) -> Action? {
 
   match @status {
     :idle => none
-    :starting | :running => @start_next()
+    :starting | :running => @start_next(now)
     :stopping => {
       if @stopping is not none { return none }
       @status = :idle
@@ -81,12 +118,13 @@ pub fn Supervisor.next(edit self) -> Action? {
   }
 }
 
-fn Supervisor.start_next(edit self) -> Action? {
-  if @starting is not none { return none }
+fn Supervisor.start_next(edit self, now: MonotonicTime) -> Action? {
+  if @starting is not none or @stopping is not none { return none }
 
   if @waiting.pop_first() is some(first) {
     _ = @kept.put(first.key, ())
     @starting = first.key
+    @budget.spend(first.key, now)
     return :start(first.key)
   }
 
