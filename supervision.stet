@@ -8,16 +8,24 @@ pub module
 import sorted { SortedSet }
 import ./runs { Runs }
 import ./supervisor { Action, Supervisor }
+import ./budget
+
+pub type Window = budget.Window
 
 pub type Run = runs.Run
 pub type WorkerId = runs.WorkerId
 pub type SupervisorId = distinct Int
 pub type Status = supervisor.Status
+pub type Strategy = supervisor.Strategy
+pub type Policy = supervisor.Policy
+
+// Which of a worker's exits deserve a restart. After any other exit, it leaves the tree for good.
+pub type Restart = always | on_failure | no
 
 // How long to wait for a worker. With `forever` there's no deadline.
 pub type Timeout = Duration where it >= 0s
 
-pub type Instruction<Worker: Owned> =
+pub type Instruction<Worker: Owned, Reason: Owned> =
   // Start the worker, and report `started` once it's ready for use.
   | start(Run, Worker)
   // Ask the worker to stop, and report `exited` once it has.
@@ -27,7 +35,13 @@ pub type Instruction<Worker: Owned> =
   // There's nothing to do until your next report, or until this deadline if that comes first.
   | wait(MonotonicTime?)
   // No worker is alive, and none will be started.
-  | done
+  | done(Outcome<Worker, Reason>)
+
+// Why a tree ended: you shut it down, or its root reached its restart limit first.
+pub type Outcome<Worker: Owned, Reason: Owned> = shut_down | gave_up(Failure<Worker, Reason>)
+
+// The failure that was one too many.
+pub data Failure<Worker: Owned, Reason: Owned> { worker: Worker, reason: Reason }
 
 pub type AddError = shutting_down | no_such_supervisor
 
@@ -40,8 +54,11 @@ AddError is Shown {
   }
 }
 
-// Worker is your description of a worker. An id or a Run is only for the tree that it came from.
-pub type Tree<Worker: Copy + Owned> {
+// Worker is your description of a worker, and Reason is why one exited. An id or a Run is only for
+// the tree that it came from.
+pub type Tree<Worker: Copy + Owned, Reason: Copy + Owned> {
+  is_failure: fn(Reason) -> Bool,
+
   // Workers and supervisors are numbered together, in the order that they were added.
   last_id: Int = root_id,
   workers: Map<Int, Leaf<Worker>> = Map(),
@@ -50,18 +67,27 @@ pub type Tree<Worker: Copy + Owned> {
 
   // The supervisors that may have something to do.
   agenda: SortedSet<Int> = SortedSet.new(),
-  is_shutting_down: Bool = false,
+
+  // This is settled as soon as the tree begins to shut down.
+  outcome: Outcome<Worker, Reason>? = none,
 }
 
 const root_id = 0
 
-type Leaf<Worker: Owned> { parent: Int, description: Worker, stop_timeout: Timeout }
+type Leaf<Worker: Owned> {
+  parent: Int,
+  description: Worker,
+  restart: Restart,
+  stop_timeout: Timeout,
+}
+
 type Branch { supervisor: Supervisor }
 
 // Makes a tree that has just its root supervisor. Nothing starts until you call `next`.
-pub fn Tree.new() -> Tree<Worker> {
-  var tree = Tree<Worker> { supervisors: Map() }
-  tree.supervisors[root_id] = Branch { supervisor: Supervisor.new(supervisor.Policy {}) }
+// is_failure says which exits deserve a restart, for workers that restart `:on_failure`.
+pub fn Tree.new(policy: Policy, take is_failure: fn(Reason) -> Bool) -> Tree<Worker, Reason> {
+  var tree = Tree<Worker, Reason> { is_failure, supervisors: Map() }
+  tree.supervisors[root_id] = Branch { supervisor: Supervisor.new(policy) }
   tree.wake(root_id).start()
   tree
 }
@@ -74,18 +100,19 @@ pub fn Tree.add_worker(
   edit self,
   parent: SupervisorId,
   take worker: Worker,
+  restart: Restart = :always,
   stop_timeout: Timeout = 5s,
 ) -> ignorable WorkerId fails AddError {
   id = @add_child(Int(parent))
-  @workers[id] = Leaf { parent: Int(parent), description: worker, stop_timeout }
+  @workers[id] = Leaf { parent: Int(parent), description: worker, restart, stop_timeout }
   WorkerId(id)
 }
 
 // Returns the next thing to do. Carry it out before you ask again, and keep asking until you get
 // `:wait` or `:done`. Ask again after anything that you report or change, and at the deadline.
-pub fn Tree.next(edit self, now: MonotonicTime) -> Instruction<Worker> {
+pub fn Tree.next(edit self, now: MonotonicTime) -> Instruction<Worker, Reason> {
   deadline = @runs.earliest_deadline()
-  if deadline is some(due) and due.time <= now { return @kill(due.run) }
+  if deadline is some(due) and due.time <= now { return @kill(due.run, now) }
 
   while @agenda.pop_first() is some(id) {
     action = @branch(id).supervisor.next(now) else continue
@@ -93,7 +120,8 @@ pub fn Tree.next(edit self, now: MonotonicTime) -> Instruction<Worker> {
     if @perform(action, now) is some(instruction) { return instruction }
   }
 
-  if @branch(root_id).supervisor.status == :idle { :done } else { :wait(deadline?.time) }
+  if @branch(root_id).supervisor.status != :idle { return :wait(deadline?.time) }
+  :done(@outcome else panic("the root only stops once the tree has an outcome"))
 }
 
 // Reports that a worker is ready for use, so that the one after it can start.
@@ -104,23 +132,26 @@ pub fn Tree.started(edit self, run: Run) {
 }
 
 // Reports that a worker has exited, or that it couldn't be started.
-pub fn Tree.exited(edit self, run: Run) {
+pub fn Tree.exited(edit self, run: Run, take reason: Reason, now: MonotonicTime) {
   if not @is_current(run) { return }
-  @end_run(run)
+  @end_run(run, reason, now)
 }
 
 // Begins to stop every worker, last to first. Go on calling `next` until it's `:done`.
 pub fn Tree.shut_down(edit self) {
-  if @is_shutting_down { return }
-  @is_shutting_down = true
+  if @is_shutting_down() { return }
+  @outcome = :shut_down
   @wake(root_id).stop()
 }
+
+// Says whether `shut_down` has been called or the root has given up. Neither can be undone.
+pub fn Tree.is_shutting_down(self) -> Bool { @outcome is not none }
 
 // Says whether a run has begun, and hasn't exited or been killed. Reports of others are ignored.
 pub fn Tree.is_current(self, run: Run) -> Bool { @runs.is_current(run) }
 
 fn Tree.add_child(edit self, parent: Int) -> Int fails AddError {
-  if @is_shutting_down { fail :shutting_down }
+  if @is_shutting_down() { fail :shutting_down }
   if not @supervisors.has(parent) { fail :no_such_supervisor }
   @last_id += 1
   @wake(parent).add(@last_id)
@@ -128,7 +159,7 @@ fn Tree.add_child(edit self, parent: Int) -> Int fails AddError {
 }
 
 // Does what a supervisor wants, and returns an instruction if that takes the caller's help.
-fn Tree.perform(edit self, action: Action, now: MonotonicTime) -> Instruction<Worker>? {
+fn Tree.perform(edit self, action: Action, now: MonotonicTime) -> Instruction<Worker, Reason>? {
   match action {
     :start(child) => :start(@runs.begin(WorkerId(child)), @leaf(child).description)
     :stop(child) => @stop_worker(WorkerId(child), now)
@@ -136,22 +167,52 @@ fn Tree.perform(edit self, action: Action, now: MonotonicTime) -> Instruction<Wo
   }
 }
 
-fn Tree.stop_worker(edit self, worker: WorkerId, now: MonotonicTime) -> Instruction<Worker> {
+fn Tree.stop_worker(
+  edit self,
+  worker: WorkerId,
+  now: MonotonicTime,
+) -> Instruction<Worker, Reason> {
   run = @runs.current(worker) else panic("only a worker that's running is stopped")
   @runs.set_deadline(worker, deadline_after(now, @leaf(Int(worker)).stop_timeout))
   :stop(run, @leaf(Int(worker)).description)
 }
 
-fn Tree.kill(edit self, run: Run) -> Instruction<Worker> {
+fn Tree.kill(edit self, run: Run, now: MonotonicTime) -> Instruction<Worker, Reason> {
   description = @leaf(Int(run.worker)).description
-  @end_run(run)
+  @end_run(run, none, now)
   :kill(run, description)
 }
 
-fn Tree.end_run(edit self, run: Run) {
+// Decides what becomes of a worker whose run is over. It has no reason if it was killed.
+fn Tree.end_run(edit self, run: Run, take reason: Reason?, now: MonotonicTime) {
   id = Int(run.worker)
+  parent = @leaf(id).parent
   @runs.end(run.worker)
-  @wake(@leaf(id).parent).child_ended(id)
+
+  if not @stays(id, reason) {
+    @wake(parent).forget(id)
+    _ = @workers.swap_remove(id)
+  } else if @branch(parent).supervisor.keeps(id) and reason is some(exit) {
+    if @wake(parent).child_failed(id, now) == :give_up {
+      @outcome = :gave_up(Failure { worker: @leaf(id).description, reason: exit })
+    }
+  } else {
+    @wake(parent).child_ended(id)
+  }
+}
+
+// Says whether a worker stays in the tree, to be started again, now that its run is over.
+fn Tree.stays(self, id: Int, reason: Reason?) -> Bool {
+  worker = @leaf(id)
+  match worker.restart {
+    :always => true
+    :no => false
+    :on_failure => {
+      // A clean exit doesn't mean that its work is finished if it was asked to stop.
+      was_asked = @branch(worker.parent).supervisor.stopping == id
+      was_asked or reason is some(exit) and @is_failure(exit)
+    }
+  }
 }
 
 fn deadline_after(now: MonotonicTime, timeout: Timeout) -> MonotonicTime? {

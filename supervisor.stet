@@ -39,7 +39,7 @@ pub type Supervisor {
   doomed: Children = SortedMap.new(),
 
   // The child that has been asked to stop, and hasn't ended yet.
-  stopping: Int? = none,
+  pub readonly stopping: Int? = none,
 
   // The kept or doomed child that has been told to start, and hasn't reported yet.
   starting: Int? = none,
@@ -48,6 +48,9 @@ pub type Supervisor {
 pub fn Supervisor.new(policy: Policy) -> Supervisor {
   Supervisor { strategy: policy.strategy, budget: Budget.new(policy.max_restarts, policy.window) }
 }
+
+// Says whether a child is alive, with no plan to stop it.
+pub fn Supervisor.keeps(self, child: Int) -> Bool { @kept.has(child) }
 
 pub fn Supervisor.add(edit self, child: Int) { _ = @waiting.put(child, ()) }
 

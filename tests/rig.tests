@@ -1,10 +1,14 @@
 // Drives a tree of named workers as a caller would, and writes down its instructions.
 
-import supervision { Run, Tree }
+import supervision { Policy, Run, Tree }
 import ../helpers { at }
 
+pub type Exit = clean | crash
+
+pub fn is_crash(exit: Exit) -> Bool { exit == :crash }
+
 pub data Rig {
-  tree: Tree<Text>,
+  tree: Tree<Text, Exit>,
   elapsed: Duration = 0s,
 
   // Each worker's latest run.
@@ -15,8 +19,8 @@ pub data Rig {
 }
 
 // Returns a rig whose root has these workers.
-pub fn Rig.new(names: [Str]) -> Rig {
-  var tree = Tree<Text>.new()
+pub fn Rig.new(names: [Str], policy: Policy = Policy {}) -> Rig {
+  var tree = Tree<Text, Exit>.new(policy, is_crash)
   for name in names { tree.add_worker(tree.root(), name) }
   Rig { tree }
 }
@@ -33,15 +37,19 @@ pub fn Rig.settle(edit self) -> Text {
       }
       :stop(run, name) => {
         log.push("stop {name}")
-        if not @slow.has(name) { @tree.exited(run) }
+        if not @slow.has(name) { @tree.exited(run, :clean, at(@elapsed)) }
       }
       :kill(_, name) => log.push("kill {name}")
       :wait(deadline) => {
         if deadline is some(time) { log.push("until {time - at(0s)}") }
         break
       }
-      :done => {
-        log.push("done")
+      :done(outcome) => {
+        log.push(match outcome {
+          :shut_down => "done"
+          :gave_up(failure) => "gave up on {failure.worker}: {failure.reason}"
+        })
+
         break
       }
     }
@@ -62,10 +70,12 @@ pub fn Rig.ready(edit self, name: Str) -> Text {
   @settle()
 }
 
-pub fn Rig.exit(edit self, name: Str) -> Text {
-  @tree.exited(@run(name))
+pub fn Rig.exit(edit self, name: Str, exit: Exit = :clean) -> Text {
+  @tree.exited(@run(name), exit, at(@elapsed))
   @settle()
 }
+
+pub fn Rig.crash(edit self, name: Str) -> Text { @exit(name, :crash) }
 
 pub fn Rig.shut_down(edit self) -> Text {
   @tree.shut_down()
