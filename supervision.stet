@@ -40,7 +40,7 @@ pub type Instruction<Worker: Owned, Reason: Owned> =
 // Why a tree ended: you shut it down, or its root reached its restart limit first.
 pub type Outcome<Worker: Owned, Reason: Owned> = shut_down | gave_up(Failure<Worker, Reason>)
 
-// The failure that was one too many.
+// The failure that was one too many, in the worker that the trouble came from.
 pub data Failure<Worker: Owned, Reason: Owned> { worker: Worker, reason: Reason }
 
 pub type AddError = shutting_down | no_such_supervisor
@@ -62,7 +62,7 @@ pub type Tree<Worker: Copy + Owned, Reason: Copy + Owned> {
   // Workers and supervisors are numbered together, in the order that they were added.
   last_id: Int = root_id,
   workers: Map<Int, Leaf<Worker>> = Map(),
-  supervisors: Map<Int, Branch>,
+  supervisors: Map<Int, Branch<Worker, Reason>>,
   runs: Runs = Runs.new(),
 
   // The supervisors that may have something to do.
@@ -81,13 +81,19 @@ type Leaf<Worker: Owned> {
   stop_timeout: Timeout,
 }
 
-type Branch { supervisor: Supervisor }
+type Branch<Worker: Owned, Reason: Owned> {
+  parent: Int?,
+  supervisor: Supervisor,
+
+  // Why it gave up. Its parent is told once all of its children have stopped.
+  failure: Failure<Worker, Reason>? = none,
+}
 
 // Makes a tree that has just its root supervisor. Nothing starts until you call `next`.
 // is_failure says which exits deserve a restart, for workers that restart `:on_failure`.
 pub fn Tree.new(policy: Policy, take is_failure: fn(Reason) -> Bool) -> Tree<Worker, Reason> {
   var tree = Tree<Worker, Reason> { is_failure, supervisors: Map() }
-  tree.supervisors[root_id] = Branch { supervisor: Supervisor.new(policy) }
+  tree.supervisors[root_id] = Branch { parent: none, supervisor: Supervisor.new(policy) }
   tree.wake(root_id).start()
   tree
 }
@@ -108,6 +114,14 @@ pub fn Tree.add_worker(
   WorkerId(id)
 }
 
+// Adds a supervisor as another's last child. It's ready once all of its own children are.
+pub fn Tree.add_supervisor(edit self, parent: SupervisorId, policy: Policy) -> SupervisorId
+    fails AddError {
+  id = @add_child(Int(parent))
+  @supervisors[id] = Branch { parent: Int(parent), supervisor: Supervisor.new(policy) }
+  SupervisorId(id)
+}
+
 // Returns the next thing to do. Carry it out before you ask again, and keep asking until you get
 // `:wait` or `:done`. Ask again after anything that you report or change, and at the deadline.
 pub fn Tree.next(edit self, now: MonotonicTime) -> Instruction<Worker, Reason> {
@@ -115,9 +129,10 @@ pub fn Tree.next(edit self, now: MonotonicTime) -> Instruction<Worker, Reason> {
   if deadline is some(due) and due.time <= now { return @kill(due.run, now) }
 
   while @agenda.pop_first() is some(id) {
+    if @is_on_hold(id) { continue }
     action = @branch(id).supervisor.next(now) else continue
     _ = @agenda.add(id)
-    if @perform(action, now) is some(instruction) { return instruction }
+    if @perform(id, action, now) is some(instruction) { return instruction }
   }
 
   if @branch(root_id).supervisor.status != :idle { return :wait(deadline?.time) }
@@ -159,12 +174,26 @@ fn Tree.add_child(edit self, parent: Int) -> Int fails AddError {
 }
 
 // Does what a supervisor wants, and returns an instruction if that takes the caller's help.
-fn Tree.perform(edit self, action: Action, now: MonotonicTime) -> Instruction<Worker, Reason>? {
+fn Tree.perform(
+  edit self,
+  id: Int,
+  action: Action,
+  now: MonotonicTime,
+) -> Instruction<Worker, Reason>? {
   match action {
-    :start(child) => :start(@runs.begin(WorkerId(child)), @leaf(child).description)
-    :stop(child) => @stop_worker(WorkerId(child), now)
-    :report_running | :report_stopped => none
+    :start(child) if @workers.has(child) => return @start_worker(WorkerId(child))
+    :stop(child) if @workers.has(child) => return @stop_worker(WorkerId(child), now)
+    :start(child) => @wake(child).start()
+    :stop(child) => @stop_supervisor(child)
+    :report_running => if @branch(id).parent is some(parent) { @wake(parent).child_started(id) }
+    :report_stopped => @end_supervisor(id, now)
   }
+
+  none
+}
+
+fn Tree.start_worker(edit self, worker: WorkerId) -> Instruction<Worker, Reason> {
+  :start(@runs.begin(worker), @leaf(Int(worker)).description)
 }
 
 fn Tree.stop_worker(
@@ -192,10 +221,8 @@ fn Tree.end_run(edit self, run: Run, take reason: Reason?, now: MonotonicTime) {
   if not @stays(id, reason) {
     @wake(parent).forget(id)
     _ = @workers.swap_remove(id)
-  } else if @branch(parent).supervisor.keeps(id) and reason is some(exit) {
-    if @wake(parent).child_failed(id, now) == :give_up {
-      @outcome = :gave_up(Failure { worker: @leaf(id).description, reason: exit })
-    }
+  } else if @is_wanted(parent, id) and reason is some(exit) {
+    @fail_child(parent, id, Failure { worker: @leaf(id).description, reason: exit }, now)
   } else {
     @wake(parent).child_ended(id)
   }
@@ -215,6 +242,57 @@ fn Tree.stays(self, id: Int, reason: Reason?) -> Bool {
   }
 }
 
+fn Tree.stop_supervisor(edit self, id: Int) {
+  @wake(id).stop()
+
+  // Those below it that had already been asked to stop were on hold until now.
+  var above = id
+  while @branch(above).supervisor.stopping is some(child) and @supervisors.has(child) {
+    _ = @agenda.add(child)
+    above = child
+  }
+}
+
+// Tells a supervisor's parent that it has stopped.
+fn Tree.end_supervisor(edit self, id: Int, now: MonotonicTime) {
+  failure = @branch(id).failure.take()
+  parent = @branch(id).parent else return
+  if @is_wanted(parent, id) {
+    @fail_child(parent, id, failure else panic("it wasn't asked to stop, so it gave up"), now)
+  } else {
+    @wake(parent).child_ended(id)
+  }
+}
+
+// Has a supervisor restart a child, or else give up.
+fn Tree.fail_child(
+  edit self,
+  parent: Int,
+  child: Int,
+  take failure: Failure<Worker, Reason>,
+  now: MonotonicTime,
+) {
+  if @wake(parent).child_failed(child, now) == :restart { return }
+  if parent == root_id { @outcome = :gave_up(failure) } else { @branch(parent).failure = failure }
+}
+
+// Says whether a child is meant to stay alive. If it isn't, its end doesn't count as a failure.
+fn Tree.is_wanted(self, parent: Int, child: Int) -> Bool {
+  @branch(parent).supervisor.keeps(child) and not @is_on_hold(parent)
+}
+
+// A supervisor does nothing while it, or one above it, waits for its turn to be stopped. Whatever
+// it started would only be stopped again, and whatever it stopped would go out of turn.
+fn Tree.is_on_hold(self, id: Int) -> Bool {
+  var child = id
+  while @branch(child).parent is some(parent) {
+    if @branch(parent).supervisor.has_doomed(child) { return true }
+    child = parent
+  }
+
+  false
+}
+
 fn deadline_after(now: MonotonicTime, timeout: Timeout) -> MonotonicTime? {
   if timeout >= forever { none } else { now + timeout }
 }
@@ -225,7 +303,7 @@ fn Tree.wake(edit self, id: Int) -> edit Supervisor {
   @branch(id).supervisor
 }
 
-fn Tree.branch(self, id: Int) -> edit Branch {
+fn Tree.branch(self, id: Int) -> edit Branch<Worker, Reason> {
   @supervisors.get(id) else panic("a supervisor's id is only kept while it's in the tree")
 }
 

@@ -52,6 +52,9 @@ pub fn Supervisor.new(policy: Policy) -> Supervisor {
 // Says whether a child is alive, with no plan to stop it.
 pub fn Supervisor.keeps(self, child: Int) -> Bool { @kept.has(child) }
 
+// Says whether a child is waiting for its turn to be stopped.
+pub fn Supervisor.has_doomed(self, child: Int) -> Bool { @doomed.has(child) }
+
 pub fn Supervisor.add(edit self, child: Int) { _ = @waiting.put(child, ()) }
 
 // Begins a new life, with a fresh count of restarts.
