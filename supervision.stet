@@ -6,7 +6,7 @@
 pub module
 
 import sorted { SortedSet }
-import ./runs { Runs }
+import ./runs { Deadline, Runs }
 import ./supervisor { Action, Supervisor }
 import ./budget
 
@@ -41,7 +41,10 @@ pub type Instruction<Worker: Owned, Reason: Owned> =
 pub type Outcome<Worker: Owned, Reason: Owned> = shut_down | gave_up(Failure<Worker, Reason>)
 
 // The failure that was one too many, in the worker that the trouble came from.
-pub data Failure<Worker: Owned, Reason: Owned> { worker: Worker, reason: Reason }
+pub data Failure<Worker: Owned, Reason: Owned> { worker: Worker, cause: Cause<Reason> }
+
+// How a run ended: the worker exited, or it was killed at its deadline.
+pub type Cause<Reason: Owned> = exited(Reason) | timed_out
 
 pub type AddError = shutting_down | no_such_supervisor
 
@@ -79,6 +82,7 @@ type Leaf<Worker: Owned> {
   description: Worker,
   restart: Restart,
   stop_timeout: Timeout,
+  start_timeout: Timeout,
 }
 
 type Branch<Worker: Owned, Reason: Owned> {
@@ -101,16 +105,25 @@ pub fn Tree.new(policy: Policy, take is_failure: fn(Reason) -> Bool) -> Tree<Wor
 pub fn Tree.root(self) -> SupervisorId { SupervisorId(root_id) }
 
 // Adds a worker as a supervisor's last child, which you can also do while the tree is running.
-// The worker is killed if it hasn't exited within stop_timeout of being asked to.
+// The worker is killed if it hasn't exited within stop_timeout of being asked to. If it isn't ready
+// within start_timeout of being started, it's killed and has failed.
 pub fn Tree.add_worker(
   edit self,
   parent: SupervisorId,
   take worker: Worker,
   restart: Restart = :always,
   stop_timeout: Timeout = 5s,
+  start_timeout: Timeout = forever,
 ) -> ignorable WorkerId fails AddError {
   id = @add_child(Int(parent))
-  @workers[id] = Leaf { parent: Int(parent), description: worker, restart, stop_timeout }
+  @workers[id] = Leaf {
+    parent: Int(parent),
+    description: worker,
+    restart,
+    stop_timeout,
+    start_timeout,
+  }
+
   WorkerId(id)
 }
 
@@ -125,8 +138,7 @@ pub fn Tree.add_supervisor(edit self, parent: SupervisorId, policy: Policy) -> S
 // Returns the next thing to do. Carry it out before you ask again, and keep asking until you get
 // `:wait` or `:done`. Ask again after anything that you report or change, and at the deadline.
 pub fn Tree.next(edit self, now: MonotonicTime) -> Instruction<Worker, Reason> {
-  deadline = @runs.earliest_deadline()
-  if deadline is some(due) and due.time <= now { return @kill(due.run, now) }
+  if @next_deadline() is some(due) and due.time <= now { return @kill(due.run, now) }
 
   while @agenda.pop_first() is some(id) {
     if @is_on_hold(id) { continue }
@@ -135,7 +147,7 @@ pub fn Tree.next(edit self, now: MonotonicTime) -> Instruction<Worker, Reason> {
     if @perform(id, action, now) is some(instruction) { return instruction }
   }
 
-  if @branch(root_id).supervisor.status != :idle { return :wait(deadline?.time) }
+  if @branch(root_id).supervisor.status != :idle { return :wait(@next_deadline()?.time) }
   :done(@outcome else panic("the root only stops once the tree has an outcome"))
 }
 
@@ -143,13 +155,15 @@ pub fn Tree.next(edit self, now: MonotonicTime) -> Instruction<Worker, Reason> {
 pub fn Tree.started(edit self, run: Run) {
   if not @is_current(run) { return }
   id = Int(run.worker)
+  if @parent_of(id).starting != id { return }
+  @runs.set_deadline(run.worker, none)
   @wake(@leaf(id).parent).child_started(id)
 }
 
 // Reports that a worker has exited, or that it couldn't be started.
 pub fn Tree.exited(edit self, run: Run, take reason: Reason, now: MonotonicTime) {
   if not @is_current(run) { return }
-  @end_run(run, reason, now)
+  @end_run(run, :exited(reason), now)
 }
 
 // Begins to stop every worker, last to first. Go on calling `next` until it's `:done`.
@@ -181,7 +195,7 @@ fn Tree.perform(
   now: MonotonicTime,
 ) -> Instruction<Worker, Reason>? {
   match action {
-    :start(child) if @workers.has(child) => return @start_worker(WorkerId(child))
+    :start(child) if @workers.has(child) => return @start_worker(WorkerId(child), now)
     :stop(child) if @workers.has(child) => return @stop_worker(WorkerId(child), now)
     :start(child) => @wake(child).start()
     :stop(child) => @stop_supervisor(child)
@@ -192,8 +206,14 @@ fn Tree.perform(
   none
 }
 
-fn Tree.start_worker(edit self, worker: WorkerId) -> Instruction<Worker, Reason> {
-  :start(@runs.begin(worker), @leaf(Int(worker)).description)
+fn Tree.start_worker(
+  edit self,
+  worker: WorkerId,
+  now: MonotonicTime,
+) -> Instruction<Worker, Reason> {
+  run = @runs.begin(worker)
+  @runs.set_deadline(worker, deadline_after(now, @leaf(Int(worker)).start_timeout))
+  :start(run, @leaf(Int(worker)).description)
 }
 
 fn Tree.stop_worker(
@@ -208,39 +228,52 @@ fn Tree.stop_worker(
 
 fn Tree.kill(edit self, run: Run, now: MonotonicTime) -> Instruction<Worker, Reason> {
   description = @leaf(Int(run.worker)).description
-  @end_run(run, none, now)
+  @end_run(run, :timed_out, now)
   :kill(run, description)
 }
 
-// Decides what becomes of a worker whose run is over. It has no reason if it was killed.
-fn Tree.end_run(edit self, run: Run, take reason: Reason?, now: MonotonicTime) {
+// Decides what becomes of a worker whose run is over.
+fn Tree.end_run(edit self, run: Run, take cause: Cause<Reason>, now: MonotonicTime) {
   id = Int(run.worker)
   parent = @leaf(id).parent
   @runs.end(run.worker)
 
-  if not @stays(id, reason) {
+  if not @stays(id, cause) {
     @wake(parent).forget(id)
     _ = @workers.swap_remove(id)
-  } else if @is_wanted(parent, id) and reason is some(exit) {
-    @fail_child(parent, id, Failure { worker: @leaf(id).description, reason: exit }, now)
+  } else if @is_wanted(parent, id) {
+    @fail_child(parent, id, Failure { worker: @leaf(id).description, cause }, now)
   } else {
     @wake(parent).child_ended(id)
   }
 }
 
 // Says whether a worker stays in the tree, to be started again, now that its run is over.
-fn Tree.stays(self, id: Int, reason: Reason?) -> Bool {
-  worker = @leaf(id)
-  match worker.restart {
+fn Tree.stays(self, id: Int, cause: Cause<Reason>) -> Bool {
+  match @leaf(id).restart {
     :always => true
     :no => false
-    :on_failure => {
+    :on_failure => match cause {
       // A clean exit doesn't mean that its work is finished if it was asked to stop.
-      was_asked = @branch(worker.parent).supervisor.stopping == id
-      was_asked or reason is some(exit) and @is_failure(exit)
+      :exited(reason) => @was_asked_to_stop(id) or @is_failure(reason)
+      :timed_out => true
     }
   }
 }
+
+// Returns the earliest deadline that still applies. A worker that's waiting for its turn to stop no
+// longer has a deadline to start by, since that could kill it out of turn.
+fn Tree.next_deadline(edit self) -> Deadline? {
+  while @runs.earliest_deadline() is some(deadline) {
+    id = Int(deadline.run.worker)
+    if @was_asked_to_stop(id) or @is_wanted(@leaf(id).parent, id) { return deadline }
+    @runs.set_deadline(deadline.run.worker, none)
+  }
+
+  none
+}
+
+fn Tree.was_asked_to_stop(self, worker: Int) -> Bool { @parent_of(worker).stopping == worker }
 
 fn Tree.stop_supervisor(edit self, id: Int) {
   @wake(id).stop()
@@ -302,6 +335,8 @@ fn Tree.wake(edit self, id: Int) -> edit Supervisor {
   _ = @agenda.add(id)
   @branch(id).supervisor
 }
+
+fn Tree.parent_of(self, worker: Int) -> read Supervisor { @branch(@leaf(worker).parent).supervisor }
 
 fn Tree.branch(self, id: Int) -> edit Branch<Worker, Reason> {
   @supervisors.get(id) else panic("a supervisor's id is only kept while it's in the tree")

@@ -42,7 +42,7 @@ pub type Supervisor {
   pub readonly stopping: Int? = none,
 
   // The kept or doomed child that has been told to start, and hasn't reported yet.
-  starting: Int? = none,
+  pub readonly starting: Int? = none,
 }
 
 pub fn Supervisor.new(policy: Policy) -> Supervisor {

@@ -47,7 +47,10 @@ pub fn Rig.settle(edit self) -> Text {
       :done(outcome) => {
         log.push(match outcome {
           :shut_down => "done"
-          :gave_up(failure) => "gave up on {failure.worker}: {failure.reason}"
+          :gave_up(failure) => match failure.cause {
+            :exited(exit) => "gave up on {failure.worker}: {exit}"
+            :timed_out => "gave up on {failure.worker}: timed out"
+          }
         })
 
         break
