@@ -52,7 +52,7 @@ AddError is Shown {
   fn text(self) -> Text {
     match self {
       :shutting_down => "the tree is shutting down"
-      :no_such_supervisor => "the supervisor isn't in the tree"
+      :no_such_supervisor => "the supervisor has been removed, or was never in the tree"
     }
   }
 }
@@ -88,6 +88,9 @@ type Leaf<Worker: Owned> {
 type Branch<Worker: Owned, Reason: Owned> {
   parent: Int?,
   supervisor: Supervisor,
+
+  // It leaves the tree as soon as it has stopped.
+  is_removed: Bool = false,
 
   // Why it gave up. Its parent is told once all of its children have stopped.
   failure: Failure<Worker, Reason>? = none,
@@ -135,6 +138,25 @@ pub fn Tree.add_supervisor(edit self, parent: SupervisorId, policy: Policy) -> S
   SupervisorId(id)
 }
 
+// Stops a worker gracefully, and takes it out of the tree. That isn't a failure, so the other
+// workers carry on. It does nothing if the worker has already left.
+pub fn Tree.remove_worker(edit self, worker: WorkerId) {
+  id = Int(worker)
+  edit leaf = @workers.get(id) else return
+  leaf.restart = :no
+  parent = leaf.parent
+  if @runs.current(worker) is none { @discard(parent, id) } else { @wake(parent).doom(id) }
+}
+
+// Does the same for a supervisor and all that's below it. Removing the root shuts the tree down.
+pub fn Tree.remove_supervisor(edit self, supervisor: SupervisorId) {
+  id = Int(supervisor)
+  edit branch = @supervisors.get(id) else return
+  parent = branch.parent else return @shut_down()
+  branch.is_removed = true
+  if branch.supervisor.status == :idle { @discard(parent, id) } else { @wake(parent).doom(id) }
+}
+
 // Returns the next thing to do. Carry it out before you ask again, and keep asking until you get
 // `:wait` or `:done`. Ask again after anything that you report or change, and at the deadline.
 pub fn Tree.next(edit self, now: MonotonicTime) -> Instruction<Worker, Reason> {
@@ -179,9 +201,24 @@ pub fn Tree.is_shutting_down(self) -> Bool { @outcome is not none }
 // Says whether a run has begun, and hasn't exited or been killed. Reports of others are ignored.
 pub fn Tree.is_current(self, run: Run) -> Bool { @runs.is_current(run) }
 
+// Returns none once the worker has left the tree. One that's `:idle` is waiting to be started.
+pub fn Tree.worker_status(self, worker: WorkerId) -> Status? {
+  id = Int(worker)
+  if not @workers.has(id) { return none }
+  if @runs.current(worker) is none { return :idle }
+  if @was_asked_to_stop(id) { return :stopping }
+  if @parent_of(id).starting == id { :starting } else { :running }
+}
+
+// Returns none once the supervisor has left the tree. It's `:running` from when all of its children
+// have started until it begins to stop, even while it restarts some of them.
+pub fn Tree.supervisor_status(self, supervisor: SupervisorId) -> Status? {
+  @supervisors.get(Int(supervisor))?.supervisor.status
+}
+
 fn Tree.add_child(edit self, parent: Int) -> Int fails AddError {
   if @is_shutting_down() { fail :shutting_down }
-  if not @supervisors.has(parent) { fail :no_such_supervisor }
+  if not @supervisors.has(parent) or @is_leaving(parent) { fail :no_such_supervisor }
   @last_id += 1
   @wake(parent).add(@last_id)
   @last_id
@@ -239,8 +276,7 @@ fn Tree.end_run(edit self, run: Run, take cause: Cause<Reason>, now: MonotonicTi
   @runs.end(run.worker)
 
   if not @stays(id, cause) {
-    @wake(parent).forget(id)
-    _ = @workers.swap_remove(id)
+    @discard(parent, id)
   } else if @is_wanted(parent, id) {
     @fail_child(parent, id, Failure { worker: @leaf(id).description, cause }, now)
   } else {
@@ -290,7 +326,9 @@ fn Tree.stop_supervisor(edit self, id: Int) {
 fn Tree.end_supervisor(edit self, id: Int, now: MonotonicTime) {
   failure = @branch(id).failure.take()
   parent = @branch(id).parent else return
-  if @is_wanted(parent, id) {
+  if @branch(id).is_removed {
+    @discard(parent, id)
+  } else if @is_wanted(parent, id) {
     @fail_child(parent, id, failure else panic("it wasn't asked to stop, so it gave up"), now)
   } else {
     @wake(parent).child_ended(id)
@@ -307,6 +345,25 @@ fn Tree.fail_child(
 ) {
   if @wake(parent).child_failed(child, now) == :restart { return }
   if parent == root_id { @outcome = :gave_up(failure) } else { @branch(parent).failure = failure }
+}
+
+// Takes a child that isn't alive out of the tree, along with all that's below it.
+fn Tree.discard(edit self, parent: Int, child: Int) {
+  @wake(parent).forget(child)
+  var ids: List<Int> = [child]
+  while ids.pop() is some(id) {
+    _ = @workers.swap_remove(id)
+    branch = @supervisors.swap_remove(id) else continue
+    _ = @agenda.remove(id)
+    ids.append(branch.supervisor.waiting_children())
+  }
+}
+
+// Says whether a supervisor, or one above it, has been removed.
+fn Tree.is_leaving(self, id: Int) -> Bool {
+  var above = id
+  while not @branch(above).is_removed { above = @branch(above).parent else return false }
+  true
 }
 
 // Says whether a child is meant to stay alive. If it isn't, its end doesn't count as a failure.

@@ -55,6 +55,9 @@ pub fn Supervisor.keeps(self, child: Int) -> Bool { @kept.has(child) }
 // Says whether a child is waiting for its turn to be stopped.
 pub fn Supervisor.has_doomed(self, child: Int) -> Bool { @doomed.has(child) }
 
+// Returns the children that aren't alive, which is all of them if the supervisor is idle.
+pub fn Supervisor.waiting_children(self) -> List<Int> { @waiting.keys() }
+
 pub fn Supervisor.add(edit self, child: Int) { _ = @waiting.put(child, ()) }
 
 // Begins a new life, with a fresh count of restarts.
@@ -66,6 +69,11 @@ pub fn Supervisor.start(edit self) {
 pub fn Supervisor.stop(edit self) {
   @status = :stopping
   @doom_from(Int.min_value())
+}
+
+// Has one child stopped in its turn, unless that's already in hand.
+pub fn Supervisor.doom(edit self, child: Int) {
+  if @kept.remove(child) is not none { _ = @doomed.put(child, ()) }
 }
 
 pub fn Supervisor.child_started(edit self, child: Int) {
@@ -125,7 +133,10 @@ pub fn Supervisor.next(edit self, now: MonotonicTime) -> Action? {
 }
 
 fn Supervisor.start_next(edit self, now: MonotonicTime) -> Action? {
-  if @starting is not none or @stopping is not none { return none }
+  if @starting is not none { return none }
+
+  // Under one-for-one, a child is only stopping because it was removed, and nobody depends on it.
+  if @stopping is not none and @strategy != :one_for_one { return none }
 
   if @waiting.pop_first() is some(first) {
     _ = @kept.put(first.key, ())
@@ -141,8 +152,5 @@ fn Supervisor.start_next(edit self, now: MonotonicTime) -> Action? {
 
 // Dooms every child that's alive, from this one on.
 fn Supervisor.doom_from(edit self, first: Int) {
-  while @kept.last()?.key is some(last) and last >= first {
-    _ = @kept.remove(last)
-    _ = @doomed.put(last, ())
-  }
+  while @kept.last()?.key is some(last) and last >= first { @doom(last) }
 }

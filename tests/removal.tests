@@ -1,0 +1,69 @@
+import supervision { Policy, Strategy }
+import ./rig { Rig }
+
+test "a removed worker is stopped, and neither counts as a failure nor comes back" {
+  var rig = Rig(["a", "b", "c"], Policy { strategy: each(Strategy.all), max_restarts: 0 })
+  _ = rig.settle()
+  rig.slow = ["b"]
+  b = rig.run("b").worker
+  rig.tree.remove_worker(b)
+  expect rig.settle() == "stop b, until 5s"
+  rig.tree.remove_worker(b)
+  expect rig.crash("b") == ""
+  rig.tree.remove_worker(b)
+  expect rig.shut_down() == "stop c, stop a, done"
+}
+
+test "under one-for-one, a slow removal doesn't hold up a new worker" {
+  var rig = Rig(["a"])
+  _ = rig.settle()
+  rig.slow = ["a"]
+  rig.tree.remove_worker(rig.run("a").worker)
+  rig.tree.add_worker(rig.tree.root(), "b")
+  expect rig.settle() == "stop a, start b, until 5s"
+  expect rig.shut_down() == "until 5s"
+  expect rig.exit("a") == "stop b, done"
+}
+
+test "removing a worker that's owed a restart frees its place in the count" {
+  var rig = Rig(["a", "b"], Policy { strategy: :rest_for_one, max_restarts: 1 })
+  _ = rig.settle()
+  rig.slow = ["b"]
+  expect rig.crash("a") == "stop b, until 5s"
+  rig.tree.remove_worker(rig.run("a").worker)
+  expect rig.exit("b") == "start b"
+  expect rig.crash("b") == "start b"
+}
+
+test "a removed subtree stops in reverse, and takes no new children" {
+  var rig = Rig(["a"], Policy { max_restarts: 0 })
+  group = rig.tree.add_supervisor(rig.tree.root(), Policy {})
+  x = rig.tree.add_worker(group, "x")
+  inner = rig.tree.add_supervisor(group, Policy {})
+  rig.tree.add_worker(inner, "y")
+  _ = rig.settle()
+  rig.tree.remove_supervisor(group)
+  expect rig.tree.add_worker(inner, "z") fails :no_such_supervisor
+  expect rig.settle() == "stop y, stop x"
+  expect rig.tree.worker_status(x) is none and rig.tree.supervisor_status(inner) is none
+  rig.tree.remove_supervisor(rig.tree.root())
+  expect rig.settle() == "stop a, done"
+}
+
+test "a worker's status follows its life" {
+  var rig = Rig([])
+  rig.slow = ["a"]
+  a = rig.tree.add_worker(rig.tree.root(), "a")
+  expect rig.tree.worker_status(a) == :idle
+  _ = rig.settle()
+  expect rig.tree.worker_status(a) == :starting
+  expect rig.tree.supervisor_status(rig.tree.root()) == :starting
+  _ = rig.ready("a")
+  expect rig.tree.worker_status(a) == :running
+  expect rig.tree.supervisor_status(rig.tree.root()) == :running
+  rig.tree.remove_worker(a)
+  _ = rig.settle()
+  expect rig.tree.worker_status(a) == :stopping
+  _ = rig.exit("a")
+  expect rig.tree.worker_status(a) is none
+}
