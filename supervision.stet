@@ -6,11 +6,9 @@
 pub module
 
 import sorted { SortedSet }
+import ./budget
 import ./runs { Deadline, Runs }
 import ./supervisor { Action, Supervisor }
-import ./budget
-
-pub type Window = budget.Window
 
 pub type Run = runs.Run
 pub type WorkerId = runs.WorkerId
@@ -18,6 +16,7 @@ pub type SupervisorId = distinct Int
 pub type Status = supervisor.Status
 pub type Strategy = supervisor.Strategy
 pub type Policy = supervisor.Policy
+pub type Window = budget.Window
 
 // Which of a worker's exits deserve a restart. After any other exit, it leaves the tree for good.
 pub type Restart = always | on_failure | no
@@ -177,7 +176,7 @@ pub fn Tree.next(edit self, now: MonotonicTime) -> Instruction<Worker, Reason> {
 pub fn Tree.started(edit self, run: Run) {
   if not @is_current(run) { return }
   id = Int(run.worker)
-  if @parent_of(id).starting != id { return }
+  if not @parent_of(id).is_starting(id) { return }
   @runs.set_deadline(run.worker, none)
   @wake(@leaf(id).parent).child_started(id)
 }
@@ -207,7 +206,7 @@ pub fn Tree.worker_status(self, worker: WorkerId) -> Status? {
   if not @workers.has(id) { return none }
   if @runs.current(worker) is none { return :idle }
   if @was_asked_to_stop(id) { return :stopping }
-  if @parent_of(id).starting == id { :starting } else { :running }
+  if @parent_of(id).is_starting(id) { :starting } else { :running }
 }
 
 // Returns none once the supervisor has left the tree. It's `:running` from when all of its children

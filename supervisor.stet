@@ -41,8 +41,8 @@ pub type Supervisor {
   // The child that has been asked to stop, and hasn't ended yet.
   pub readonly stopping: Int? = none,
 
-  // The kept or doomed child that has been told to start, and hasn't reported yet.
-  pub readonly starting: Int? = none,
+  // The kept or doomed children that have been told to start, and aren't ready yet.
+  starting: Children = SortedMap.new(),
 }
 
 pub fn Supervisor.new(policy: Policy) -> Supervisor {
@@ -54,6 +54,8 @@ pub fn Supervisor.keeps(self, child: Int) -> Bool { @kept.has(child) }
 
 // Says whether a child is waiting for its turn to be stopped.
 pub fn Supervisor.has_doomed(self, child: Int) -> Bool { @doomed.has(child) }
+
+pub fn Supervisor.is_starting(self, child: Int) -> Bool { @starting.has(child) }
 
 // Returns the children that aren't alive, which is all of them if the supervisor is idle.
 pub fn Supervisor.waiting_children(self) -> List<Int> { @waiting.keys() }
@@ -76,9 +78,7 @@ pub fn Supervisor.doom(edit self, child: Int) {
   if @kept.remove(child) is not none { _ = @doomed.put(child, ()) }
 }
 
-pub fn Supervisor.child_started(edit self, child: Int) {
-  if @starting == child { @starting = none }
-}
+pub fn Supervisor.child_started(edit self, child: Int) { _ = @starting.remove(child) }
 
 // Notes that a child is no longer alive. It waits to be started again.
 pub fn Supervisor.child_ended(edit self, child: Int) {
@@ -109,7 +109,7 @@ pub fn Supervisor.forget(edit self, child: Int) {
   _ = @waiting.remove(child)
   _ = @kept.remove(child)
   _ = @doomed.remove(child)
-  if @starting == child { @starting = none }
+  _ = @starting.remove(child)
   if @stopping == child { @stopping = none }
 }
 
@@ -117,7 +117,7 @@ pub fn Supervisor.forget(edit self, child: Int) {
 pub fn Supervisor.next(edit self, now: MonotonicTime) -> Action? {
   if @stopping is none and @doomed.pop_last() is some(last) {
     @stopping = last.key
-    if @starting == last.key { @starting = none }
+    _ = @starting.remove(last.key)
     return :stop(last.key)
   }
 
@@ -133,21 +133,28 @@ pub fn Supervisor.next(edit self, now: MonotonicTime) -> Action? {
 }
 
 fn Supervisor.start_next(edit self, now: MonotonicTime) -> Action? {
-  if @starting is not none { return none }
-
-  // Under one-for-one, a child is only stopping because it was removed, and nobody depends on it.
-  if @stopping is not none and @strategy != :one_for_one { return none }
-
-  if @waiting.pop_first() is some(first) {
-    _ = @kept.put(first.key, ())
-    @starting = first.key
-    @budget.spend(first.key, now)
-    return :start(first.key)
+  if @waiting.first()?.key is some(child) {
+    if @must_wait(child) { return none }
+    _ = @waiting.remove(child)
+    _ = @kept.put(child, ())
+    _ = @starting.put(child, ())
+    @budget.spend(child, now)
+    return :start(child)
   }
 
-  if @status == :running { return none }
+  if @status == :running or not @starting.is_empty() { return none }
   @status = :running
   :report_running
+}
+
+// Says whether a child's start has to wait for a sibling to start or stop.
+fn Supervisor.must_wait(self, child: Int) -> Bool {
+  follows_unready_sibling = @starting.first()?.key is some(sibling) and sibling < child
+  match @strategy {
+    // Once these children have all started they're independent, and a slow one holds up no other.
+    :one_for_one => follows_unready_sibling and @status == :starting
+    :one_for_all | :rest_for_one => follows_unready_sibling or @stopping is not none
+  }
 }
 
 // Dooms every child that's alive, from this one on.

@@ -117,3 +117,27 @@ test "a shutdown calls off a restart, and no later crash starts anything" {
   expect rig.crash("a") == "until 5s"
   expect rig.crash("c") == "done"
 }
+
+test "under one-for-one, a worker that's slow to restart holds up no other" {
+  var rig = three(Policy {})
+  rig.slow = ["b"]
+  expect rig.crash("b") == "start b"
+  expect rig.crash("a") == "start a" and rig.crash("c") == "start c"
+  rig.tree.add_worker(rig.tree.root(), "d")
+  expect rig.settle() == "start d"
+}
+
+test "during startup, a restart doesn't wait for a later worker that may need it" {
+  var rig = Rig(["database", "web", "metrics"])
+  rig.slow = ["web"]
+  expect rig.settle() == "start database, start web"
+  expect rig.crash("database") == "start database"
+  expect rig.ready("web") == "start metrics"
+}
+
+test "a group restarts in order, each once the one before is ready" {
+  var rig = three(Policy { strategy: :rest_for_one })
+  rig.slow = ["a"]
+  expect rig.crash("a") == "stop c, stop b, start a"
+  expect rig.ready("a") == "start b, start c"
+}
