@@ -1,0 +1,225 @@
+// A slow, plain supervision tree. It has one list of nodes, which it searches for every decision,
+// and it remembers every restart. A worker's description is its position in that list.
+
+import supervision { Cause, Failure, Instruction, Outcome, Policy, Restart, Run, Status, WorkerId }
+import ./rig { Exit }
+
+pub data Node {
+  parent: Int?,
+  status: Status = :idle,
+  is_ready: Bool = false,
+  is_gone: Bool = false,
+  is_removed: Bool = false,
+  must_stop: Bool = false,
+  is_owed_restart: Bool = false,
+
+  // These are for a supervisor. A worker has no policy.
+  policy: Policy? = none,
+  restarts: List<MonotonicTime> = [],
+  failure: Failure<Int, Exit>? = none,
+
+  // These are for a worker.
+  restart: Restart = :always,
+  stop_timeout: Duration = forever,
+  start_timeout: Duration = forever,
+  run_number: Int = 0,
+  since: MonotonicTime = MonotonicTime.distant_past(),
+}
+
+pub data Model { nodes: List<Node>, run_count: Int = 0, outcome: Outcome<Int, Exit>? = none }
+
+pub fn Model.new(policy: Policy) -> Model {
+  Model { nodes: [Node { parent: none, policy, status: :starting }] }
+}
+
+// Returns a node's position, followed by those of the supervisors above it.
+pub fn Model.lineage(self, id: Int) -> List<Int> {
+  var ids: List<Int> = [id]
+  while @nodes[ids[ids.size - 1]].parent is some(parent) { ids.push(parent) }
+  ids
+}
+
+fn Model.children(self, parent: Int) -> List<Int> {
+  var ids = List<Int>()
+  for id, node in @nodes {
+    if node.parent == parent and not node.is_gone { ids.push(id) }
+  }
+
+  ids
+}
+
+fn Model.is_condemned(self, id: Int) -> Bool { @lineage(id).any(above => @nodes[above].must_stop) }
+
+fn Model.run(self, id: Int) -> Run { Run { worker: WorkerId(id), number: @nodes[id].run_number } }
+
+pub fn Model.is_current(self, run: Run) -> Bool {
+  run == @run(Int(run.worker)) and @nodes[Int(run.worker)].status != :idle
+}
+
+pub fn Model.can_add_to(self, parent: Int) -> Bool {
+  @outcome is none and not @lineage(parent).any(id => @nodes[id].is_removed)
+}
+
+pub fn Model.shut_down(edit self) {
+  if @outcome is not none { return }
+  @outcome = :shut_down
+  @stop_all(0)
+}
+
+pub fn Model.remove(edit self, id: Int) {
+  if id == 0 { return @shut_down() }
+  @nodes[id].is_removed = true
+  if @nodes[id].status == :idle { @erase(id) } else { @condemn(id) }
+}
+
+pub fn Model.started(edit self, run: Run) {
+  id = Int(run.worker)
+  if @is_current(run) and @nodes[id].status == :starting {
+    @nodes[id] = Node { ..@nodes[id], status: :running, is_ready: true }
+  }
+}
+
+pub fn Model.exited(edit self, run: Run, exit: Exit, now: MonotonicTime) {
+  if @is_current(run) { @end_worker(Int(run.worker), :exited(exit), now) }
+}
+
+fn Model.erase(edit self, id: Int) {
+  for child in @children(id) { @erase(child) }
+  @nodes[id].is_gone = true
+}
+
+fn Model.condemn(edit self, id: Int) {
+  if @nodes[id].status is :starting | :running { @nodes[id].must_stop = true }
+
+  // A supervisor that has given up still has to be asked, before its parent moves on.
+  if @nodes[id].failure is not none and not @was_asked(id) { @nodes[id].must_stop = true }
+}
+
+fn Model.was_asked(self, id: Int) -> Bool {
+  @nodes[id].status == :stopping and @nodes[id].failure is none
+}
+
+fn Model.stop_all(edit self, id: Int) {
+  @nodes[id].status = :stopping
+  for child in @children(id) { @condemn(child) }
+}
+
+fn Model.end_worker(edit self, id: Int, cause: Cause<Exit>, now: MonotonicTime) {
+  has_finished = cause == :exited(:clean) and not @was_asked(id)
+  restart = @nodes[id].restart
+  if restart == :no or restart == :on_failure and has_finished { @nodes[id].is_removed = true }
+  @end(id, Failure { worker: id, cause }, now)
+}
+
+fn Model.end(edit self, id: Int, failure: Failure<Int, Exit>?, now: MonotonicTime) {
+  is_expected = @was_asked(id) or @is_condemned(id)
+  @nodes[id] = Node { ..@nodes[id], status: :idle, must_stop: false, failure: none }
+  if @nodes[id].is_removed { return @erase(id) }
+  if is_expected { return }
+
+  parent = @nodes[id].parent else return
+  policy = @nodes[parent].policy else panic("a parent is a supervisor")
+  recent = @nodes[parent].restarts.count(time => now - time < policy.window)
+  owed = @children(parent).count(child => @nodes[child].is_owed_restart)
+  if recent + owed >= policy.max_restarts {
+    @nodes[parent].failure = failure
+    if parent == 0 { @outcome = :gave_up(failure else panic("it has failed")) }
+    return @stop_all(parent)
+  }
+
+  @nodes[id].is_owed_restart = true
+  for sibling in @children(parent) {
+    if policy.strategy == :one_for_all { @condemn(sibling) }
+    if policy.strategy == :rest_for_one and sibling > id { @condemn(sibling) }
+  }
+}
+
+fn Model.deadline(self, id: Int) -> (MonotonicTime, Int)? {
+  node = @nodes[id]
+  timeout = match node.status {
+    :starting if not @is_condemned(id) => node.start_timeout
+    :stopping => node.stop_timeout
+    else => forever
+  }
+
+  if timeout == forever { none } else { (node.since + timeout, id) }
+}
+
+pub fn Model.next(edit self, now: MonotonicTime) -> Instruction<Int, Exit> {
+  ids = List.filled_by(@nodes.size, id => Int(id))
+  if ids.filter_map(id => @deadline(id)).min() is some((time, id)) and time <= now {
+    @end_worker(id, :timed_out, now)
+    return :kill(@run(id), id)
+  }
+
+  while ids.filter_map(id => @move(id)).first() is some(move) {
+    if @make(move, now) is some(instruction) { return instruction }
+  }
+
+  if @nodes[0].status == :idle { return :done(@outcome else panic("the root has stopped")) }
+  :wait(ids.filter_map(id => @deadline(id)).min().map(deadline => deadline.0))
+}
+
+type Move = start(Int) | stop(Int) | become_ready(Int) | finish(Int)
+
+// Returns what a supervisor can do now.
+fn Model.move(self, id: Int) -> Move? {
+  policy = try @nodes[id].policy
+  status = @nodes[id].status
+  if status == :idle or @is_condemned(id) { return none }
+
+  children = @children(id)
+  is_waiting = children.any(child => @was_asked(child))
+  if not is_waiting and children.last_where(child => @nodes[child].must_stop) is some(child) {
+    return :stop(child)
+  }
+
+  if status == :stopping {
+    return if is_waiting { none } else { :finish(id) }
+  }
+
+  // A supervisor that gave up before it was ready is still what its parent is waiting for.
+  unready = children.filter(child => not @nodes[child].is_ready and @is_up(child))
+  child = children.first_where(child => @nodes[child].status == :idle) else {
+    return if status == :starting and unready.is_empty() { :become_ready(id) } else { none }
+  }
+
+  is_group = policy.strategy != :one_for_one
+  if is_group and is_waiting { return none }
+  if (is_group or status == :starting) and unready.any(other => other < child) { return none }
+  :start(child)
+}
+
+fn Model.is_up(self, id: Int) -> Bool { @nodes[id].status != :idle and not @was_asked(id) }
+
+fn Model.make(edit self, move: Move, now: MonotonicTime) -> Instruction<Int, Exit>? {
+  match move {
+    :become_ready(id) => @nodes[id] = Node { ..@nodes[id], status: :running, is_ready: true }
+    :finish(id) => @end(id, @nodes[id].failure, now)
+    :stop(id) => {
+      @nodes[id] = Node { ..@nodes[id], must_stop: false, failure: none, since: now }
+      @stop_all(id)
+      if @nodes[id].policy is none { return :stop(@run(id), id) }
+    }
+    :start(id) => {
+      parent = @nodes[id].parent else panic("the root isn't started again")
+      if @nodes[id].is_owed_restart { @nodes[parent].restarts.push(now) }
+      for other in @children(id) + [id] { @nodes[other].is_owed_restart = false }
+      @nodes[id] = Node {
+        ..@nodes[id],
+        status: :starting,
+        is_ready: false,
+        restarts: [],
+        since: now,
+      }
+
+      if @nodes[id].policy is none {
+        @run_count += 1
+        @nodes[id].run_number = @run_count
+        return :start(@run(id), id)
+      }
+    }
+  }
+
+  none
+}

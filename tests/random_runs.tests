@@ -1,0 +1,139 @@
+// Drives random trees through random events, and compares each answer with the plain model's.
+
+import random { Rng }
+import supervision { Instruction, Policy, Restart, Run, Strategy, SupervisorId, Tree, WorkerId }
+import ../helpers { at }
+import ./model { Model, Node }
+import ./rig { Exit, is_crash }
+
+type World {
+  rng: Rng,
+  tree: Tree<Int, Exit>,
+  model: Model,
+  now: MonotonicTime = at(0s),
+
+  // Every run so far, including those that are over.
+  runs: List<Run> = [],
+}
+
+fn pick<T: Copy>(edit rng: Rng, choices: [T]) -> T { choices[rng.below(choices.size)] }
+
+fn random_policy(edit rng: Rng, limits: [Size]) -> Policy {
+  Policy {
+    strategy: pick(edit rng, Strategy.all),
+    max_restarts: pick(edit rng, limits),
+    window: pick(edit rng, [1s, 3s, 10s]),
+  }
+}
+
+fn World.new(seed: u64) -> World {
+  var rng = random.new(seed)
+  policy = random_policy(edit rng, [1, 3, 8])
+  var world = World { rng, tree: Tree<Int, Exit>.new(policy, is_crash), model: Model.new(policy) }
+  for _ in 0..world.rng.below(12) { world.add() }
+  world
+}
+
+fn World.add(edit self) {
+  var supervisors = List<Int>()
+  for id, node in @model.nodes {
+    if node.policy is not none { supervisors.push(id) }
+  }
+
+  parent = pick(edit @rng, supervisors)
+  id = @model.nodes.size
+  if not @model.can_add_to(parent) {
+    expect @tree.add_worker(SupervisorId(parent), id) fails _
+  } else if @rng.below(3) == 0 {
+    policy = random_policy(edit @rng, [0, 1, 2])
+    expect @tree.add_supervisor(SupervisorId(parent), policy) == SupervisorId(id)
+    @model.nodes.push(Node { parent, policy })
+  } else {
+    restart = pick(edit @rng, [Restart.always, :always, :always, :on_failure, :no])
+    stop_timeout = pick(edit @rng, [0s, 1s, 2s, 4s, forever])
+    start_timeout = pick(edit @rng, [2s, 4s, forever])
+    added = @tree.add_worker(SupervisorId(parent), id, restart, stop_timeout, start_timeout)
+    expect added == WorkerId(id)
+    @model.nodes.push(Node { parent, restart, stop_timeout, start_timeout })
+  }
+}
+
+fn World.remove(edit self) {
+  id = @rng.below(@model.nodes.size)
+  if @model.nodes[id].policy is none {
+    @tree.remove_worker(WorkerId(id))
+  } else {
+    @tree.remove_supervisor(SupervisorId(id))
+  }
+
+  @model.remove(id)
+}
+
+fn World.started(edit self, run: Run) {
+  @tree.started(run)
+  @model.started(run)
+}
+
+fn World.exited(edit self, run: Run) {
+  exit = pick(edit @rng, [Exit.clean, :crash, :crash])
+  @tree.exited(run, exit, @now)
+  @model.exited(run, exit, @now)
+}
+
+fn World.shut_down(edit self) {
+  @tree.shut_down()
+  @model.shut_down()
+}
+
+fn World.next(edit self) -> Instruction<Int, Exit> {
+  instruction = @tree.next(@now)
+  expect instruction == @model.next(@now)
+  if instruction is :start(run, _) { @runs.push(run) }
+  instruction
+}
+
+// Does one random thing. Reports and changes can come between any two instructions.
+fn World.step(edit self) {
+  live_run = @rng.choice(@runs.filter(run => @model.is_current(run)))
+  any_run = @rng.choice(@runs)
+  match @rng.below(200) {
+    0..=99 => match @next() {
+      :start(run, _) => if @rng.below(3) > 0 { @started(run) }
+      :stop(run, _) => if @rng.below(2) > 0 { @exited(run) }
+      else => {}
+    }
+    100..=129 => @now += pick(edit @rng, [1s, 1s, 1s - 1us, 1us])
+    130..=159 => if live_run is some(run) { @started(run) }
+    160..=177 => if live_run is some(run) { @exited(run) }
+    178..=185 => if any_run is some(run) { @started(run) }
+    186..=191 => if any_run is some(run) { @exited(run) }
+    192..=197 => @add()
+    else => @remove()
+  }
+}
+
+fn World.expect_same_statuses(self) {
+  expect @tree.is_shutting_down() == (@model.outcome is not none)
+  for id, node in @model.nodes {
+    status = if node.policy is none {
+      @tree.worker_status(WorkerId(id))
+    } else {
+      @tree.supervisor_status(SupervisorId(id))
+    }
+
+    expect status == if node.is_gone { none } else { some(node.status) }
+  }
+}
+
+test "a tree agrees with the plain model" (seed: u64) {
+  set_time_limit(120s)
+  for round in 0..10 {
+    var world = World(seed +% u64(round))
+    shutdown_step = 50 + world.rng.below(250)
+    for step in 0..shutdown_step + 50 {
+      if step == shutdown_step { world.shut_down() }
+      world.step()
+      world.expect_same_statuses()
+    }
+  }
+}
