@@ -1,15 +1,18 @@
-// Drives random trees through random events, and compares each answer with the plain model's.
+// Drives random trees through random events. Each answer is compared with the plain model's, and
+// shown to the watcher.
 
 import random { Rng }
 import supervision { Instruction, Policy, Restart, Run, Strategy, SupervisorId, Tree, WorkerId }
 import ../helpers { at }
 import ./model { Model, Node }
 import ./rig { Exit, is_crash }
+import ./watcher { Watcher, Worker }
 
 type World {
   rng: Rng,
   tree: Tree<Int, Exit>,
   model: Model,
+  watcher: Watcher,
   now: MonotonicTime = at(0s),
 
   // Every run so far, including those that are over.
@@ -29,7 +32,13 @@ fn random_policy(edit rng: Rng, limits: [Size]) -> Policy {
 fn World.new(seed: u64) -> World {
   var rng = random.new(seed)
   policy = random_policy(edit rng, [1, 3, 8])
-  var world = World { rng, tree: Tree<Int, Exit>.new(policy, is_crash), model: Model.new(policy) }
+  var world = World {
+    rng,
+    tree: Tree<Int, Exit>.new(policy, is_crash),
+    model: Model.new(policy),
+    watcher: Watcher { root_policy: policy },
+  }
+
   for _ in 0..world.rng.below(12) { world.add() }
   world
 }
@@ -55,6 +64,8 @@ fn World.add(edit self) {
     added = @tree.add_worker(SupervisorId(parent), id, restart, stop_timeout, start_timeout)
     expect added == WorkerId(id)
     @model.nodes.push(Node { parent, restart, stop_timeout, start_timeout })
+    path = @model.lineage(id).reversed()
+    @watcher.workers[id] = Worker { path, stop_timeout, start_timeout }
   }
 }
 
@@ -67,27 +78,33 @@ fn World.remove(edit self) {
   }
 
   @model.remove(id)
+  if id == 0 { @watcher.is_shutting_down = true } else { @watcher.removed.add(id) }
 }
 
 fn World.started(edit self, run: Run) {
   @tree.started(run)
   @model.started(run)
+  @watcher.started(run)
 }
 
 fn World.exited(edit self, run: Run) {
   exit = pick(edit @rng, [Exit.clean, :crash, :crash])
   @tree.exited(run, exit, @now)
   @model.exited(run, exit, @now)
+  @watcher.ended(run)
 }
 
 fn World.shut_down(edit self) {
   @tree.shut_down()
   @model.shut_down()
+  @watcher.is_shutting_down = true
 }
 
 fn World.next(edit self) -> Instruction<Int, Exit> {
   instruction = @tree.next(@now)
   expect instruction == @model.next(@now)
+  if @tree.is_shutting_down() { @watcher.is_shutting_down = true }
+  @watcher.see(instruction, @now)
   if instruction is :start(run, _) { @runs.push(run) }
   instruction
 }
@@ -112,6 +129,25 @@ fn World.step(edit self) {
   }
 }
 
+// From here on every worker does as it's told, and none fails. Returns the last instruction.
+fn World.obey(edit self) -> Instruction<Int, Exit> {
+  for _, worker in copy @watcher.workers {
+    if worker.run is some(run) {
+      if worker.was_asked { @exited(run) } else { @started(run) }
+    }
+  }
+
+  loop {
+    match @next() {
+      :start(run, _) => @started(run)
+      :stop(run, _) => @exited(run)
+      :kill(_, _) => {}
+      :wait(deadline) => return :wait(deadline)
+      :done(outcome) => return :done(outcome)
+    }
+  }
+}
+
 fn World.expect_same_statuses(self) {
   expect @tree.is_shutting_down() == (@model.outcome is not none)
   for id, node in @model.nodes {
@@ -125,7 +161,7 @@ fn World.expect_same_statuses(self) {
   }
 }
 
-test "a tree agrees with the plain model" (seed: u64) {
+test "a tree agrees with the plain model and does no harm, and its shutdown ends" (seed: u64) {
   set_time_limit(120s)
   for round in 0..10 {
     var world = World(seed +% u64(round))
@@ -135,5 +171,27 @@ test "a tree agrees with the plain model" (seed: u64) {
       world.step()
       world.expect_same_statuses()
     }
+
+    expect world.obey() is :done(_)
+  }
+}
+
+test "once the trouble is over, a tree that hasn't given up has every worker running" (seed: u64) {
+  set_time_limit(120s)
+  var world = World(seed)
+  for _ in 0..world.rng.below(200) { world.step() }
+  last = world.obey()
+  if world.tree.is_shutting_down() {
+    expect last is :done(_)
+    return
+  }
+
+  expect last == :wait(none)
+  for id, worker in world.watcher.workers {
+    is_removed = worker.path.any(above => world.watcher.removed.has(above))
+    status = world.tree.worker_status(WorkerId(id))
+    if is_removed { expect status is none }
+    if not is_removed and world.model.nodes[id].restart == :always { expect status == :running }
+    expect (worker.run is not none) == (status is not none)
   }
 }
