@@ -16,12 +16,40 @@ pub type Budget {
   // When the latest restarts happened, oldest first.
   recent: Deque<MonotonicTime> = Deque(),
   clock: MonotonicTime = MonotonicTime.distant_past(),
-}
 
-pub fn Budget.new(max_restarts: Size, window: Window) -> Budget { Budget { max_restarts, window } }
+  // When every restart happened. Only proofs have this.
+  pub readonly history: ProofOnly<List<MonotonicTime>> = proof_only([]),
+}
+  // The limit holds: any max_restarts + 1 restarts in a row span at least a whole window.
+  claim every i in @max_restarts..@history.size {
+    @history[i] - @history[i - @max_restarts] >= @window
+  }
+
+  claim every j in 0..@history.size {
+    every i in 0..j { @history[i] <= @history[j] }
+  }
+  claim every time in @history { time <= @clock }
+  claim @recent.size + @owed.size <= @max_restarts
+
+  // recent is the end of the history, and all that came before it has left the window.
+  claim @recent.size <= @history.size
+    and @recent.items() == @history[@history.size - @recent.size..]
+  claim every i in 0..@history.size - @recent.size { @clock - @history[i] >= @window }
+
+pub fn Budget.new(max_restarts: Size, window: Window) -> Budget {
+  claim result.history.size == 0 and result.owed.size == 0
+  claim result.max_restarts == max_restarts and result.window == window
+
+  Budget { max_restarts, window }
+}
 
 // Grants a restart to a child that has failed, or returns false if the limit has been reached.
 pub fn Budget.grant(edit self, child: Int, now: MonotonicTime) -> Bool {
+  spec latest = max(old @clock, now)
+  claim result == (@history.count(time => latest - time < @window) + old @owed.size < @max_restarts)
+  claim if result { @owed.has(child) }
+  claim @history == old @history
+
   @advance(now)
   if @recent.size + @owed.size >= @max_restarts { return false }
   @owed.add(child)
@@ -30,10 +58,14 @@ pub fn Budget.grant(edit self, child: Int, now: MonotonicTime) -> Bool {
 
 // Notes that a child is starting. That's a restart only if it was granted one.
 pub fn Budget.spend(edit self, child: Int, now: MonotonicTime) {
+  claim @history
+    == if (old @owed).has(child) { old @history + [max(old @clock, now)] } else { old @history }
+
   if not @owed.has(child) { return }
   @advance(now)
   @owed.swap_remove(child)
   @recent.push_back(@clock)
+  @history = proof_only(@history + [@clock])
 }
 
 // Takes back the grant of a child that won't be started after all.
@@ -41,6 +73,10 @@ pub fn Budget.cancel(edit self, child: Int) { @owed.swap_remove(child) }
 
 // Slides the window. A time that's reported out of order counts as the latest one so far.
 fn Budget.advance(edit self, now: MonotonicTime) {
+  claim @clock == max(old @clock, now)
+  claim every time in @recent.items() { @clock - time < @window }
+  claim identical(self, Budget { ..old self, clock: @clock, recent: @recent })
+
   @clock = max(@clock, now)
   while @recent.size > 0 and @clock - @recent[0] >= @window { @recent.pop_front() }
 }
