@@ -45,8 +45,7 @@ pub fn Budget.new(max_restarts: Size, window: Window) -> Budget {
 
 // Grants a restart to a child that has failed, or returns false if the limit has been reached.
 pub fn Budget.grant(edit self, child: Int, now: MonotonicTime) -> Bool {
-  spec latest = max(old @clock, now)
-  claim result == (@history.count(time => latest - time < @window) + old @owed.size < @max_restarts)
+  claim result == (old self).has_room(now)
   claim if result { @owed.has(child) }
   claim @history == old @history
 
@@ -79,4 +78,10 @@ fn Budget.advance(edit self, now: MonotonicTime) {
 
   @clock = max(@clock, now)
   while @recent.size > 0 and @clock - @recent[0] >= @window { @recent.pop_front() }
+}
+
+// Whether the restarts in the window, along with those that are owed, are fewer than the limit.
+pub spec fn Budget.has_room(self, now: MonotonicTime) -> Bool {
+  latest = max(@clock, now)
+  @history.count(time => latest - time < @window) + @owed.size < @max_restarts
 }

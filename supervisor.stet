@@ -44,6 +44,10 @@ pub type Supervisor {
   // The kept or doomed children that have been told to start, and aren't ready yet.
   starting: Children = SortedMap.new(),
 }
+  claim @waiting.is_valid() and @kept.is_valid() and @doomed.is_valid() and @starting.is_valid()
+  claim if @status is :stopping | :idle {
+    every child: Int { not @kept.has(child) }
+  }
 
 pub fn Supervisor.new(policy: Policy) -> Supervisor {
   Supervisor { strategy: policy.strategy, budget: Budget.new(policy.max_restarts, policy.window) }
@@ -64,13 +68,19 @@ pub fn Supervisor.add(edit self, child: Int) { _ = @waiting.put(child, ()) }
 
 // Begins a new life, with a fresh count of restarts.
 pub fn Supervisor.start(edit self) {
+  claim @budget.history.size == 0 and @budget.owed.size == 0
+  claim @budget.max_restarts == old @budget.max_restarts and @budget.window == old @budget.window
+
   @status = :starting
   @budget = Budget.new(@budget.max_restarts, @budget.window)
 }
 
 pub fn Supervisor.stop(edit self) {
-  @status = :stopping
+  claim @status == :stopping and @stopping == old @stopping
+  claim every child: Int { @is_alive(child) == (old self).is_alive(child) }
+
   @doom_from(Int.min_value())
+  @status = :stopping
 }
 
 // Has one child stopped in its turn, unless that's already in hand.
@@ -89,6 +99,22 @@ pub fn Supervisor.child_ended(edit self, child: Int) {
 // Notes that a kept child has ended and should be restarted. If the limit doesn't allow that, the
 // supervisor begins to stop.
 pub fn Supervisor.child_failed(edit self, child: Int, now: MonotonicTime) -> Response {
+  // It gives up exactly when it's at its limit. A child that was alive isn't owed a restart.
+  claim if not (old @budget).owed.has(child) { (result == :restart) == (old @budget).has_room(now) }
+  claim if result == :restart { @budget.owed.has(child) } else { @status == :stopping }
+
+  // A restart dooms just the siblings that the strategy names, and loses track of none.
+  claim if result == :restart {
+    every sibling: Int {
+      is_named = @strategy == :one_for_all or @strategy == :rest_for_one and sibling > child
+      sibling == child or @keeps(sibling) == ((old self).keeps(sibling) and not is_named)
+    }
+  }
+
+  claim every sibling: Int {
+    sibling == child or @is_alive(sibling) == (old self).is_alive(sibling)
+  }
+
   @child_ended(child)
   if not @budget.grant(child, now) {
     @stop()
@@ -115,6 +141,33 @@ pub fn Supervisor.forget(edit self, child: Int) {
 
 // Returns the next thing to do, which counts as done from now on, or none if it has to wait.
 pub fn Supervisor.next(edit self, now: MonotonicTime) -> Action? {
+  // Children are asked to stop one at a time, last to first, whenever there's one to ask.
+  claim if old @stopping is not none { @stopping == old @stopping and result is not some(:stop(_)) }
+  claim if old @stopping is none and not old @doomed.is_empty() { result is some(:stop(_)) }
+  claim if result is some(:stop(child)) {
+    @stopping == child and (old self).has_doomed(child) and every other: Int {
+      if @has_doomed(other) { other < child }
+    }
+  }
+
+  // When the supervisor itself is stopping, no later child is alive, and it ends only after them
+  // all.
+  claim if @status == :stopping and result is some(:stop(child)) {
+    every other: Int {
+      if @is_alive(other) { other <= child }
+    }
+  }
+
+  claim if result is some(:report_stopped) {
+    every child: Int { not @is_alive(child) }
+  }
+
+  // One that's stopping starts nothing, and a restart that was granted is counted when it happens.
+  claim if result is some(:start(child)) {
+    old @status is :starting | :running
+      and @budget.history.size == old @budget.history.size + Int((old @budget).owed.has(child))
+  }
+
   if @stopping is none and @doomed.pop_last() is some(last) {
     @stopping = last.key
     _ = @starting.remove(last.key)
@@ -133,6 +186,8 @@ pub fn Supervisor.next(edit self, now: MonotonicTime) -> Action? {
 }
 
 fn Supervisor.start_next(edit self, now: MonotonicTime) -> Action? {
+  require @status is :starting | :running
+
   if @waiting.first()?.key is some(child) {
     if @must_wait(child) { return none }
     _ = @waiting.remove(child)
@@ -159,5 +214,13 @@ fn Supervisor.must_wait(self, child: Int) -> Bool {
 
 // Dooms every child that's alive, from this one on.
 fn Supervisor.doom_from(edit self, first: Int) {
+  claim every child: Int { @keeps(child) == ((old self).keeps(child) and child < first) }
+  claim every child: Int { @is_alive(child) == (old self).is_alive(child) }
+  claim identical(self, Supervisor { ..old self, kept: @kept, doomed: @doomed })
+
   while @kept.last()?.key is some(last) and last >= first { @doom(last) }
+}
+
+pub spec fn Supervisor.is_alive(self, child: Int) -> Bool {
+  @kept.has(child) or @doomed.has(child) or @stopping == child
 }
