@@ -18,6 +18,7 @@ pub type Runs {
   // The deadlines that are in live, by time and then by worker.
   deadlines: SortedSet<(MonotonicTime, Int)> = SortedSet.new(),
 }
+  claim every _, run in @live { run.number <= @last_number }
 
 pub fn Runs.new() -> Runs { Runs {} }
 
@@ -51,4 +52,9 @@ pub fn Runs.earliest_deadline(self) -> Deadline? {
   (time, worker) = try @deadlines.first()
   run = @current(WorkerId(worker)) else panic("a deadline ends with its run")
   Deadline { time, run }
+}
+
+// Whether a run's number has been given out, and the run isn't current.
+pub spec fn Runs.is_over(self, run: Run) -> Bool {
+  run.number <= @last_number and not @is_current(run)
 }

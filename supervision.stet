@@ -5,6 +5,8 @@
 
 pub module
 
+must only panic explicitly
+
 import sorted { SortedSet }
 import ./budget
 import ./runs { Deadline, Runs }
@@ -73,6 +75,8 @@ pub type Tree<Worker: Copy + Owned, Reason: Copy + Owned> {
   // This is settled as soon as the tree begins to shut down.
   outcome: Outcome<Worker, Reason>? = none,
 }
+  // A shutdown is never undone, and a run that's over never becomes current again.
+  claim every pub method { @follows(old self) }
 
 const root_id = 0
 
@@ -159,9 +163,14 @@ pub fn Tree.remove_supervisor(edit self, supervisor: SupervisorId) {
 // Returns the next thing to do. Carry it out before you ask again, and keep asking until you get
 // `:wait` or `:done`. Ask again after anything that you report or change, and at the deadline.
 pub fn Tree.next(edit self, now: MonotonicTime) -> Instruction<Worker, Reason> {
+  claim if @is_shutting_down() { result is not :start(_, _) }
+  claim if result is :kill(run, _) { @runs.is_over(run) }
+
   if @next_deadline() is some(due) and due.time <= now { return @kill(due.run, now) }
 
   while @agenda.pop_first() is some(id) {
+    invariant @follows(old self)
+
     if @is_on_hold(id) { continue }
     action = @branch(id).supervisor.next(now) else continue
     _ = @agenda.add(id)
@@ -174,6 +183,8 @@ pub fn Tree.next(edit self, now: MonotonicTime) -> Instruction<Worker, Reason> {
 
 // Reports that a worker is ready for use, so that the one after it can start.
 pub fn Tree.started(edit self, run: Run) {
+  claim if not (old self).is_current(run) { identical(self, old self) }
+
   if not @is_current(run) { return }
   id = Int(run.worker)
   if not @parent_of(id).is_starting(id) { return }
@@ -183,12 +194,16 @@ pub fn Tree.started(edit self, run: Run) {
 
 // Reports that a worker has exited, or that it couldn't be started.
 pub fn Tree.exited(edit self, run: Run, take reason: Reason, now: MonotonicTime) {
+  claim if (old self).is_current(run) { @runs.is_over(run) } else { identical(self, old self) }
+
   if not @is_current(run) { return }
   @end_run(run, :exited(reason), now)
 }
 
 // Begins to stop every worker, last to first. Go on calling `next` until it's `:done`.
 pub fn Tree.shut_down(edit self) {
+  claim @is_shutting_down()
+
   if @is_shutting_down() { return }
   @outcome = :shut_down
   @wake(root_id).stop()
@@ -230,6 +245,12 @@ fn Tree.perform(
   action: Action,
   now: MonotonicTime,
 ) -> Instruction<Worker, Reason>? {
+  claim @follows(old self)
+  claim if result is some(instruction) {
+    (instruction is :start(_, _) and action is :start(_) or instruction is :stop(_, _))
+      and identical(@outcome, old @outcome)
+  }
+
   match action {
     :start(child) if @workers.has(child) => return @start_worker(WorkerId(child), now)
     :stop(child) if @workers.has(child) => return @stop_worker(WorkerId(child), now)
@@ -270,6 +291,8 @@ fn Tree.kill(edit self, run: Run, now: MonotonicTime) -> Instruction<Worker, Rea
 
 // Decides what becomes of a worker whose run is over.
 fn Tree.end_run(edit self, run: Run, take cause: Cause<Reason>, now: MonotonicTime) {
+  claim @follows(old self) and @runs.current(run.worker) is none
+
   id = Int(run.worker)
   parent = @leaf(id).parent
   @runs.end(run.worker)
@@ -299,7 +322,11 @@ fn Tree.stays(self, id: Int, cause: Cause<Reason>) -> Bool {
 // Returns the earliest deadline that still applies. A worker that's waiting for its turn to stop no
 // longer has a deadline to start by, since that could kill it out of turn.
 fn Tree.next_deadline(edit self) -> Deadline? {
+  claim @follows(old self)
+
   while @runs.earliest_deadline() is some(deadline) {
+    invariant @follows(old self)
+
     id = Int(deadline.run.worker)
     if @was_asked_to_stop(id) or @is_wanted(@leaf(id).parent, id) { return deadline }
     @runs.set_deadline(deadline.run.worker, none)
@@ -323,6 +350,8 @@ fn Tree.stop_supervisor(edit self, id: Int) {
 
 // Tells a supervisor's parent that it has stopped.
 fn Tree.end_supervisor(edit self, id: Int, now: MonotonicTime) {
+  claim @follows(old self)
+
   failure = @branch(id).failure.take()
   parent = @branch(id).parent else return
   if @branch(id).is_removed {
@@ -373,6 +402,9 @@ fn Tree.is_wanted(self, parent: Int, child: Int) -> Bool {
 // A supervisor does nothing while it, or one above it, waits for its turn to be stopped. Whatever
 // it started would only be stopped again, and whatever it stopped would go out of turn.
 fn Tree.is_on_hold(self, id: Int) -> Bool {
+  // In a shutdown, that's so of every supervisor that hasn't begun to stop.
+  if @is_shutting_down() and @branch(id).supervisor.status is :starting | :running { return true }
+
   var child = id
   while @branch(child).parent is some(parent) {
     if @branch(parent).supervisor.has_doomed(child) { return true }
@@ -400,4 +432,11 @@ fn Tree.branch(self, id: Int) -> edit Branch<Worker, Reason> {
 
 fn Tree.leaf(self, id: Int) -> edit Leaf<Worker> {
   @workers.get(id) else panic("a worker's id is only kept while it's in the tree")
+}
+
+// Whether nothing that's final in an earlier state of the tree has been undone.
+spec fn Tree.follows(self, earlier: Tree<Worker, Reason>) -> Bool {
+  (not earlier.is_shutting_down() or identical(@outcome, earlier.outcome)) and every run: Run {
+    if earlier.runs.is_over(run) { @runs.is_over(run) }
+  }
 }
