@@ -1,0 +1,104 @@
+// Runs large trees through the built package, and prints how long each part takes. A step that
+// searched all of a supervisor's children would take hours here.
+
+import supervision { Policy, Run, Strategy, SupervisorId, Tree }
+
+const handler_count = 200_000
+
+data Tally { starts: Int = 0, stops: Int = 0, kills: Int = 0 }
+
+// A worker's description is its position in runs, and an exit's reason is whether it crashed.
+type Server { tree: Tree<Int, Bool>, runs: List<Run?> = [], now: MonotonicTime }
+
+fn has_crashed(reason: Bool) -> Bool { reason }
+
+fn Server.add(edit self, parent: SupervisorId) {
+  @tree.add_worker(parent, @runs.size, :on_failure, start_timeout: 1s)
+  @runs.push(none)
+}
+
+fn Server.exit(edit self, worker: Int, is_crash: Bool) {
+  @tree.exited(@runs[worker] else panic("worker {worker} never started"), is_crash, @now)
+}
+
+// Follows instructions until there are none. Every tenth worker has to be killed.
+fn Server.settle(edit self) -> Tally {
+  var tally = Tally {}
+  loop {
+    match @tree.next(@now) {
+      :start(run, worker) => {
+        tally.starts += 1
+        @runs[worker] = run
+        @tree.started(run)
+      }
+      :stop(run, worker) => {
+        tally.stops += 1
+        if worker % 10 != 0 { @tree.exited(run, false, @now) }
+      }
+      :kill(_, _) => tally.kills += 1
+      :wait(deadline) => @now = deadline else return tally
+      :done(_) => return tally
+    }
+  }
+}
+
+fn timed<E>(title: Str, expected: Tally, work: fn() -> Tally fails E) fails E {
+  began = Clock.monotonic()
+  tally = work()
+  if tally != expected { panic("{title}: expected {expected}, but got {tally}") }
+  Console.print("{title}: {(Clock.monotonic() - began).ms()} ms")
+}
+
+fn server(strategy: Strategy) -> Server {
+  policy = Policy { strategy, max_restarts: handler_count }
+  Server { tree: Tree<Int, Bool>.new(policy, has_crashed), now: Clock.monotonic() }
+}
+
+fn main() {
+  n = handler_count
+  var pool = server(:one_for_one)
+  timed("accept {n} handlers", Tally { starts: n }, () => {
+    for _ in 0..n { pool.add(pool.tree.root()) }
+    pool.settle()
+  })
+
+  timed("restart each", Tally { starts: n }, () => {
+    var starts = 0
+    for worker in 0..n {
+      pool.exit(worker, is_crash: true)
+      starts += pool.settle().starts
+    }
+
+    Tally { starts }
+  })
+
+  timed("replace each", Tally { starts: n }, () => {
+    var starts = 0
+    for worker in 0..n {
+      pool.exit(worker, is_crash: false)
+      pool.add(pool.tree.root())
+      starts += pool.settle().starts
+    }
+
+    Tally { starts }
+  })
+
+  timed("shut down", Tally { stops: n, kills: n / 10 }, () => {
+    pool.tree.shut_down()
+    pool.settle()
+  })
+
+  var groups = server(:one_for_all)
+  timed("start {n} subtrees", Tally { starts: n }, () => {
+    for _ in 0..n {
+      groups.add(groups.tree.add_supervisor(groups.tree.root(), Policy { max_restarts: 0 }))
+    }
+
+    groups.settle()
+  })
+
+  timed("restart them all", Tally { starts: n, stops: n - 1, kills: n / 10 }, () => {
+    groups.exit(1, is_crash: true)
+    groups.settle()
+  })
+}
