@@ -8,7 +8,7 @@ import supervision { Outcome, Policy, Run, Tree }
 import tasks { Notify }
 
 type Driver = logger | bus | lidar | planner
-type Exit = stopped | lost_device
+type Exit = stopped | lost_device | crashed
 
 fn is_failure(exit: Exit) -> Bool { exit != :stopped }
 
@@ -71,12 +71,12 @@ fn supervise(edit tree: Tree<Driver, Exit>, news: Notify) -> Outcome<Driver, Exi
   }
 }
 
-// Gives each run a task, which is canceled if the run is killed.
+// Gives each run a task, which is canceled if the run is killed. A panic ends only that run.
 fn run_drivers(news: Notify) {
   tasks.workers(next: () => news.wait_for_item(() => Mail.take_launch()), work: (take launch) => {
     (run, driver) = launch
     exit = tasks.cancel_when(
-      () => drive(run, driver, news),
+      () => tasks.isolated(() => drive(run, driver, news)) catch _ { Exit.crashed },
       () => {
         _ = news.wait_until(test: () => Mail.signal_for(run) == :kill)
       },
