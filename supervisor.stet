@@ -49,7 +49,22 @@ pub type Supervisor {
     every child: Int { not @kept.has(child) }
   }
 
+  // Only a new life clears the count, and nothing changes the limit.
+  claim every pub method except [start] {
+    (old @budget.history).is_prefix_of(@budget.history)
+      and @budget.max_restarts == old @budget.max_restarts
+      and @budget.window == old @budget.window
+  }
+
+  // A child that has been asked to stop is waited for until it ends.
+  claim every pub method except [child_ended, child_failed, forget] {
+    old @stopping is none or @stopping == old @stopping
+  }
+
 pub fn Supervisor.new(policy: Policy) -> Supervisor {
+  claim result.strategy == policy.strategy
+  claim result.budget.max_restarts == policy.max_restarts and result.budget.window == policy.window
+
   Supervisor { strategy: policy.strategy, budget: Budget.new(policy.max_restarts, policy.window) }
 }
 
@@ -92,6 +107,8 @@ pub fn Supervisor.child_started(edit self, child: Int) { _ = @starting.remove(ch
 
 // Notes that a child is no longer alive. It waits to be started again.
 pub fn Supervisor.child_ended(edit self, child: Int) {
+  claim old @stopping == child or @stopping == old @stopping
+
   @forget(child)
   @add(child)
 }
@@ -99,6 +116,8 @@ pub fn Supervisor.child_ended(edit self, child: Int) {
 // Notes that a kept child has ended and should be restarted. If the limit doesn't allow that, the
 // supervisor begins to stop.
 pub fn Supervisor.child_failed(edit self, child: Int, now: MonotonicTime) -> Response {
+  claim old @stopping == child or @stopping == old @stopping
+
   // It gives up exactly when it's at its limit. A child that was alive isn't owed a restart.
   claim if not (old @budget).owed.has(child) { (result == :restart) == (old @budget).has_room(now) }
   claim if result == :restart { @budget.owed.has(child) } else { @status == :stopping }
@@ -131,6 +150,8 @@ pub fn Supervisor.child_failed(edit self, child: Int, now: MonotonicTime) -> Res
 }
 
 pub fn Supervisor.forget(edit self, child: Int) {
+  claim old @stopping == child or @stopping == old @stopping
+
   @budget.cancel(child)
   _ = @waiting.remove(child)
   _ = @kept.remove(child)
