@@ -12,3 +12,18 @@
 4. A late or repeated report about an earlier run changes nothing.
 5. Nothing starts once the tree is shutting down.
 6. A failure restarts just the workers that the strategy names, and no worker runs twice at once.
+
+## Other rules
+- Children start first to last, each once those before it are ready. A supervisor is ready when all of its children are.
+- After a one-for-one supervisor has become ready, its children are restarted and added without waiting for each other.
+- A restart leaves the window exactly one window after the new start.
+- A worker that exits before it's ready is treated like any other that exits. One that's killed for being slow to start has failed.
+- An exit doesn't count against the limit if the worker was going to be stopped anyway.
+- An `:on_failure` worker that's asked to stop for a sibling's restart comes back, whatever its exit reason. A `:no` worker doesn't.
+- A restarted supervisor starts the children that it still has, including those added while it ran. Those that have left stay gone.
+- A subtree that's waiting for its turn to stop starts and stops nothing. Its deadlines to stop still apply, but not its deadlines to start.
+- A supervisor has no deadline of its own. It takes as long to stop as its children do.
+- A timeout runs from the `next` call that gave the instruction. With a stop timeout of 0s, the worker is asked and then killed at once.
+- A report that arrives after a deadline, but before `next` has said `:kill`, is accepted.
+- A supervisor stops its removed children one at a time, like any others. Removing the root shuts the tree down.
+- For a supervisor's count, a time that's earlier than one it has already counted is taken as that later time.
