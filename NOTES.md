@@ -23,7 +23,7 @@
 - A restarted supervisor starts the children that it still has, including those added while it ran. Those that have left stay gone.
 - A subtree that's waiting for its turn to stop starts and stops nothing. Its deadlines to stop still apply, but not its deadlines to start.
 - A supervisor has no deadline of its own. It takes as long to stop as its children do.
-- A timeout runs from the `next` call that gave the instruction. With a stop timeout of 0s, the worker is asked and then killed at once.
+- A timeout runs from the `next` call that gave the instruction. One of `forever` (about 31 years) or more sets no deadline. With a stop timeout of 0s, the worker is asked and then killed at once.
 - A report that arrives after a deadline, but before `next` has said `:kill`, is accepted.
 - A supervisor stops its removed children one at a time, like any others. Removing the root shuts the tree down.
 - For a supervisor's count, a time that's earlier than one it has already counted is taken as that later time.

@@ -25,7 +25,7 @@ fn random_policy(edit rng: Rng, limits: [Size]) -> Policy {
   Policy {
     strategy: pick(edit rng, Strategy.all),
     max_restarts: pick(edit rng, limits),
-    window: pick(edit rng, [1s, 3s, 10s]),
+    window: pick(edit rng, [1s, 3s, 10s, 1h]),
   }
 }
 
@@ -59,8 +59,8 @@ fn World.add(edit self) {
     @model.nodes.push(Node { parent, policy })
   } else {
     restart = pick(edit @rng, [Restart.always, :always, :always, :on_failure, :no])
-    stop_timeout = pick(edit @rng, [0s, 1s, 2s, 4s, forever])
-    start_timeout = pick(edit @rng, [2s, 4s, forever])
+    stop_timeout = pick(edit @rng, [0s, 1s, 2s, 4s, 1m, 24h, forever])
+    start_timeout = pick(edit @rng, [0s, 2s, 2s, 4s, 4s, 1h, forever, forever])
     added = @tree.add_worker(SupervisorId(parent), id, restart, stop_timeout, start_timeout)
     expect added == WorkerId(id)
     @model.nodes.push(Node { parent, restart, stop_timeout, start_timeout })
@@ -117,6 +117,10 @@ fn World.step(edit self) {
     0..=99 => match @next() {
       :start(run, _) => if @rng.below(3) > 0 { @started(run) }
       :stop(run, _) => if @rng.below(2) > 0 { @exited(run) }
+      // Small steps of time would never reach a deadline that's far off.
+      :wait(some(deadline)) => if @rng.below(8) == 0 {
+        @now = deadline - pick(edit @rng, [0s, 1us])
+      }
       else => {}
     }
     100..=129 => @now += pick(edit @rng, [1s, 1s, 1s - 1us, 1us])
