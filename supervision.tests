@@ -8,12 +8,14 @@ test "workers and subtrees that have come and gone leave nothing behind" {
     handler = tree.add_worker(tree.root(), n, :on_failure, start_timeout: 1h)
     while tree.next(at(0s)) is :start(run, _) { tree.started(run) }
     tree.remove_supervisor(group)
-    tree.exited(tree.runs.current(handler) else panic("it has started"), false, at(0s))
+    tree.exited(tree.engine.runs.current(handler) else panic("it has started"), false, at(0s))
     while tree.next(at(0s)) is :stop(run, _) { tree.exited(run, false, at(0s)) }
   }
 
-  expect tree.workers.size == 0 and tree.supervisors.size == 1 and tree.agenda.is_empty()
-  expect tree.runs.earliest_deadline() is none
+  expect tree.engine.workers.size == 0
+    and tree.engine.supervisors.size == 1
+    and tree.engine.agenda.is_empty()
+  expect tree.engine.runs.earliest_deadline() is none
 }
 
 fn is_true(reason: Bool) -> Bool { reason }

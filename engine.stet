@@ -1,0 +1,348 @@
+// Joins supervisors into a tree, by passing stops and starts down and failures up. The methods that
+// Tree also has are described there.
+
+part of supervision
+
+type Engine<Worker: Copy + Owned, Reason: Copy + Owned> {
+  is_failure: fn(Reason) -> Bool,
+
+  // Workers and supervisors are numbered together, in the order that they were added.
+  last_id: Int = root_id,
+  workers: Map<Int, Leaf<Worker>> = Map(),
+  supervisors: Map<Int, Branch<Worker, Reason>>,
+  runs: Runs = Runs.new(),
+
+  // The supervisors that may have something to do.
+  agenda: SortedSet<Int> = SortedSet.new(),
+
+  // This is settled as soon as the tree begins to shut down.
+  outcome: Outcome<Worker, Reason>? = none,
+}
+
+const root_id = 0
+
+type Leaf<Worker: Owned> {
+  parent: Int,
+  description: Worker,
+  restart: Restart,
+  stop_timeout: Timeout,
+  start_timeout: Timeout,
+}
+
+type Branch<Worker: Owned, Reason: Owned> {
+  parent: Int?,
+  supervisor: Supervisor,
+
+  // It leaves the tree as soon as it has stopped.
+  is_removed: Bool = false,
+
+  // Why it gave up. Its parent is told once all of its children have stopped.
+  failure: Failure<Worker, Reason>? = none,
+}
+
+fn Engine.new(policy: Policy, take is_failure: fn(Reason) -> Bool) -> Engine<Worker, Reason> {
+  var engine = Engine<Worker, Reason> { is_failure, supervisors: Map() }
+  engine.supervisors[root_id] = Branch { parent: none, supervisor: Supervisor.new(policy) }
+  engine.wake(root_id).start()
+  engine
+}
+
+fn Engine.add_worker(
+  edit self,
+  parent: SupervisorId,
+  take worker: Worker,
+  restart: Restart,
+  stop_timeout: Timeout,
+  start_timeout: Timeout,
+) -> WorkerId fails AddError {
+  id = @add_child(Int(parent))
+  @workers[id] = Leaf {
+    parent: Int(parent),
+    description: worker,
+    restart,
+    stop_timeout,
+    start_timeout,
+  }
+
+  WorkerId(id)
+}
+
+fn Engine.add_supervisor(edit self, parent: SupervisorId, policy: Policy) -> SupervisorId
+    fails AddError {
+  id = @add_child(Int(parent))
+  @supervisors[id] = Branch { parent: Int(parent), supervisor: Supervisor.new(policy) }
+  SupervisorId(id)
+}
+
+fn Engine.remove_worker(edit self, worker: WorkerId) {
+  id = Int(worker)
+  edit leaf = @workers.get(id) else return
+  leaf.restart = :no
+  parent = leaf.parent
+  if @runs.current(worker) is none { @discard(parent, id) } else { @wake(parent).doom(id) }
+}
+
+fn Engine.remove_supervisor(edit self, supervisor: SupervisorId) {
+  id = Int(supervisor)
+  edit branch = @supervisors.get(id) else return
+  parent = branch.parent else return @shut_down()
+  branch.is_removed = true
+  if branch.supervisor.status == :idle { @discard(parent, id) } else { @wake(parent).doom(id) }
+}
+
+fn Engine.next(edit self, now: MonotonicTime) -> Instruction<Worker, Reason> {
+  if @next_deadline() is some(due) and due.time <= now { return @kill(due.run, now) }
+
+  while @agenda.pop_first() is some(id) {
+    invariant @follows(old self)
+
+    if @is_on_hold(id) { continue }
+    action = @branch(id).supervisor.next(now) else continue
+    _ = @agenda.add(id)
+    if @perform(id, action, now) is some(instruction) { return instruction }
+  }
+
+  if @branch(root_id).supervisor.status != :idle { return :wait(@next_deadline()?.time) }
+  :done(@outcome else panic("the root only stops once the tree has an outcome"))
+}
+
+fn Engine.started(edit self, run: Run) {
+  if not @is_current(run) { return }
+  id = Int(run.worker)
+  if not @parent_of(id).is_starting(id) { return }
+  @runs.set_deadline(run.worker, none)
+  @wake(@leaf(id).parent).child_started(id)
+}
+
+fn Engine.exited(edit self, run: Run, take reason: Reason, now: MonotonicTime) {
+  if not @is_current(run) { return }
+  @end_run(run, :exited(reason), now)
+}
+
+fn Engine.shut_down(edit self) {
+  if @is_shutting_down() { return }
+  @outcome = :shut_down
+  @wake(root_id).stop()
+}
+
+fn Engine.is_shutting_down(self) -> Bool { @outcome is not none }
+
+fn Engine.is_current(self, run: Run) -> Bool { @runs.is_current(run) }
+
+fn Engine.worker_status(self, worker: WorkerId) -> Status? {
+  id = Int(worker)
+  if not @workers.has(id) { return none }
+  if @runs.current(worker) is none { return :idle }
+  if @was_asked_to_stop(id) { return :stopping }
+  if @parent_of(id).is_starting(id) { :starting } else { :running }
+}
+
+fn Engine.supervisor_status(self, supervisor: SupervisorId) -> Status? {
+  @supervisors.get(Int(supervisor))?.supervisor.status
+}
+
+fn Engine.add_child(edit self, parent: Int) -> Int fails AddError {
+  if @is_shutting_down() { fail :shutting_down }
+  if not @supervisors.has(parent) or @is_leaving(parent) { fail :no_such_supervisor }
+  @last_id += 1
+  @wake(parent).add(@last_id)
+  @last_id
+}
+
+// Does what a supervisor wants, and returns an instruction if that takes the caller's help.
+fn Engine.perform(
+  edit self,
+  id: Int,
+  action: Action,
+  now: MonotonicTime,
+) -> Instruction<Worker, Reason>? {
+  claim @follows(old self)
+  claim if result is some(instruction) {
+    (instruction is :start(_, _) and action is :start(_) or instruction is :stop(_, _))
+      and identical(@outcome, old @outcome)
+  }
+
+  match action {
+    :start(child) if @workers.has(child) => return @start_worker(WorkerId(child), now)
+    :stop(child) if @workers.has(child) => return @stop_worker(WorkerId(child), now)
+    :start(child) => @wake(child).start()
+    :stop(child) => @stop_supervisor(child)
+    :report_running => if @branch(id).parent is some(parent) { @wake(parent).child_started(id) }
+    :report_stopped => @end_supervisor(id, now)
+  }
+
+  none
+}
+
+fn Engine.start_worker(
+  edit self,
+  worker: WorkerId,
+  now: MonotonicTime,
+) -> Instruction<Worker, Reason> {
+  run = @runs.begin(worker)
+  @runs.set_deadline(worker, deadline_after(now, @leaf(Int(worker)).start_timeout))
+  :start(run, @leaf(Int(worker)).description)
+}
+
+fn Engine.stop_worker(
+  edit self,
+  worker: WorkerId,
+  now: MonotonicTime,
+) -> Instruction<Worker, Reason> {
+  run = @runs.current(worker) else panic("only a worker that's running is stopped")
+  @runs.set_deadline(worker, deadline_after(now, @leaf(Int(worker)).stop_timeout))
+  :stop(run, @leaf(Int(worker)).description)
+}
+
+fn Engine.kill(edit self, run: Run, now: MonotonicTime) -> Instruction<Worker, Reason> {
+  description = @leaf(Int(run.worker)).description
+  @end_run(run, :timed_out, now)
+  :kill(run, description)
+}
+
+// Decides what becomes of a worker whose run is over.
+fn Engine.end_run(edit self, run: Run, take cause: Cause<Reason>, now: MonotonicTime) {
+  claim @follows(old self) and @runs.current(run.worker) is none
+
+  id = Int(run.worker)
+  parent = @leaf(id).parent
+  @runs.end(run.worker)
+
+  if not @stays(id, cause) {
+    @discard(parent, id)
+  } else if @is_wanted(parent, id) {
+    @fail_child(parent, id, Failure { worker: @leaf(id).description, cause }, now)
+  } else {
+    @wake(parent).child_ended(id)
+  }
+}
+
+// Says whether a worker stays in the tree, to be started again, now that its run is over.
+fn Engine.stays(self, id: Int, cause: Cause<Reason>) -> Bool {
+  match @leaf(id).restart {
+    :always => true
+    :no => false
+    :on_failure => match cause {
+      // A clean exit doesn't mean that its work is finished if it was asked to stop.
+      :exited(reason) => @was_asked_to_stop(id) or @is_failure(reason)
+      :timed_out => true
+    }
+  }
+}
+
+// Returns the earliest deadline that still applies. A worker that's waiting for its turn to stop no
+// longer has a deadline to start by, since that could kill it out of turn.
+fn Engine.next_deadline(edit self) -> Deadline? {
+  claim @follows(old self)
+
+  while @runs.earliest_deadline() is some(deadline) {
+    invariant @follows(old self)
+
+    id = Int(deadline.run.worker)
+    if @was_asked_to_stop(id) or @is_wanted(@leaf(id).parent, id) { return deadline }
+    @runs.set_deadline(deadline.run.worker, none)
+  }
+
+  none
+}
+
+fn Engine.was_asked_to_stop(self, worker: Int) -> Bool { @parent_of(worker).stopping == worker }
+
+fn Engine.stop_supervisor(edit self, id: Int) {
+  @wake(id).stop()
+
+  // Those below it that had already been asked to stop were on hold until now.
+  var above = id
+  while @branch(above).supervisor.stopping is some(child) and @supervisors.has(child) {
+    _ = @agenda.add(child)
+    above = child
+  }
+}
+
+// Tells a supervisor's parent that it has stopped.
+fn Engine.end_supervisor(edit self, id: Int, now: MonotonicTime) {
+  claim @follows(old self)
+
+  failure = @branch(id).failure.take()
+  parent = @branch(id).parent else return
+  if @branch(id).is_removed {
+    @discard(parent, id)
+  } else if @is_wanted(parent, id) {
+    @fail_child(parent, id, failure else panic("it wasn't asked to stop, so it gave up"), now)
+  } else {
+    @wake(parent).child_ended(id)
+  }
+}
+
+// Has a supervisor restart a child, or else give up.
+fn Engine.fail_child(
+  edit self,
+  parent: Int,
+  child: Int,
+  take failure: Failure<Worker, Reason>,
+  now: MonotonicTime,
+) {
+  if @wake(parent).child_failed(child, now) == :restart { return }
+  if parent == root_id { @outcome = :gave_up(failure) } else { @branch(parent).failure = failure }
+}
+
+// Takes a child that isn't alive out of the tree, along with all that's below it.
+fn Engine.discard(edit self, parent: Int, child: Int) {
+  @wake(parent).forget(child)
+  var ids: List<Int> = [child]
+  while ids.pop() is some(id) {
+    _ = @workers.swap_remove(id)
+    branch = @supervisors.swap_remove(id) else continue
+    _ = @agenda.remove(id)
+    ids.append(branch.supervisor.waiting_children())
+  }
+}
+
+// Says whether a supervisor, or one above it, has been removed.
+fn Engine.is_leaving(self, id: Int) -> Bool {
+  var above = id
+  while not @branch(above).is_removed { above = @branch(above).parent else return false }
+  true
+}
+
+// Says whether a child is meant to stay alive. If it isn't, its end doesn't count as a failure.
+fn Engine.is_wanted(self, parent: Int, child: Int) -> Bool {
+  @branch(parent).supervisor.keeps(child) and not @is_on_hold(parent)
+}
+
+// A supervisor does nothing while it, or one above it, waits for its turn to be stopped. Whatever
+// it started would only be stopped again, and whatever it stopped would go out of turn.
+fn Engine.is_on_hold(self, id: Int) -> Bool {
+  // In a shutdown, that's so of every supervisor that hasn't begun to stop.
+  if @is_shutting_down() and @branch(id).supervisor.status is :starting | :running { return true }
+
+  var child = id
+  while @branch(child).parent is some(parent) {
+    if @branch(parent).supervisor.has_doomed(child) { return true }
+    child = parent
+  }
+
+  false
+}
+
+fn deadline_after(now: MonotonicTime, timeout: Timeout) -> MonotonicTime? {
+  if timeout >= forever { none } else { now + timeout }
+}
+
+// Returns a supervisor that's about to be changed, and has `next` look at it again.
+fn Engine.wake(edit self, id: Int) -> edit Supervisor {
+  _ = @agenda.add(id)
+  @branch(id).supervisor
+}
+
+fn Engine.parent_of(self, worker: Int) -> read Supervisor {
+  @branch(@leaf(worker).parent).supervisor
+}
+
+fn Engine.branch(self, id: Int) -> edit Branch<Worker, Reason> {
+  @supervisors.get(id) else panic("a supervisor's id is only kept while it's in the tree")
+}
+
+fn Engine.leaf(self, id: Int) -> edit Leaf<Worker> {
+  @workers.get(id) else panic("a worker's id is only kept while it's in the tree")
+}
