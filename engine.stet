@@ -41,6 +41,8 @@ type Branch<Worker: Owned, Reason: Owned> {
 }
 
 fn Engine.new(policy: Policy, take is_failure: fn(Reason) -> Bool) -> Engine<Worker, Reason> {
+  claim result.is_valid()
+
   var engine = Engine<Worker, Reason> { is_failure, supervisors: Map() }
   engine.supervisors[root_id] = Branch { parent: none, supervisor: Supervisor.new(policy) }
   engine.wake(root_id).start()
@@ -55,6 +57,9 @@ fn Engine.add_worker(
   stop_timeout: Timeout,
   start_timeout: Timeout,
 ) -> WorkerId fails AddError {
+  proved require @is_valid()
+  claim @is_valid()
+
   id = @add_child(Int(parent))
   @workers[id] = Leaf {
     parent: Int(parent),
@@ -69,12 +74,18 @@ fn Engine.add_worker(
 
 fn Engine.add_supervisor(edit self, parent: SupervisorId, policy: Policy) -> SupervisorId
     fails AddError {
+  proved require @is_valid()
+  claim @is_valid()
+
   id = @add_child(Int(parent))
   @supervisors[id] = Branch { parent: Int(parent), supervisor: Supervisor.new(policy) }
   SupervisorId(id)
 }
 
 fn Engine.remove_worker(edit self, worker: WorkerId) {
+  proved require @is_valid()
+  claim @is_valid()
+
   id = Int(worker)
   edit leaf = @workers.get(id) else return
   leaf.restart = :no
@@ -83,6 +94,9 @@ fn Engine.remove_worker(edit self, worker: WorkerId) {
 }
 
 fn Engine.remove_supervisor(edit self, supervisor: SupervisorId) {
+  proved require @is_valid()
+  claim @is_valid()
+
   id = Int(supervisor)
   edit branch = @supervisors.get(id) else return
   parent = branch.parent else return @shut_down()
@@ -91,15 +105,17 @@ fn Engine.remove_supervisor(edit self, supervisor: SupervisorId) {
 }
 
 fn Engine.next(edit self, now: MonotonicTime) -> Instruction<Worker, Reason> {
+  proved require @is_valid()
+  claim @is_valid()
+
   if @next_deadline() is some(due) and due.time <= now { return @kill(due.run, now) }
 
   while @agenda.pop_first() is some(id) {
-    invariant @follows(old self)
+    invariant @is_valid() and @follows(old self)
+    invariant every worker: WorkerId { @runs.current(worker) == (old @runs).current(worker) }
 
     if @is_on_hold(id) { continue }
-    action = @branch(id).supervisor.next(now) else continue
-    _ = @agenda.add(id)
-    if @perform(id, action, now) is some(instruction) { return instruction }
+    if @step(id, now) is some(instruction) { return instruction }
   }
 
   if @branch(root_id).supervisor.status != :idle { return :wait(@next_deadline()?.time) }
@@ -107,6 +123,9 @@ fn Engine.next(edit self, now: MonotonicTime) -> Instruction<Worker, Reason> {
 }
 
 fn Engine.started(edit self, run: Run) {
+  proved require @is_valid()
+  claim @is_valid()
+
   if not @is_current(run) { return }
   id = Int(run.worker)
   if not @parent_of(id).is_starting(id) { return }
@@ -115,11 +134,17 @@ fn Engine.started(edit self, run: Run) {
 }
 
 fn Engine.exited(edit self, run: Run, take reason: Reason, now: MonotonicTime) {
+  proved require @is_valid()
+  claim @is_valid()
+
   if not @is_current(run) { return }
   @end_run(run, :exited(reason), now)
 }
 
 fn Engine.shut_down(edit self) {
+  proved require @is_valid()
+  claim @is_valid()
+
   if @is_shutting_down() { return }
   @outcome = :shut_down
   @wake(root_id).stop()
@@ -142,6 +167,8 @@ fn Engine.supervisor_status(self, supervisor: SupervisorId) -> Status? {
 }
 
 fn Engine.add_child(edit self, parent: Int) -> Int fails AddError {
+  proved require @is_valid()
+
   if @is_shutting_down() { fail :shutting_down }
   if not @supervisors.has(parent) or @is_leaving(parent) { fail :no_such_supervisor }
   @last_id += 1
@@ -150,18 +177,23 @@ fn Engine.add_child(edit self, parent: Int) -> Int fails AddError {
 }
 
 // Does what a supervisor wants, and returns an instruction if that takes the caller's help.
-fn Engine.perform(
-  edit self,
-  id: Int,
-  action: Action,
-  now: MonotonicTime,
-) -> Instruction<Worker, Reason>? {
-  claim @follows(old self)
+fn Engine.step(edit self, id: Int, now: MonotonicTime) -> Instruction<Worker, Reason>? {
+  proved require @is_valid()
+  claim @is_valid() and @follows(old self)
   claim if result is some(instruction) {
-    (instruction is :start(_, _) and action is :start(_) or instruction is :stop(_, _))
+    (instruction is :start(_, _) and (old self).status(id) is :starting | :running
+        or instruction is :stop(_, _))
       and identical(@outcome, old @outcome)
   }
 
+  claim if result is some(:start(run, _)) {
+    (old @runs).current(run.worker) is none and @is_current(run)
+  }
+
+  claim if result is none { identical(@runs, old @runs) }
+
+  action = try @branch(id).supervisor.next(now)
+  _ = @agenda.add(id)
   match action {
     :start(child) if @workers.has(child) => return @start_worker(WorkerId(child), now)
     :stop(child) if @workers.has(child) => return @stop_worker(WorkerId(child), now)
@@ -179,6 +211,8 @@ fn Engine.start_worker(
   worker: WorkerId,
   now: MonotonicTime,
 ) -> Instruction<Worker, Reason> {
+  proved require @runs.current(worker) is none
+
   run = @runs.begin(worker)
   @runs.set_deadline(worker, deadline_after(now, @leaf(Int(worker)).start_timeout))
   :start(run, @leaf(Int(worker)).description)
@@ -195,6 +229,9 @@ fn Engine.stop_worker(
 }
 
 fn Engine.kill(edit self, run: Run, now: MonotonicTime) -> Instruction<Worker, Reason> {
+  proved require @is_valid() and @is_current(run)
+  claim @is_valid()
+
   description = @leaf(Int(run.worker)).description
   @end_run(run, :timed_out, now)
   :kill(run, description)
@@ -202,7 +239,8 @@ fn Engine.kill(edit self, run: Run, now: MonotonicTime) -> Instruction<Worker, R
 
 // Decides what becomes of a worker whose run is over.
 fn Engine.end_run(edit self, run: Run, take cause: Cause<Reason>, now: MonotonicTime) {
-  claim @follows(old self) and @runs.current(run.worker) is none
+  proved require @is_valid() and @is_current(run)
+  claim @is_valid() and @follows(old self) and @runs.current(run.worker) is none
 
   id = Int(run.worker)
   parent = @leaf(id).parent
@@ -233,10 +271,14 @@ fn Engine.stays(self, id: Int, cause: Cause<Reason>) -> Bool {
 // Returns the earliest deadline that still applies. A worker that's waiting for its turn to stop no
 // longer has a deadline to start by, since that could kill it out of turn.
 fn Engine.next_deadline(edit self) -> Deadline? {
-  claim @follows(old self)
+  proved require @is_valid()
+  claim @is_valid() and @follows(old self)
+  claim every worker: WorkerId { @runs.current(worker) == (old @runs).current(worker) }
+  claim if result is some(due) { @is_current(due.run) }
 
   while @runs.earliest_deadline() is some(deadline) {
-    invariant @follows(old self)
+    invariant @is_valid() and @follows(old self)
+    invariant every worker: WorkerId { @runs.current(worker) == (old @runs).current(worker) }
 
     id = Int(deadline.run.worker)
     if @was_asked_to_stop(id) or @is_wanted(@leaf(id).parent, id) { return deadline }
@@ -249,6 +291,10 @@ fn Engine.next_deadline(edit self) -> Deadline? {
 fn Engine.was_asked_to_stop(self, worker: Int) -> Bool { @parent_of(worker).stopping == worker }
 
 fn Engine.stop_supervisor(edit self, id: Int) {
+  proved require @is_valid_except(id) and @status(id) != :idle
+  proved require @parent(id) is some(parent) and @place(parent, id) == :stopping
+  claim @is_valid()
+
   @wake(id).stop()
 
   // Those below it that had already been asked to stop were on hold until now.
@@ -261,7 +307,12 @@ fn Engine.stop_supervisor(edit self, id: Int) {
 
 // Tells a supervisor's parent that it has stopped.
 fn Engine.end_supervisor(edit self, id: Int, now: MonotonicTime) {
-  claim @follows(old self)
+  proved require @is_valid_except(id) and not @is_alive(id)
+  proved require if @parent(id) is some(parent) {
+    @place(parent, id) is :kept | :doomed | :stopping
+  }
+
+  claim @is_valid() and @follows(old self)
 
   failure = @branch(id).failure.take()
   parent = @branch(id).parent else return
@@ -282,20 +333,41 @@ fn Engine.fail_child(
   take failure: Failure<Worker, Reason>,
   now: MonotonicTime,
 ) {
+  proved require @is_valid_except(child) and not @is_alive(child) and @place(parent, child) == :kept
+  claim @is_valid()
+
   if @wake(parent).child_failed(child, now) == :restart { return }
   if parent == root_id { @outcome = :gave_up(failure) } else { @branch(parent).failure = failure }
 }
 
 // Takes a child that isn't alive out of the tree, along with all that's below it.
 fn Engine.discard(edit self, parent: Int, child: Int) {
+  proved require @is_valid_except(child) and not @is_alive(child) and @parent(child) == parent
+  claim @is_valid()
+
   @wake(parent).forget(child)
   var ids: List<Int> = [child]
   while ids.pop() is some(id) {
-    _ = @workers.swap_remove(id)
-    branch = @supervisors.swap_remove(id) else continue
-    _ = @agenda.remove(id)
-    ids.append(branch.supervisor.waiting_children())
+    invariant @is_valid()
+    invariant every left in ids { @is_loose(left) }
+
+    ids.append(@erase(id))
   }
+}
+
+// Forgets one node, and returns its children.
+fn Engine.erase(edit self, id: Int) -> List<Int> {
+  proved require @is_valid() and @is_loose(id)
+  claim @is_valid()
+  claim every child in result { @is_loose(child) }
+  claim every other: Int {
+    if (old self).is_loose(other) { @is_loose(other) }
+  }
+
+  _ = @workers.swap_remove(id)
+  branch = @supervisors.swap_remove(id) else return []
+  _ = @agenda.remove(id)
+  branch.supervisor.waiting_children()
 }
 
 // Says whether a supervisor, or one above it, has been removed.
@@ -307,6 +379,8 @@ fn Engine.is_leaving(self, id: Int) -> Bool {
 
 // Says whether a child is meant to stay alive. If it isn't, its end doesn't count as a failure.
 fn Engine.is_wanted(self, parent: Int, child: Int) -> Bool {
+  claim if result { @place(parent, child) == :kept }
+
   @branch(parent).supervisor.keeps(child) and not @is_on_hold(parent)
 }
 

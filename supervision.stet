@@ -7,12 +7,12 @@ pub module
 
 must only panic explicitly
 
-part engine
+part engine, shape
 
 import sorted { SortedSet }
 import ./budget
 import ./runs { Deadline, Runs }
-import ./supervisor { Action, Supervisor }
+import ./supervisor { Action, Place, Supervisor }
 
 pub type Run = runs.Run
 pub type WorkerId = runs.WorkerId
@@ -63,6 +63,8 @@ AddError is Shown {
 // Worker is your description of a worker, and Reason is why one exited. An id or a Run is only for
 // the tree that it came from.
 pub type Tree<Worker: Copy + Owned, Reason: Copy + Owned> { engine: Engine<Worker, Reason> }
+  claim @engine.is_valid()
+
   // A shutdown is never undone, and a run that's over never becomes current again.
   claim every pub method { @engine.follows(old @engine) }
 
@@ -108,6 +110,11 @@ pub fn Tree.remove_supervisor(edit self, supervisor: SupervisorId) {
 pub fn Tree.next(edit self, now: MonotonicTime) -> Instruction<Worker, Reason> {
   claim if @is_shutting_down() { result is not :start(_, _) }
   claim if result is :kill(run, _) { @engine.runs.is_over(run) }
+
+  // No worker runs twice at once.
+  claim if result is :start(run, _) {
+    (old @engine).runs.current(run.worker) is none and @is_current(run)
+  }
 
   @engine.next(now)
 }

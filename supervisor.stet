@@ -23,7 +23,6 @@ pub type Response = restart | give_up
 // A sorted set. It's a map because proofs can't see into a SortedSet.
 type Children = SortedMap<Int, ()>
 
-// Each child is in just one of waiting, kept, doomed and stopping.
 pub type Supervisor {
   strategy: Strategy,
   budget: Budget,
@@ -45,9 +44,20 @@ pub type Supervisor {
   starting: Children = SortedMap.new(),
 }
   claim @waiting.is_valid() and @kept.is_valid() and @doomed.is_valid() and @starting.is_valid()
-  claim if @status is :stopping | :idle {
-    every child: Int { not @kept.has(child) }
+
+  // Each child is in just one of waiting, kept, doomed and stopping.
+  claim every child: Int { not @waiting.has(child) or not @is_alive(child) }
+  claim every child: Int { not @kept.has(child) or not @doomed.has(child) }
+  claim if @stopping is some(child) { not @kept.has(child) and not @doomed.has(child) }
+  claim every child: Int {
+    not @starting.has(child) or @kept.has(child) or @doomed.has(child)
   }
+
+  claim every child: Int { @status != :stopping or not @kept.has(child) }
+  claim every child: Int { @status != :idle or not @is_alive(child) }
+
+  // Other changes leave its status alone.
+  claim every pub method except [start, stop, child_failed, next] { @status == old @status }
 
   // Only a new life clears the count, and nothing changes the limit.
   claim every pub method except [start] {
@@ -62,7 +72,8 @@ pub type Supervisor {
   }
 
 pub fn Supervisor.new(policy: Policy) -> Supervisor {
-  claim result.strategy == policy.strategy
+  claim result.strategy == policy.strategy and result.status == :idle
+  claim every child: Int { result.place(child) == :absent }
   claim result.budget.max_restarts == policy.max_restarts and result.budget.window == policy.window
 
   Supervisor { strategy: policy.strategy, budget: Budget.new(policy.max_restarts, policy.window) }
@@ -77,12 +88,23 @@ pub fn Supervisor.has_doomed(self, child: Int) -> Bool { @doomed.has(child) }
 pub fn Supervisor.is_starting(self, child: Int) -> Bool { @starting.has(child) }
 
 // Returns the children that aren't alive, which is all of them if the supervisor is idle.
-pub fn Supervisor.waiting_children(self) -> List<Int> { @waiting.keys() }
+pub fn Supervisor.waiting_children(self) -> List<Int> {
+  claim every child in result { @place(child) == :waiting }
 
-pub fn Supervisor.add(edit self, child: Int) { _ = @waiting.put(child, ()) }
+  @waiting.keys()
+}
+
+pub fn Supervisor.add(edit self, child: Int) {
+  proved require @place(child) == :absent
+  claim @has_moved(child, :waiting, old self)
+
+  _ = @waiting.put(child, ())
+}
 
 // Begins a new life, with a fresh count of restarts.
 pub fn Supervisor.start(edit self) {
+  proved require @status == :idle
+  claim @status == :starting and @has_same_places(old self)
   claim @budget.history.size == 0 and @budget.owed.size == 0
   claim @budget.max_restarts == old @budget.max_restarts and @budget.window == old @budget.window
 
@@ -91,6 +113,8 @@ pub fn Supervisor.start(edit self) {
 }
 
 pub fn Supervisor.stop(edit self) {
+  proved require @status != :idle
+  claim @has_only_doomed(old self)
   claim @status == :stopping and @stopping == old @stopping
   claim every child: Int { @is_alive(child) == (old self).is_alive(child) }
 
@@ -100,13 +124,25 @@ pub fn Supervisor.stop(edit self) {
 
 // Has one child stopped in its turn, unless that's already in hand.
 pub fn Supervisor.doom(edit self, child: Int) {
+  claim @has_moved(
+    child,
+    if (old self).keeps(child) { :doomed } else { (old self).place(child) },
+    old self,
+  )
+
   if @kept.remove(child) is not none { _ = @doomed.put(child, ()) }
 }
 
-pub fn Supervisor.child_started(edit self, child: Int) { _ = @starting.remove(child) }
+pub fn Supervisor.child_started(edit self, child: Int) {
+  claim @has_same_places(old self)
+
+  _ = @starting.remove(child)
+}
 
 // Notes that a child is no longer alive. It waits to be started again.
 pub fn Supervisor.child_ended(edit self, child: Int) {
+  proved require @is_alive(child)
+  claim @has_moved(child, :waiting, old self)
   claim old @stopping == child or @stopping == old @stopping
 
   @forget(child)
@@ -116,6 +152,12 @@ pub fn Supervisor.child_ended(edit self, child: Int) {
 // Notes that a kept child has ended and should be restarted. If the limit doesn't allow that, the
 // supervisor begins to stop.
 pub fn Supervisor.child_failed(edit self, child: Int, now: MonotonicTime) -> Response {
+  proved require @keeps(child)
+  claim @place(child) == :waiting and (result == :give_up or @status == old @status)
+  claim every other: Int {
+    other == child or (old self).place(other).is_same_or_doomed(@place(other))
+  }
+
   claim old @stopping == child or @stopping == old @stopping
 
   // It gives up exactly when it's at its limit. A child that was alive isn't owed a restart.
@@ -150,6 +192,7 @@ pub fn Supervisor.child_failed(edit self, child: Int, now: MonotonicTime) -> Res
 }
 
 pub fn Supervisor.forget(edit self, child: Int) {
+  claim @has_moved(child, :absent, old self)
   claim old @stopping == child or @stopping == old @stopping
 
   @budget.cancel(child)
@@ -162,6 +205,8 @@ pub fn Supervisor.forget(edit self, child: Int) {
 
 // Returns the next thing to do, which counts as done from now on, or none if it has to wait.
 pub fn Supervisor.next(edit self, now: MonotonicTime) -> Action? {
+  claim @has_done(result, old self)
+
   // Children are asked to stop one at a time, last to first, whenever there's one to ask.
   claim if old @stopping is not none { @stopping == old @stopping and result is not some(:stop(_)) }
   claim if old @stopping is none and not old @doomed.is_empty() { result is some(:stop(_)) }
@@ -237,6 +282,7 @@ fn Supervisor.must_wait(self, child: Int) -> Bool {
 fn Supervisor.doom_from(edit self, first: Int) {
   claim every child: Int { @keeps(child) == ((old self).keeps(child) and child < first) }
   claim every child: Int { @is_alive(child) == (old self).is_alive(child) }
+  claim @has_only_doomed(old self)
   claim identical(self, Supervisor { ..old self, kept: @kept, doomed: @doomed })
 
   while @kept.last()?.key is some(last) and last >= first { @doom(last) }
@@ -244,4 +290,59 @@ fn Supervisor.doom_from(edit self, first: Int) {
 
 pub spec fn Supervisor.is_alive(self, child: Int) -> Bool {
   @kept.has(child) or @doomed.has(child) or @stopping == child
+}
+
+// Which of the supervisor's lists a child is in.
+pub type Place = absent | waiting | kept | doomed | stopping
+
+pub spec fn Supervisor.place(self, child: Int) -> Place {
+  opaque
+
+  claim (result is :kept | :doomed | :stopping) == @is_alive(child)
+  claim (result == :kept) == @keeps(child) and (result == :doomed) == @has_doomed(child)
+  claim (result == :stopping) == (@stopping == child)
+  claim @status != :idle or result is :absent | :waiting
+  claim @status != :stopping or result != :kept
+
+  if @stopping == child { return :stopping }
+  if @doomed.has(child) { return :doomed }
+  if @kept.has(child) { return :kept }
+  if @waiting.has(child) { :waiting } else { :absent }
+}
+
+pub spec fn Place.is_same_or_doomed(self, later: Place) -> Bool {
+  later == self or self == :kept and later == :doomed
+}
+
+pub spec fn Supervisor.has_same_places(self, earlier: Supervisor) -> Bool {
+  every child: Int { @place(child) == earlier.place(child) }
+}
+
+// Whether one child is now in this place, and the others are where they were.
+pub spec fn Supervisor.has_moved(self, child: Int, place: Place, earlier: Supervisor) -> Bool {
+  every other: Int {
+    @place(other) == if other == child { place } else { earlier.place(other) }
+  }
+}
+
+// Whether the only children to have moved are kept ones that were doomed.
+pub spec fn Supervisor.has_only_doomed(self, earlier: Supervisor) -> Bool {
+  every child: Int { earlier.place(child).is_same_or_doomed(@place(child)) }
+}
+
+// Whether an action was due, and has moved the children and the status as it says.
+pub spec fn Supervisor.has_done(self, action: Action?, earlier: Supervisor) -> Bool {
+  match action {
+    none => @status == earlier.status and @has_same_places(earlier)
+    some(:start(child)) => @status == earlier.status
+      and earlier.place(child) == :waiting
+      and @has_moved(child, :kept, earlier)
+    some(:stop(child)) => @status == earlier.status
+      and earlier.place(child) == :doomed
+      and @has_moved(child, :stopping, earlier)
+    some(:report_running) =>
+      earlier.status == :starting and @status == :running and @has_same_places(earlier)
+    some(:report_stopped) =>
+      earlier.status == :stopping and @status == :idle and @has_same_places(earlier)
+  }
 }
