@@ -84,12 +84,13 @@ fn Engine.add_supervisor(edit self, parent: SupervisorId, policy: Policy) -> Sup
 
 fn Engine.remove_worker(edit self, worker: WorkerId) {
   proved require @is_valid()
-  claim @is_valid()
+  claim @is_valid() and @keeps_deadlines(old self)
 
   id = Int(worker)
   edit leaf = @workers.get(id) else return
   leaf.restart = :no
   parent = leaf.parent
+  prove @keeps_deadlines(old self)
   if @runs.current(worker) is none { @discard(parent, id) } else { @wake(parent).doom(id) }
 }
 
@@ -106,18 +107,26 @@ fn Engine.remove_supervisor(edit self, supervisor: SupervisorId) {
 
 fn Engine.next(edit self, now: MonotonicTime) -> Instruction<Worker, Reason> {
   proved require @is_valid()
-  claim @is_valid()
+  claim @is_valid() and @keeps_deadlines(old self)
 
   if @next_deadline() is some(due) and due.time <= now { return @kill(due.run, now) }
 
+  spec checked = self
+  prove checked.keeps_deadlines(old self)
   while @agenda.pop_first() is some(id) {
     invariant @is_valid() and @follows(old self)
-    invariant every worker: WorkerId { @runs.current(worker) == (old @runs).current(worker) }
+    invariant @leaves_workers_alone(checked)
 
     if @is_on_hold(id) { continue }
-    if @step(id, now) is some(instruction) { return instruction }
+    spec before = self
+    if @step(id, now) is some(instruction) {
+      prove before.keeps_deadlines(old self)
+      prove @keeps_deadlines(before)
+      return instruction
+    }
   }
 
+  prove @keeps_deadlines(old self)
   if @branch(root_id).supervisor.status != :idle { return :wait(@next_deadline()?.time) }
   :done(@outcome else panic("the root only stops once the tree has an outcome"))
 }
@@ -130,7 +139,7 @@ fn Engine.started(edit self, run: Run) {
   id = Int(run.worker)
   if not @parent_of(id).is_starting(id) { return }
   @runs.set_deadline(run.worker, none)
-  @wake(@leaf(id).parent).child_started(id)
+  @child_started(@leaf(id).parent, id)
 }
 
 fn Engine.exited(edit self, run: Run, take reason: Reason, now: MonotonicTime) {
@@ -180,30 +189,51 @@ fn Engine.add_child(edit self, parent: Int) -> Int fails AddError {
 fn Engine.step(edit self, id: Int, now: MonotonicTime) -> Instruction<Worker, Reason>? {
   proved require @is_valid()
   claim @is_valid() and @follows(old self)
-  claim if result is some(instruction) {
-    (instruction is :start(_, _) and (old self).status(id) is :starting | :running
-        or instruction is :stop(_, _))
-      and identical(@outcome, old @outcome)
+  claim match result {
+    none => @leaves_workers_alone(old self)
+    some(:start(run, _)) => @has_started(id, run, now, old self)
+    some(:stop(run, _)) => @has_asked(id, run, now, old self)
+    else => false
   }
 
-  claim if result is some(:start(run, _)) {
-    (old @runs).current(run.worker) is none and @is_current(run)
-  }
-
-  claim if result is none { identical(@runs, old @runs) }
-
-  action = try @branch(id).supervisor.next(now)
-  _ = @agenda.add(id)
-  match action {
+  match try @decide(id, now) {
     :start(child) if @workers.has(child) => return @start_worker(WorkerId(child), now)
     :stop(child) if @workers.has(child) => return @stop_worker(WorkerId(child), now)
-    :start(child) => @wake(child).start()
+    :start(child) => @start_supervisor(child)
     :stop(child) => @stop_supervisor(child)
-    :report_running => if @branch(id).parent is some(parent) { @wake(parent).child_started(id) }
+    :report_running => if @branch(id).parent is some(parent) { @child_started(parent, id) }
     :report_stopped => @end_supervisor(id, now)
   }
 
   none
+}
+
+// Asks a supervisor what to do. It counts that as done, so the tree isn't valid until it is.
+fn Engine.decide(edit self, id: Int, now: MonotonicTime) -> Action? {
+  proved require @is_valid()
+  claim identical(self, Engine { ..old self, supervisors: @supervisors, agenda: @agenda })
+  claim match result {
+    some(:start(child)) => @is_valid_except(child)
+      and not @is_alive(child)
+      and @parent(child) == id
+      and (old self).place(id, child) == :waiting
+      and @has_moved(id, child, :kept, old self)
+      and @status(id) is :starting | :running
+    some(:stop(child)) => @is_valid_except(child)
+      and @is_alive(child)
+      and @parent(child) == id
+      and (old self).place(id, child) == :doomed
+      and @has_moved(id, child, :stopping, old self)
+    some(:report_stopped) => @is_valid_except(id)
+      and not @is_alive(id)
+      and @leaves_workers_alone(old self)
+      and if @parent(id) is some(parent) { @place(parent, id) is :kept | :doomed | :stopping }
+    some(:report_running) | none => @is_valid() and @leaves_workers_alone(old self)
+  }
+
+  action = try @branch(id).supervisor.next(now)
+  _ = @agenda.add(id)
+  action
 }
 
 fn Engine.start_worker(
@@ -211,7 +241,13 @@ fn Engine.start_worker(
   worker: WorkerId,
   now: MonotonicTime,
 ) -> Instruction<Worker, Reason> {
-  proved require @runs.current(worker) is none
+  proved require @is_valid_except(Int(worker)) and not @is_alive(Int(worker))
+  proved require @parent(Int(worker)) is some(parent) and @place(parent, Int(worker)) == :kept
+  claim @is_valid() and @follows(old self) and identical(self, Engine { ..old self, runs: @runs })
+  claim @runs.differs_only_in(worker, old @runs)
+  claim result is :start(run, _) and run.worker == worker and @is_current(run)
+  claim @workers.get(Int(worker)) is some(leaf)
+    and is_deadline(@runs.deadline(worker), now, leaf.start_timeout)
 
   run = @runs.begin(worker)
   @runs.set_deadline(worker, deadline_after(now, @leaf(Int(worker)).start_timeout))
@@ -223,6 +259,16 @@ fn Engine.stop_worker(
   worker: WorkerId,
   now: MonotonicTime,
 ) -> Instruction<Worker, Reason> {
+  proved require @is_valid_except(Int(worker)) and @is_asked(worker)
+  claim @is_valid() and @follows(old self) and identical(self, Engine { ..old self, runs: @runs })
+  claim @runs.differs_only_in(worker, old @runs)
+  claim result is :stop(run, _)
+    and run.worker == worker
+    and @is_current(run)
+    and (old self).is_current(run)
+  claim @workers.get(Int(worker)) is some(leaf)
+    and is_deadline(@runs.deadline(worker), now, leaf.stop_timeout)
+
   run = @runs.current(worker) else panic("only a worker that's running is stopped")
   @runs.set_deadline(worker, deadline_after(now, @leaf(Int(worker)).stop_timeout))
   :stop(run, @leaf(Int(worker)).description)
@@ -230,7 +276,7 @@ fn Engine.stop_worker(
 
 fn Engine.kill(edit self, run: Run, now: MonotonicTime) -> Instruction<Worker, Reason> {
   proved require @is_valid() and @is_current(run)
-  claim @is_valid()
+  claim @is_valid() and @keeps_deadlines(old self)
 
   description = @leaf(Int(run.worker)).description
   @end_run(run, :timed_out, now)
@@ -241,6 +287,7 @@ fn Engine.kill(edit self, run: Run, now: MonotonicTime) -> Instruction<Worker, R
 fn Engine.end_run(edit self, run: Run, take cause: Cause<Reason>, now: MonotonicTime) {
   proved require @is_valid() and @is_current(run)
   claim @is_valid() and @follows(old self) and @runs.current(run.worker) is none
+  claim @keeps_deadlines(old self)
 
   id = Int(run.worker)
   parent = @leaf(id).parent
@@ -273,12 +320,18 @@ fn Engine.stays(self, id: Int, cause: Cause<Reason>) -> Bool {
 fn Engine.next_deadline(edit self) -> Deadline? {
   proved require @is_valid()
   claim @is_valid() and @follows(old self)
-  claim every worker: WorkerId { @runs.current(worker) == (old @runs).current(worker) }
-  claim if result is some(due) { @is_current(due.run) }
+  claim @has_only_lifted_deadlines(old self)
+  claim if result is some(due) {
+    @is_current(due.run) and @runs.deadline(due.run.worker) == due.time
+  }
+
+  claim every worker: WorkerId {
+    if @runs.deadline(worker) is some(time) { result is some(due) and due.time <= time }
+  }
 
   while @runs.earliest_deadline() is some(deadline) {
     invariant @is_valid() and @follows(old self)
-    invariant every worker: WorkerId { @runs.current(worker) == (old @runs).current(worker) }
+    invariant @has_only_lifted_deadlines(old self)
 
     id = Int(deadline.run.worker)
     if @was_asked_to_stop(id) or @is_wanted(@leaf(id).parent, id) { return deadline }
@@ -290,10 +343,25 @@ fn Engine.next_deadline(edit self) -> Deadline? {
 
 fn Engine.was_asked_to_stop(self, worker: Int) -> Bool { @parent_of(worker).stopping == worker }
 
+fn Engine.child_started(edit self, parent: Int, child: Int) {
+  proved require @is_valid()
+  claim @is_valid() and @leaves_workers_alone(old self)
+
+  @wake(parent).child_started(child)
+}
+
+fn Engine.start_supervisor(edit self, id: Int) {
+  proved require @is_valid_except(id) and not @is_alive(id)
+  proved require @parent(id) is some(parent) and @place(parent, id) == :kept
+  claim @is_valid() and @leaves_workers_alone(old self)
+
+  @wake(id).start()
+}
+
 fn Engine.stop_supervisor(edit self, id: Int) {
   proved require @is_valid_except(id) and @status(id) != :idle
   proved require @parent(id) is some(parent) and @place(parent, id) == :stopping
-  claim @is_valid()
+  claim @is_valid() and @leaves_workers_alone(old self)
 
   @wake(id).stop()
 
@@ -312,7 +380,7 @@ fn Engine.end_supervisor(edit self, id: Int, now: MonotonicTime) {
     @place(parent, id) is :kept | :doomed | :stopping
   }
 
-  claim @is_valid() and @follows(old self)
+  claim @is_valid() and @follows(old self) and @leaves_workers_alone(old self)
 
   failure = @branch(id).failure.take()
   parent = @branch(id).parent else return
@@ -334,7 +402,7 @@ fn Engine.fail_child(
   now: MonotonicTime,
 ) {
   proved require @is_valid_except(child) and not @is_alive(child) and @place(parent, child) == :kept
-  claim @is_valid()
+  claim @is_valid() and @leaves_workers_alone(old self)
 
   if @wake(parent).child_failed(child, now) == :restart { return }
   if parent == root_id { @outcome = :gave_up(failure) } else { @branch(parent).failure = failure }
@@ -343,12 +411,12 @@ fn Engine.fail_child(
 // Takes a child that isn't alive out of the tree, along with all that's below it.
 fn Engine.discard(edit self, parent: Int, child: Int) {
   proved require @is_valid_except(child) and not @is_alive(child) and @parent(child) == parent
-  claim @is_valid()
+  claim @is_valid() and @leaves_workers_alone(old self)
 
   @wake(parent).forget(child)
   var ids: List<Int> = [child]
   while ids.pop() is some(id) {
-    invariant @is_valid()
+    invariant @is_valid() and @leaves_workers_alone(old self)
     invariant every left in ids { @is_loose(left) }
 
     ids.append(@erase(id))
@@ -358,7 +426,7 @@ fn Engine.discard(edit self, parent: Int, child: Int) {
 // Forgets one node, and returns its children.
 fn Engine.erase(edit self, id: Int) -> List<Int> {
   proved require @is_valid() and @is_loose(id)
-  claim @is_valid()
+  claim @is_valid() and @leaves_workers_alone(old self)
   claim every child in result { @is_loose(child) }
   claim every other: Int {
     if (old self).is_loose(other) { @is_loose(other) }

@@ -58,3 +58,85 @@ spec fn Engine.is_alive(self, id: Int) -> Bool {
 spec fn Engine.is_loose(self, id: Int) -> Bool {
   id != root_id and not @is_alive(id) and every parent: Int { @place(parent, id) == :absent }
 }
+
+// Whether the only changes since an earlier state are to supervisors, or are nodes that have left,
+// and no worker has been asked to stop or is no longer waited for.
+spec fn Engine.leaves_workers_alone(self, earlier: Engine<Worker, Reason>) -> Bool {
+  identical(@runs, earlier.runs)
+    and @last_id == earlier.last_id
+    and every id, leaf in @workers {
+      earlier.workers.get(id) is some(was) and identical(leaf, was)
+    }
+    and every worker: WorkerId {
+      @runs.current(worker) is none or @is_asked(worker) == earlier.is_asked(worker)
+    }
+}
+
+// Whether the only change is that workers which haven't been asked to stop have lost their
+// deadlines.
+spec fn Engine.has_only_lifted_deadlines(self, earlier: Engine<Worker, Reason>) -> Bool {
+  identical(self, Engine { ..earlier, runs: @runs }) and every worker: WorkerId {
+    @runs.current(worker) == earlier.runs.current(worker)
+      and (@runs.deadline(worker) == earlier.runs.deadline(worker)
+        or @runs.deadline(worker) is none and not @is_asked(worker))
+  }
+}
+
+// Whether one child of a supervisor is now in this place, and all other nodes are as they were.
+spec fn Engine.has_moved(
+  self,
+  parent: Int,
+  child: Int,
+  place: Place,
+  earlier: Engine<Worker, Reason>,
+) -> Bool {
+  identical(self, Engine { ..earlier, supervisors: @supervisors, agenda: @agenda, runs: @runs })
+    and every id: Int {
+      @parent(id) == earlier.parent(id) and @status(id) == earlier.status(id)
+    }
+    and every above: Int {
+      every id: Int {
+        @place(above, id)
+          == if above == parent and id == child { place } else { earlier.place(above, id) }
+      }
+    }
+}
+
+// Whether all that has happened is that a supervisor has started this run.
+spec fn Engine.has_started(
+  self,
+  parent: Int,
+  run: Run,
+  now: MonotonicTime,
+  earlier: Engine<Worker, Reason>,
+) -> Bool {
+  id = Int(run.worker)
+  earlier.place(parent, id) == :waiting
+    and @has_moved(parent, id, :kept, earlier)
+    and earlier.status(parent) is :starting | :running
+    and earlier.runs.current(run.worker) is none
+    and @is_current(run)
+    and @runs.differs_only_in(run.worker, earlier.runs)
+    and @workers.get(id) is some(leaf)
+    and leaf.parent == parent
+    and is_deadline(@runs.deadline(run.worker), now, leaf.start_timeout)
+}
+
+// Whether all that has happened is that a supervisor has asked this run to stop.
+spec fn Engine.has_asked(
+  self,
+  parent: Int,
+  run: Run,
+  now: MonotonicTime,
+  earlier: Engine<Worker, Reason>,
+) -> Bool {
+  id = Int(run.worker)
+  earlier.place(parent, id) == :doomed
+    and @has_moved(parent, id, :stopping, earlier)
+    and earlier.is_current(run)
+    and @is_current(run)
+    and @runs.differs_only_in(run.worker, earlier.runs)
+    and @workers.get(id) is some(leaf)
+    and leaf.parent == parent
+    and is_deadline(@runs.deadline(run.worker), now, leaf.stop_timeout)
+}

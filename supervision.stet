@@ -68,6 +68,9 @@ pub type Tree<Worker: Copy + Owned, Reason: Copy + Owned> { engine: Engine<Worke
   // A shutdown is never undone, and a run that's over never becomes current again.
   claim every pub method { @engine.follows(old @engine) }
 
+  // Nothing changes a worker's timeouts, or moves the deadline of one that has been asked to stop.
+  claim every pub method { @engine.keeps_deadlines(old @engine) }
+
 // Makes a tree that has just its root supervisor. Nothing starts until you call `next`.
 // is_failure says which exits deserve a restart, for workers that restart `:on_failure`.
 pub fn Tree.new(policy: Policy, take is_failure: fn(Reason) -> Bool) -> Tree<Worker, Reason> {
@@ -87,6 +90,12 @@ pub fn Tree.add_worker(
   stop_timeout: Timeout = 5s,
   start_timeout: Timeout = forever,
 ) -> ignorable WorkerId fails AddError {
+  claim if succeeds {
+    @engine.workers.get(Int(result)) is some(leaf)
+      and leaf.stop_timeout == stop_timeout
+      and leaf.start_timeout == start_timeout
+  }
+
   @engine.add_worker(parent, worker, restart, stop_timeout, start_timeout)
 }
 
@@ -115,6 +124,38 @@ pub fn Tree.next(edit self, now: MonotonicTime) -> Instruction<Worker, Reason> {
   claim if result is :start(run, _) {
     (old @engine).runs.current(run.worker) is none and @is_current(run)
   }
+
+  // A worker is asked to stop just once, and has all of its timeout from then.
+  claim if result is :stop(run, _) {
+    (old self).is_current(run)
+      and not (old @engine).is_asked(run.worker)
+      and @is_current(run)
+      and @engine.is_asked(run.worker)
+      and @engine.workers.get(Int(run.worker)) is some(leaf)
+      and is_deadline(@engine.runs.deadline(run.worker), now, leaf.stop_timeout)
+  }
+
+  // It's never killed early. Once its time is up, the tree does nothing but kill until it's gone.
+  claim if result is :kill(run, _) {
+    (old self).is_current(run)
+      and (old @engine).runs.deadline(run.worker) is some(time)
+      and time <= now
+  }
+
+  claim every worker: WorkerId {
+    if (old @engine).time_to_stop_by(worker) is some(time) and time <= now { result is :kill(_, _) }
+  }
+
+  // The caller isn't told to wait past a deadline, or for one that has passed.
+  claim if result is :wait(until) {
+    every worker: WorkerId {
+      if @engine.time_to_stop_by(worker) is some(deadline) {
+        until is some(time) and time <= deadline
+      }
+    }
+  }
+
+  claim if result is :wait(some(time)) { now < time }
 
   @engine.next(now)
 }
@@ -164,4 +205,36 @@ spec fn Engine.follows(self, earlier: Engine<Worker, Reason>) -> Bool {
   (not earlier.is_shutting_down() or identical(@outcome, earlier.outcome)) and every run: Run {
     if earlier.runs.is_over(run) { @runs.is_over(run) }
   }
+}
+
+// Whether each worker has the timeouts that it had earlier, and each run that had been asked to
+// stop is still waited for, with the same deadline, unless it's over.
+spec fn Engine.keeps_deadlines(self, earlier: Engine<Worker, Reason>) -> Bool {
+  @last_id >= earlier.last_id
+    and every id, leaf in @workers {
+      id > earlier.last_id
+        or earlier.workers.get(id) is some(was)
+          and leaf.parent == was.parent
+          and leaf.stop_timeout == was.stop_timeout
+          and leaf.start_timeout == was.start_timeout
+    }
+    and every worker: WorkerId {
+      if earlier.is_asked(worker) and @runs.current(worker) == earlier.runs.current(worker) {
+        @is_asked(worker) and @runs.deadline(worker) == earlier.runs.deadline(worker)
+      }
+    }
+}
+
+// Whether a worker has been asked to stop, and hasn't exited or been killed.
+spec fn Engine.is_asked(self, worker: WorkerId) -> Bool {
+  @workers.get(Int(worker)) is some(leaf) and @place(leaf.parent, Int(worker)) == :stopping
+}
+
+spec fn Engine.time_to_stop_by(self, worker: WorkerId) -> MonotonicTime? {
+  if @is_asked(worker) { @runs.deadline(worker) } else { none }
+}
+
+// Whether a deadline is right for a timeout that begins now.
+spec fn is_deadline(deadline: MonotonicTime?, now: MonotonicTime, timeout: Timeout) -> Bool {
+  if timeout < forever { deadline == now + timeout } else { deadline is none }
 }
