@@ -46,7 +46,10 @@ pub fn Budget.new(max_restarts: Size, window: Window) -> Budget {
 // Grants a restart to a child that has failed, or returns false if the limit has been reached.
 pub fn Budget.grant(edit self, child: Int, now: MonotonicTime) -> Bool {
   claim result == (old self).has_room(now)
-  claim if result { @owed.has(child) }
+  claim every other: Int {
+    @owed.has(other) == ((old @owed).has(other) or result and other == child)
+  }
+
   claim @history == old @history
 
   @advance(now)
@@ -59,6 +62,9 @@ pub fn Budget.grant(edit self, child: Int, now: MonotonicTime) -> Bool {
 pub fn Budget.spend(edit self, child: Int, now: MonotonicTime) {
   claim @history
     == if (old @owed).has(child) { old @history + [max(old @clock, now)] } else { old @history }
+  claim every other: Int {
+    @owed.has(other) == ((old @owed).has(other) and other != child)
+  }
 
   if not @owed.has(child) { return }
   @advance(now)
@@ -68,7 +74,13 @@ pub fn Budget.spend(edit self, child: Int, now: MonotonicTime) {
 }
 
 // Takes back the grant of a child that won't be started after all.
-pub fn Budget.cancel(edit self, child: Int) { @owed.swap_remove(child) }
+pub fn Budget.cancel(edit self, child: Int) {
+  claim every other: Int {
+    @owed.has(other) == ((old @owed).has(other) and other != child)
+  }
+
+  @owed.swap_remove(child)
+}
 
 // Slides the window. A time that's reported out of order counts as the latest one so far.
 fn Budget.advance(edit self, now: MonotonicTime) {
@@ -85,3 +97,6 @@ pub spec fn Budget.has_room(self, now: MonotonicTime) -> Bool {
   latest = max(@clock, now)
   @history.count(time => latest - time < @window) + @owed.size < @max_restarts
 }
+
+// The time that a restart is counted at.
+pub spec fn Budget.date(self, now: MonotonicTime) -> MonotonicTime { max(@clock, now) }

@@ -56,6 +56,11 @@ pub type Supervisor {
   claim every child: Int { @status != :stopping or not @kept.has(child) }
   claim every child: Int { @status != :idle or not @is_alive(child) }
 
+  // Only a failure earns a grant.
+  claim every pub method except [child_failed] {
+    every child: Int { (old @budget).owed.has(child) or not @budget.owed.has(child) }
+  }
+
   // Other changes leave its status alone.
   claim every pub method except [start, stop, child_failed, next] { @status == old @status }
 
@@ -65,6 +70,10 @@ pub type Supervisor {
       and @budget.max_restarts == old @budget.max_restarts
       and @budget.window == old @budget.window
   }
+
+  // A grant lasts until its child leaves or is started, and that start is counted.
+  claim every child: Int { not @budget.owed.has(child) or @waiting.has(child) }
+  claim every pub method except [start] { @keeps_grants(old self) }
 
   // A child that has been asked to stop is waited for until it ends.
   claim every pub method except [child_ended, child_failed, forget] {
@@ -160,8 +169,8 @@ pub fn Supervisor.child_failed(edit self, child: Int, now: MonotonicTime) -> Res
 
   claim old @stopping == child or @stopping == old @stopping
 
-  // It gives up exactly when it's at its limit. A child that was alive isn't owed a restart.
-  claim if not (old @budget).owed.has(child) { (result == :restart) == (old @budget).has_room(now) }
+  // It gives up exactly when it's at its limit.
+  claim (result == :restart) == (old @budget).has_room(now)
   claim if result == :restart { @budget.owed.has(child) } else { @status == :stopping }
 
   // A restart dooms just the siblings that the strategy names, and loses track of none.
@@ -234,6 +243,10 @@ pub fn Supervisor.next(edit self, now: MonotonicTime) -> Action? {
       and @budget.history.size == old @budget.history.size + Int((old @budget).owed.has(child))
   }
 
+  claim if @budget.history.size > old @budget.history.size {
+    result is some(:start(_)) and @budget.history == old @budget.history + [(old @budget).date(now)]
+  }
+
   if @stopping is none and @doomed.pop_last() is some(last) {
     @stopping = last.key
     _ = @starting.remove(last.key)
@@ -290,6 +303,17 @@ fn Supervisor.doom_from(edit self, first: Int) {
 
 pub spec fn Supervisor.is_alive(self, child: Int) -> Bool {
   @kept.has(child) or @doomed.has(child) or @stopping == child
+}
+
+// Whether each child that was owed a restart still is, unless it has left, or started and been
+// counted.
+pub spec fn Supervisor.keeps_grants(self, earlier: Supervisor) -> Bool {
+  every child: Int {
+    if earlier.budget.owed.has(child) and not @budget.owed.has(child) {
+      @place(child) == :absent
+        or @place(child) == :kept and @budget.history.size == earlier.budget.history.size + 1
+    }
+  }
 }
 
 // Which of the supervisor's lists a child is in.
