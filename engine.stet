@@ -27,6 +27,9 @@ type Leaf<Worker: Owned> {
   restart: Restart,
   stop_timeout: Timeout,
   start_timeout: Timeout,
+
+  // It leaves the tree as soon as its run is over.
+  is_removed: Bool = false,
 }
 
 type Branch<Worker: Owned, Reason: Owned> {
@@ -88,26 +91,34 @@ fn Engine.remove_worker(edit self, worker: WorkerId) {
 
   id = Int(worker)
   edit leaf = @workers.get(id) else return
-  leaf.restart = :no
+  leaf.is_removed = true
   parent = leaf.parent
   prove @keeps_deadlines(old self)
-  if @runs.current(worker) is none { @discard(parent, id) } else { @wake(parent).doom(id) }
+  if @runs.current(worker) is none { @discard(parent, id) } else { @dismiss(parent, id) }
 }
 
 fn Engine.remove_supervisor(edit self, supervisor: SupervisorId) {
   proved require @is_valid()
-  claim @is_valid()
+  claim @is_valid() and @keeps_deadlines(old self)
 
   id = Int(supervisor)
   edit branch = @supervisors.get(id) else return
   parent = branch.parent else return @shut_down()
   branch.is_removed = true
-  if branch.supervisor.status == :idle { @discard(parent, id) } else { @wake(parent).doom(id) }
+  is_idle = branch.supervisor.status == :idle
+  prove @is_valid() and @leaves_workers_alone(old self)
+  if is_idle { @discard(parent, id) } else { @dismiss(parent, id) }
 }
 
 fn Engine.next(edit self, now: MonotonicTime) -> Instruction<Worker, Reason> {
   proved require @is_valid()
   claim @is_valid() and @keeps_deadlines(old self)
+  claim if result is :start(run, _) | :stop(run, _) {
+    @is_current(run) and not @is_held(Int(run.worker))
+  }
+
+  claim if result is :start(run, _) { not @is_asked(run.worker) }
+  claim if result is :done(_) { @status(root_id) == :idle }
 
   if @next_deadline() is some(due) and due.time <= now { return @kill(due.run, now) }
 
@@ -122,6 +133,7 @@ fn Engine.next(edit self, now: MonotonicTime) -> Instruction<Worker, Reason> {
     if @step(id, now) is some(instruction) {
       prove before.keeps_deadlines(old self)
       prove @keeps_deadlines(before)
+      proof holds_only_shrink(before, self, id)
       return instruction
     }
   }
@@ -304,6 +316,7 @@ fn Engine.end_run(edit self, run: Run, take cause: Cause<Reason>, now: Monotonic
 
 // Says whether a worker stays in the tree, to be started again, now that its run is over.
 fn Engine.stays(self, id: Int, cause: Cause<Reason>) -> Bool {
+  if @leaf(id).is_removed { return false }
   match @leaf(id).restart {
     :always => true
     :no => false
@@ -342,6 +355,13 @@ fn Engine.next_deadline(edit self) -> Deadline? {
 }
 
 fn Engine.was_asked_to_stop(self, worker: Int) -> Bool { @parent_of(worker).stopping == worker }
+
+fn Engine.dismiss(edit self, parent: Int, child: Int) {
+  proved require @is_valid() and @is_removed(child)
+  claim @is_valid() and @leaves_workers_alone(old self)
+
+  @wake(parent).dismiss(child)
+}
 
 fn Engine.child_started(edit self, parent: Int, child: Int) {
   proved require @is_valid()
@@ -447,6 +467,7 @@ fn Engine.is_leaving(self, id: Int) -> Bool {
 
 // Says whether a child is meant to stay alive. If it isn't, its end doesn't count as a failure.
 fn Engine.is_wanted(self, parent: Int, child: Int) -> Bool {
+  proved require @is_linked()
   claim if result { @place(parent, child) == :kept }
 
   @branch(parent).supervisor.keeps(child) and not @is_on_hold(parent)
@@ -455,11 +476,16 @@ fn Engine.is_wanted(self, parent: Int, child: Int) -> Bool {
 // A supervisor does nothing while it, or one above it, waits for its turn to be stopped. Whatever
 // it started would only be stopped again, and whatever it stopped would go out of turn.
 fn Engine.is_on_hold(self, id: Int) -> Bool {
+  proved require @is_linked()
+  claim if not @is_shutting_down() { result == @is_held(id) } else { result or not @is_held(id) }
+
   // In a shutdown, that's so of every supervisor that hasn't begun to stop.
   if @is_shutting_down() and @branch(id).supervisor.status is :starting | :running { return true }
 
   var child = id
   while @branch(child).parent is some(parent) {
+    invariant @is_held(child) == @is_held(id)
+
     if @branch(parent).supervisor.has_doomed(child) { return true }
     child = parent
   }

@@ -23,6 +23,11 @@ spec fn Engine.is_linked(self) -> Bool {
     and every parent: Int {
       every child: Int { @place(parent, child) == :absent or @parent(child) == parent }
     }
+    and every _, branch in @supervisors {
+      every child: Int {
+        not branch.supervisor.dismissed.has(child) or @is_removed(child)
+      }
+    }
 }
 
 spec fn Engine.root_follows_outcome(self) -> Bool {
@@ -139,4 +144,13 @@ spec fn Engine.has_asked(
     and @workers.get(id) is some(leaf)
     and leaf.parent == parent
     and is_deadline(@runs.deadline(run.worker), now, leaf.stop_timeout)
+}
+
+// Whether a node, or a supervisor above it, is waiting for its turn to be stopped.
+spec fn Engine.is_held(self, id: Int) -> Bool {
+  decreases id
+
+  @parent(id) is some(parent)
+    and root_id <= parent < id
+    and (@place(parent, id) == :doomed or @is_held(parent))
 }

@@ -7,7 +7,7 @@ pub module
 
 must only panic explicitly
 
-part engine, shape
+part engine, shape, lemmas
 
 import sorted { SortedSet }
 import ./budget
@@ -125,6 +125,25 @@ pub fn Tree.next(edit self, now: MonotonicTime) -> Instruction<Worker, Reason> {
     (old @engine).runs.current(run.worker) is none and @is_current(run)
   }
 
+  // Workers stop in reverse order, however deeply they're nested, and none starts below a
+  // supervisor that has to stop.
+  claim if result is :stop(run, _) { @engine.is_in_turn(Int(run.worker)) } by {
+    if result is :stop(run, _) { later_workers_have_ended(@engine, Int(run.worker)) }
+  }
+
+  claim if result is :start(run, _) { not @engine.must_stop(Int(run.worker)) } by {
+    if result is :start(run, _) and @engine.must_stop(Int(run.worker)) {
+      it_has_been_asked(@engine, Int(run.worker))
+    }
+  }
+
+  claim if result is :done(_) { @is_shutting_down() }
+  claim every run: Run {
+    if result is :done(_) { not @is_current(run) }
+  } by {
+    if @is_current(run) { life_is_inherited(@engine, Int(run.worker)) }
+  }
+
   // A worker is asked to stop just once, and has all of its timeout from then.
   claim if result is :stop(run, _) {
     (old self).is_current(run)
@@ -237,4 +256,50 @@ spec fn Engine.time_to_stop_by(self, worker: WorkerId) -> MonotonicTime? {
 // Whether a deadline is right for a timeout that begins now.
 spec fn is_deadline(deadline: MonotonicTime?, now: MonotonicTime, timeout: Timeout) -> Bool {
   if timeout < forever { deadline == now + timeout } else { deadline is none }
+}
+
+// Whether a worker's turn to stop has come. Take the worker itself, or any supervisor above it that
+// has to stop: nothing after that one is alive, unless it's stopping because it was removed.
+spec fn Engine.is_in_turn(self, worker: Int) -> Bool {
+  every id: Int {
+    if @is_within(worker, id) and @must_stop(id) and not @is_removed(id) { @is_last_alive(id) }
+  }
+}
+
+// Whether no later sibling of a node is a live worker, or has one anywhere below it.
+spec fn Engine.is_last_alive(self, id: Int) -> Bool {
+  every later: Int {
+    if later > id and @parent(later) == @parent(id) { not @has_live_worker(later) }
+  }
+}
+
+spec fn Engine.has_live_worker(self, id: Int) -> Bool {
+  any worker: WorkerId {
+    @runs.current(worker) is not none and @is_within(Int(worker), id)
+  }
+}
+
+// Whether a child is to be stopped, by a shutdown, by its supervisor or along with one above it.
+spec fn Engine.must_stop(self, id: Int) -> Bool {
+  decreases id
+
+  @parent(id) is some(parent)
+    and root_id <= parent < id
+    and (@is_shutting_down()
+      or @status(parent) == :stopping
+      or @place(parent, id) is :doomed | :stopping
+      or @must_stop(parent))
+}
+
+// Whether a node is top, or is anywhere below it.
+spec fn Engine.is_within(self, id: Int, top: Int) -> Bool {
+  decreases id
+
+  id == top or @parent(id) is some(parent) and root_id <= parent < id and @is_within(parent, top)
+}
+
+// Whether a node has been removed by the caller, or has left the tree.
+spec fn Engine.is_removed(self, id: Int) -> Bool {
+  if @workers.get(id) is some(leaf) { return leaf.is_removed }
+  if @supervisors.get(id) is some(branch) { branch.is_removed } else { id <= @last_id }
 }

@@ -42,6 +42,9 @@ pub type Supervisor {
 
   // The kept or doomed children that have been told to start, and aren't ready yet.
   starting: Children = SortedMap.new(),
+
+  // The children that have been singled out to be stopped. Only proofs have this.
+  pub readonly dismissed: ProofOnly<SpecSet<Int>> = proof_only(SpecSet<Int>()),
 }
   claim @waiting.is_valid() and @kept.is_valid() and @doomed.is_valid() and @starting.is_valid()
 
@@ -55,6 +58,24 @@ pub type Supervisor {
 
   claim every child: Int { @status != :stopping or not @kept.has(child) }
   claim every child: Int { @status != :idle or not @is_alive(child) }
+
+  // No later child is alive while one is being stopped, unless that one was dismissed. The other
+  // two claims are what keeps that so.
+  claim if @stopping is some(child) and not @dismissed.has(child) {
+    every later: Int { later <= child or not @is_alive(later) }
+  }
+  claim every child: Int {
+    if @doomed.has(child) and not @dismissed.has(child) {
+      every later: Int { later <= child or not @kept.has(later) }
+    }
+  }
+  claim if @strategy == :one_for_one and @status != :stopping {
+    every child: Int {
+      not @is_alive(child) or @kept.has(child) or @dismissed.has(child)
+    }
+  }
+
+  claim every pub method except [dismiss] { identical(@dismissed, old @dismissed) }
 
   // Only a failure earns a grant.
   claim every pub method except [child_failed] {
@@ -82,7 +103,10 @@ pub type Supervisor {
 
 pub fn Supervisor.new(policy: Policy) -> Supervisor {
   claim result.strategy == policy.strategy and result.status == :idle
-  claim every child: Int { result.place(child) == :absent }
+  claim every child: Int {
+    result.place(child) == :absent and not result.dismissed.has(child)
+  }
+
   claim result.budget.max_restarts == policy.max_restarts and result.budget.window == policy.window
 
   Supervisor { strategy: policy.strategy, budget: Budget.new(policy.max_restarts, policy.window) }
@@ -127,18 +151,23 @@ pub fn Supervisor.stop(edit self) {
   claim @status == :stopping and @stopping == old @stopping
   claim every child: Int { @is_alive(child) == (old self).is_alive(child) }
 
-  @doom_from(Int.min_value())
+  doom_from(edit @kept, edit @doomed, Int.min_value())
   @status = :stopping
 }
 
 // Has one child stopped in its turn, unless that's already in hand.
-pub fn Supervisor.doom(edit self, child: Int) {
+pub fn Supervisor.dismiss(edit self, child: Int) {
   claim @has_moved(
     child,
     if (old self).keeps(child) { :doomed } else { (old self).place(child) },
     old self,
   )
 
+  claim every other: Int {
+    @dismissed.has(other) == (other == child or (old @dismissed).has(other))
+  }
+
+  @dismissed = proof_only(@dismissed.with_key(child))
   if @kept.remove(child) is not none { _ = @doomed.put(child, ()) }
 }
 
@@ -193,8 +222,8 @@ pub fn Supervisor.child_failed(edit self, child: Int, now: MonotonicTime) -> Res
 
   match @strategy {
     :one_for_one => {}
-    :one_for_all => @doom_from(Int.min_value())
-    :rest_for_one => @doom_from(child)
+    :one_for_all => doom_from(edit @kept, edit @doomed, Int.min_value())
+    :rest_for_one => doom_from(edit @kept, edit @doomed, child)
   }
 
   :restart
@@ -266,6 +295,7 @@ pub fn Supervisor.next(edit self, now: MonotonicTime) -> Action? {
 
 fn Supervisor.start_next(edit self, now: MonotonicTime) -> Action? {
   require @status is :starting | :running
+  proved require @stopping is not none or @doomed.is_empty()
 
   if @waiting.first()?.key is some(child) {
     if @must_wait(child) { return none }
@@ -291,14 +321,33 @@ fn Supervisor.must_wait(self, child: Int) -> Bool {
   }
 }
 
-// Dooms every child that's alive, from this one on.
-fn Supervisor.doom_from(edit self, first: Int) {
-  claim every child: Int { @keeps(child) == ((old self).keeps(child) and child < first) }
-  claim every child: Int { @is_alive(child) == (old self).is_alive(child) }
-  claim @has_only_doomed(old self)
-  claim identical(self, Supervisor { ..old self, kept: @kept, doomed: @doomed })
+// Dooms every kept child, from this one on.
+fn doom_from(edit kept: Children, edit doomed: Children, first: Int) {
+  proved require kept.is_valid() and doomed.is_valid()
+  claim kept.is_valid() and doomed.is_valid()
+  claim every child: Int { kept.has(child) == ((old kept).has(child) and child < first) }
+  claim every child: Int {
+    doomed.has(child) == ((old doomed).has(child) or (old kept).has(child) and child >= first)
+  }
 
-  while @kept.last()?.key is some(last) and last >= first { @doom(last) }
+  while kept.last()?.key is some(last) and last >= first {
+    invariant kept.is_valid() and doomed.is_valid()
+    invariant every child: Int {
+      if kept.has(child) {
+        (old kept).has(child)
+      } else {
+        not (old kept).has(child) or child >= first
+      }
+    }
+
+    invariant every child: Int {
+      doomed.has(child)
+        == ((old doomed).has(child) or (old kept).has(child) and not kept.has(child))
+    }
+
+    _ = kept.remove(last)
+    _ = doomed.put(last, ())
+  }
 }
 
 pub spec fn Supervisor.is_alive(self, child: Int) -> Bool {

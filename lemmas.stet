@@ -1,0 +1,109 @@
+// Carries what each supervisor knows of its own children down through the whole tree.
+
+part of supervision
+
+// A node that wasn't waiting for its turn still isn't, if nothing more has been doomed.
+proof fn holds_only_shrink<Worker: Copy + Owned, Reason: Copy + Owned>(
+  earlier: Engine<Worker, Reason>,
+  later: Engine<Worker, Reason>,
+  id: Int,
+) {
+  require every node: Int { later.parent(node) == earlier.parent(node) }
+  require every parent: Int {
+    every child: Int {
+      later.place(parent, child) != :doomed or earlier.place(parent, child) == :doomed
+    }
+  }
+
+  decreases id
+  claim earlier.is_held(id) or not later.is_held(id)
+
+  if later.parent(id) is some(parent) and root_id <= parent < id {
+    holds_only_shrink(earlier, later, parent)
+  }
+}
+
+// Every supervisor above a node that's alive is alive too.
+proof fn life_is_inherited<Worker: Copy + Owned, Reason: Copy + Owned>(
+  engine: Engine<Worker, Reason>,
+  id: Int,
+) {
+  require engine.is_valid() and engine.is_alive(id)
+  decreases id
+  claim engine.is_alive(root_id)
+  claim every top: Int { not engine.is_within(id, top) or engine.is_alive(top) }
+
+  if engine.parent(id) is some(parent) { life_is_inherited(engine, parent) }
+}
+
+// Whatever is below a supervisor that's waiting for its turn waits too.
+proof fn holds_are_inherited<Worker: Copy + Owned, Reason: Copy + Owned>(
+  engine: Engine<Worker, Reason>,
+  id: Int,
+  top: Int,
+) {
+  require engine.is_within(id, top) and engine.is_held(top)
+  decreases id
+  claim engine.is_held(id)
+
+  if id != top and engine.parent(id) is some(parent) { holds_are_inherited(engine, parent, top) }
+}
+
+// A node that has to stop, and isn't waiting for its turn, has been asked to.
+proof fn it_has_been_asked<Worker: Copy + Owned, Reason: Copy + Owned>(
+  engine: Engine<Worker, Reason>,
+  id: Int,
+) {
+  require engine.is_valid()
+    and engine.is_alive(id)
+    and engine.must_stop(id)
+    and not engine.is_held(id)
+  decreases id
+  claim engine.parent(id) is some(parent) and engine.place(parent, id) == :stopping
+
+  if engine.parent(id) is some(parent) and engine.must_stop(parent) {
+    it_has_been_asked(engine, parent)
+  }
+}
+
+// A live node that isn't waiting for its turn can be stopped without breaking the order.
+proof fn later_workers_have_ended<Worker: Copy + Owned, Reason: Copy + Owned>(
+  engine: Engine<Worker, Reason>,
+  id: Int,
+) {
+  require engine.is_valid() and engine.is_alive(id) and not engine.is_held(id)
+  claim engine.is_in_turn(id)
+
+  life_is_inherited(engine, id)
+  prove every own: Int {
+    if engine.is_within(id, own) and engine.must_stop(own) and not engine.is_removed(own) {
+      engine.is_last_alive(own)
+    }
+  } by {
+    if engine.is_held(own) { holds_are_inherited(engine, id, own) }
+    it_has_been_asked(engine, own)
+    prove every later: Int {
+      if later > own and engine.parent(later) == engine.parent(own) {
+        not engine.has_live_worker(later)
+      }
+    } by {
+      prove not engine.is_alive(later)
+      idle_means_no_workers(engine, later)
+    }
+  }
+}
+
+// So a supervisor only begins a new life, with a fresh count, once all of its workers have ended.
+proof fn idle_means_no_workers<Worker: Copy + Owned, Reason: Copy + Owned>(
+  engine: Engine<Worker, Reason>,
+  id: Int,
+) {
+  require engine.is_valid() and not engine.is_alive(id)
+  claim not engine.has_live_worker(id)
+
+  prove every worker: WorkerId {
+    if engine.runs.current(worker) is not none { not engine.is_within(Int(worker), id) }
+  } by {
+    life_is_inherited(engine, Int(worker))
+  }
+}
