@@ -119,11 +119,22 @@ fn Engine.next(edit self, now: MonotonicTime) -> Instruction<Worker, Reason> {
 
   claim if result is :start(run, _) { not @is_asked(run.worker) }
   claim if result is :done(_) { @status(root_id) == :idle }
+  claim every worker: WorkerId {
+    if (old self).is_meant_to_run(Int(worker)) and @is_meant_to_run(Int(worker)) {
+      @runs.current(worker) is none or @runs.deadline(worker) == (old @runs).deadline(worker)
+    }
+  }
 
   if @next_deadline() is some(due) and due.time <= now { return @kill(due.run, now) }
 
   spec checked = self
   prove checked.keeps_deadlines(old self)
+  prove every worker: WorkerId {
+    if (old self).is_meant_to_run(Int(worker)) {
+      @is_alive(Int(worker)) and @runs.deadline(worker) == (old @runs).deadline(worker)
+    }
+  }
+
   while @agenda.pop_first() is some(id) {
     invariant @is_valid() and @follows(old self)
     invariant @leaves_workers_alone(checked)
@@ -224,24 +235,36 @@ fn Engine.step(edit self, id: Int, now: MonotonicTime) -> Instruction<Worker, Re
 fn Engine.decide(edit self, id: Int, now: MonotonicTime) -> Action? {
   proved require @is_valid()
   claim identical(self, Engine { ..old self, supervisors: @supervisors, agenda: @agenda })
-  claim match result {
-    some(:start(child)) => @is_valid_except(child)
+  claim if result is some(:start(child)) {
+    @is_valid_except(child)
       and not @is_alive(child)
       and @parent(child) == id
       and (old self).place(id, child) == :waiting
       and @has_moved(id, child, :kept, old self)
       and @status(id) is :starting | :running
-    some(:stop(child)) => @is_valid_except(child)
+      and @is_starting(id, child)
+  }
+
+  claim if result is some(:stop(child)) {
+    @is_valid_except(child)
       and @is_alive(child)
       and @parent(child) == id
       and (old self).place(id, child) == :doomed
       and @has_moved(id, child, :stopping, old self)
-    some(:report_stopped) => @is_valid_except(id)
+  }
+
+  claim if result is some(:report_stopped) {
+    @is_valid_except(id)
       and not @is_alive(id)
       and @leaves_workers_alone(old self)
       and if @parent(id) is some(parent) { @place(parent, id) is :kept | :doomed | :stopping }
-    some(:report_running) | none => @is_valid() and @leaves_workers_alone(old self)
   }
+
+  claim if result is some(:report_running) | none {
+    @is_valid() and @leaves_workers_alone(old self)
+  }
+
+  claim @supervisors.has(id)
 
   action = try @branch(id).supervisor.next(now)
   _ = @agenda.add(id)
@@ -255,6 +278,7 @@ fn Engine.start_worker(
 ) -> Instruction<Worker, Reason> {
   proved require @is_valid_except(Int(worker)) and not @is_alive(Int(worker))
   proved require @parent(Int(worker)) is some(parent) and @place(parent, Int(worker)) == :kept
+  proved require @parent(Int(worker)) is some(parent) and @is_starting(parent, Int(worker))
   claim @is_valid() and @follows(old self) and identical(self, Engine { ..old self, runs: @runs })
   claim @runs.differs_only_in(worker, old @runs)
   claim result is :start(run, _) and run.worker == worker and @is_current(run)
@@ -288,7 +312,8 @@ fn Engine.stop_worker(
 
 fn Engine.kill(edit self, run: Run, now: MonotonicTime) -> Instruction<Worker, Reason> {
   proved require @is_valid() and @is_current(run)
-  claim @is_valid() and @keeps_deadlines(old self)
+  claim @is_valid() and @keeps_deadlines(old self) and @runs.differs_only_in(run.worker, old @runs)
+  claim @runs.current(run.worker) is none
 
   description = @leaf(Int(run.worker)).description
   @end_run(run, :timed_out, now)
@@ -299,7 +324,7 @@ fn Engine.kill(edit self, run: Run, now: MonotonicTime) -> Instruction<Worker, R
 fn Engine.end_run(edit self, run: Run, take cause: Cause<Reason>, now: MonotonicTime) {
   proved require @is_valid() and @is_current(run)
   claim @is_valid() and @follows(old self) and @runs.current(run.worker) is none
-  claim @keeps_deadlines(old self)
+  claim @keeps_deadlines(old self) and @runs.differs_only_in(run.worker, old @runs)
 
   id = Int(run.worker)
   parent = @leaf(id).parent
@@ -334,6 +359,17 @@ fn Engine.next_deadline(edit self) -> Deadline? {
   proved require @is_valid()
   claim @is_valid() and @follows(old self)
   claim @has_only_lifted_deadlines(old self)
+  claim every worker: WorkerId {
+    if (old self).is_meant_to_run(Int(worker)) {
+      @runs.deadline(worker) == (old @runs).deadline(worker)
+    }
+  }
+
+  claim every id: Int { @is_held(id) == (old self).is_held(id) } by {
+    holds_ignore_runs(old self, self)
+  }
+
+  claim if result is some(due) { @time_limit(due.run.worker) == due.time }
   claim if result is some(due) {
     @is_current(due.run) and @runs.deadline(due.run.worker) == due.time
   }
@@ -346,6 +382,7 @@ fn Engine.next_deadline(edit self) -> Deadline? {
     invariant @is_valid() and @follows(old self)
     invariant @has_only_lifted_deadlines(old self)
 
+    proof holds_ignore_runs(old self, self)
     id = Int(deadline.run.worker)
     if @was_asked_to_stop(id) or @is_wanted(@leaf(id).parent, id) { return deadline }
     @runs.set_deadline(deadline.run.worker, none)
@@ -364,7 +401,7 @@ fn Engine.dismiss(edit self, parent: Int, child: Int) {
 }
 
 fn Engine.child_started(edit self, parent: Int, child: Int) {
-  proved require @is_valid()
+  proved require @is_valid() and @runs.deadline(WorkerId(child)) is none
   claim @is_valid() and @leaves_workers_alone(old self)
 
   @wake(parent).child_started(child)
@@ -469,6 +506,7 @@ fn Engine.is_leaving(self, id: Int) -> Bool {
 fn Engine.is_wanted(self, parent: Int, child: Int) -> Bool {
   proved require @is_linked()
   claim if result { @place(parent, child) == :kept }
+  claim if @parent(child) == parent { result == @is_meant_to_run(child) }
 
   @branch(parent).supervisor.keeps(child) and not @is_on_hold(parent)
 }
@@ -477,6 +515,7 @@ fn Engine.is_wanted(self, parent: Int, child: Int) -> Bool {
 // it started would only be stopped again, and whatever it stopped would go out of turn.
 fn Engine.is_on_hold(self, id: Int) -> Bool {
   proved require @is_linked()
+  claim if @is_shutting_down() and @status(id) is :starting | :running { result }
   claim if not @is_shutting_down() { result == @is_held(id) } else { result or not @is_held(id) }
 
   // In a shutdown, that's so of every supervisor that hasn't begun to stop.

@@ -23,6 +23,18 @@ proof fn holds_only_shrink<Worker: Copy + Owned, Reason: Copy + Owned>(
   }
 }
 
+// Deadlines have no bearing on which nodes are waiting for their turn.
+proof fn holds_ignore_runs<Worker: Copy + Owned, Reason: Copy + Owned>(
+  earlier: Engine<Worker, Reason>,
+  later: Engine<Worker, Reason>,
+) {
+  require identical(later, Engine { ..earlier, runs: later.runs })
+  claim every id: Int { later.is_held(id) == earlier.is_held(id) } by {
+    holds_only_shrink(earlier, later, id)
+    holds_only_shrink(later, earlier, id)
+  }
+}
+
 // Every supervisor above a node that's alive is alive too.
 proof fn life_is_inherited<Worker: Copy + Owned, Reason: Copy + Owned>(
   engine: Engine<Worker, Reason>,

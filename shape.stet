@@ -35,11 +35,13 @@ spec fn Engine.root_follows_outcome(self) -> Bool {
 }
 
 // Whether a node's supervisor is right about whether it's alive, and whether it's stopping.
+// A worker only has a deadline while it's starting or stopping.
 spec fn Engine.parent_knows(self, id: Int) -> Bool {
   parent = @parent(id) else return true
   place = @place(parent, id)
   @is_alive(id) == (place is :kept | :doomed | :stopping)
     and (place != :stopping or @workers.has(id) or @status(id) == :stopping)
+    and (@runs.deadline(WorkerId(id)) is none or place == :stopping or @is_starting(parent, id))
 }
 
 spec fn Engine.parent(self, id: Int) -> Int? {
@@ -48,6 +50,10 @@ spec fn Engine.parent(self, id: Int) -> Int? {
 
 spec fn Engine.place(self, parent: Int, child: Int) -> Place {
   if @supervisors.get(parent) is some(branch) { branch.supervisor.place(child) } else { :absent }
+}
+
+spec fn Engine.is_starting(self, parent: Int, child: Int) -> Bool {
+  @supervisors.get(parent) is some(branch) and branch.supervisor.is_starting(child)
 }
 
 // A supervisor's status. Any other id counts as idle.
@@ -77,13 +83,12 @@ spec fn Engine.leaves_workers_alone(self, earlier: Engine<Worker, Reason>) -> Bo
     }
 }
 
-// Whether the only change is that workers which haven't been asked to stop have lost their
-// deadlines.
+// Whether the only change is that deadlines which no longer apply have been dropped.
 spec fn Engine.has_only_lifted_deadlines(self, earlier: Engine<Worker, Reason>) -> Bool {
   identical(self, Engine { ..earlier, runs: @runs }) and every worker: WorkerId {
     @runs.current(worker) == earlier.runs.current(worker)
       and (@runs.deadline(worker) == earlier.runs.deadline(worker)
-        or @runs.deadline(worker) is none and not @is_asked(worker))
+        or @runs.deadline(worker) is none and earlier.time_limit(worker) is none)
   }
 }
 

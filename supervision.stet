@@ -70,6 +70,12 @@ pub type Tree<Worker: Copy + Owned, Reason: Copy + Owned> { engine: Engine<Worke
 
   // Nothing changes a worker's timeouts, or moves the deadline of one that has been asked to stop.
   claim every pub method { @engine.keeps_deadlines(old @engine) }
+  claim every pub method except [next, started] {
+    every worker: WorkerId {
+      @engine.runs.current(worker) is none
+        or @engine.runs.deadline(worker) == (old @engine).runs.deadline(worker)
+    }
+  }
 
 // Makes a tree that has just its root supervisor. Nothing starts until you call `next`.
 // is_failure says which exits deserve a restart, for workers that restart `:on_failure`.
@@ -154,23 +160,35 @@ pub fn Tree.next(edit self, now: MonotonicTime) -> Instruction<Worker, Reason> {
       and is_deadline(@engine.runs.deadline(run.worker), now, leaf.stop_timeout)
   }
 
-  // It's never killed early. Once its time is up, the tree does nothing but kill until it's gone.
+  // One that's started has all of its time to become ready, for as long as it's meant to run.
+  claim if result is :start(run, _) {
+    @engine.workers.get(Int(run.worker)) is some(leaf)
+      and is_deadline(@engine.runs.deadline(run.worker), now, leaf.start_timeout)
+  }
+
+  claim every worker: WorkerId {
+    if (old @engine).is_meant_to_run(Int(worker)) and @engine.is_meant_to_run(Int(worker)) {
+      @engine.runs.current(worker) is none
+        or @engine.runs.deadline(worker) == (old @engine).runs.deadline(worker)
+    }
+  }
+
+  // A worker is never killed early. Once its time is up, the tree does nothing but kill until it's
+  // gone.
   claim if result is :kill(run, _) {
     (old self).is_current(run)
-      and (old @engine).runs.deadline(run.worker) is some(time)
+      and (old @engine).time_limit(run.worker) is some(time)
       and time <= now
   }
 
   claim every worker: WorkerId {
-    if (old @engine).time_to_stop_by(worker) is some(time) and time <= now { result is :kill(_, _) }
+    if (old @engine).time_limit(worker) is some(time) and time <= now { result is :kill(_, _) }
   }
 
   // The caller isn't told to wait past a deadline, or for one that has passed.
   claim if result is :wait(until) {
     every worker: WorkerId {
-      if @engine.time_to_stop_by(worker) is some(deadline) {
-        until is some(time) and time <= deadline
-      }
+      if @engine.time_limit(worker) is some(deadline) { until is some(time) and time <= deadline }
     }
   }
 
@@ -182,6 +200,13 @@ pub fn Tree.next(edit self, now: MonotonicTime) -> Instruction<Worker, Reason> {
 // Reports that a worker is ready for use, so that the one after it can start.
 pub fn Tree.started(edit self, run: Run) {
   claim if not (old self).is_current(run) { identical(self, old self) }
+
+  // A worker that's ready has no deadline, and so isn't killed, until it's asked to stop.
+  claim if @is_current(run) and not @engine.is_asked(run.worker) {
+    @engine.runs.deadline(run.worker) is none
+  }
+
+  claim @engine.runs.differs_only_in(run.worker, (old @engine).runs)
 
   @engine.started(run)
 }
@@ -249,8 +274,17 @@ spec fn Engine.is_asked(self, worker: WorkerId) -> Bool {
   @workers.get(Int(worker)) is some(leaf) and @place(leaf.parent, Int(worker)) == :stopping
 }
 
-spec fn Engine.time_to_stop_by(self, worker: WorkerId) -> MonotonicTime? {
-  if @is_asked(worker) { @runs.deadline(worker) } else { none }
+// The deadline that applies to a worker. One that's waiting for its turn to stop has none.
+spec fn Engine.time_limit(self, worker: WorkerId) -> MonotonicTime? {
+  if @is_asked(worker) or @is_meant_to_run(Int(worker)) { @runs.deadline(worker) } else { none }
+}
+
+// Whether a child is alive, and neither it nor a supervisor above it is waiting to be stopped.
+spec fn Engine.is_meant_to_run(self, id: Int) -> Bool {
+  @parent(id) is some(parent)
+    and @place(parent, id) == :kept
+    and not @is_held(id)
+    and not @is_shutting_down()
 }
 
 // Whether a deadline is right for a timeout that begins now.

@@ -77,6 +77,13 @@ pub type Supervisor {
 
   claim every pub method except [dismiss] { identical(@dismissed, old @dismissed) }
 
+  // A child isn't ready until it's reported to be.
+  claim every pub method except [child_started] {
+    every child: Int {
+      if (old self).is_starting(child) and @place(child) is :kept | :doomed { @is_starting(child) }
+    }
+  }
+
   // Only a failure earns a grant.
   claim every pub method except [child_failed] {
     every child: Int { (old @budget).owed.has(child) or not @budget.owed.has(child) }
@@ -173,6 +180,9 @@ pub fn Supervisor.dismiss(edit self, child: Int) {
 
 pub fn Supervisor.child_started(edit self, child: Int) {
   claim @has_same_places(old self)
+  claim every other: Int {
+    @is_starting(other) == ((old self).is_starting(other) and other != child)
+  }
 
   _ = @starting.remove(child)
 }
@@ -264,6 +274,21 @@ pub fn Supervisor.next(edit self, now: MonotonicTime) -> Action? {
 
   claim if result is some(:report_stopped) {
     every child: Int { not @is_alive(child) }
+  }
+
+  // Children start first to last, each once those before it are ready. Only a one-for-one
+  // supervisor that has become ready doesn't wait for that.
+  claim if result is some(:start(child)) {
+    @is_starting(child) and every earlier: Int {
+      if earlier < child {
+        @place(earlier) != :waiting
+          and (not @is_starting(earlier) or @strategy == :one_for_one and @status == :running)
+      }
+    }
+  }
+
+  claim if result is some(:report_running) {
+    every child: Int { @place(child) != :waiting and not @is_starting(child) }
   }
 
   // One that's stopping starts nothing, and a restart that was granted is counted when it happens.
