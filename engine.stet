@@ -326,9 +326,14 @@ fn Engine.end_run(edit self, run: Run, take cause: Cause<Reason>, now: Monotonic
   claim @is_valid() and @follows(old self) and @runs.current(run.worker) is none
   claim @keeps_deadlines(old self) and @runs.differs_only_in(run.worker, old @runs)
 
+  claim if (old self).has_failed(Int(run.worker), cause) {
+    @has_answered(Int(run.worker), now, old self)
+  }
+
   id = Int(run.worker)
   parent = @leaf(id).parent
   @runs.end(run.worker)
+  proof holds_ignore_runs(old self, self)
 
   if not @stays(id, cause) {
     @discard(parent, id)
@@ -439,7 +444,13 @@ fn Engine.end_supervisor(edit self, id: Int, now: MonotonicTime) {
 
   claim @is_valid() and @follows(old self) and @leaves_workers_alone(old self)
 
+  // One that stops while it's meant to run has failed upward.
+  claim if (old self).is_meant_to_run(id) and not (old self).is_removed(id) {
+    @has_answered(id, now, old self)
+  }
+
   failure = @branch(id).failure.take()
+  proof holds_only_shrink(old self, self, id)
   parent = @branch(id).parent else return
   if @branch(id).is_removed {
     @discard(parent, id)
@@ -460,6 +471,8 @@ fn Engine.fail_child(
 ) {
   proved require @is_valid_except(child) and not @is_alive(child) and @place(parent, child) == :kept
   claim @is_valid() and @leaves_workers_alone(old self)
+
+  claim @has_answered(child, now, old self)
 
   if @wake(parent).child_failed(child, now) == :restart { return }
   if parent == root_id { @outcome = :gave_up(failure) } else { @branch(parent).failure = failure }

@@ -80,6 +80,8 @@ pub type Tree<Worker: Copy + Owned, Reason: Copy + Owned> { engine: Engine<Worke
 // Makes a tree that has just its root supervisor. Nothing starts until you call `next`.
 // is_failure says which exits deserve a restart, for workers that restart `:on_failure`.
 pub fn Tree.new(policy: Policy, take is_failure: fn(Reason) -> Bool) -> Tree<Worker, Reason> {
+  claim result.engine.has_policy(root_id, policy)
+
   Tree { engine: Engine<Worker, Reason>.new(policy, is_failure) }
 }
 
@@ -98,6 +100,8 @@ pub fn Tree.add_worker(
 ) -> ignorable WorkerId fails AddError {
   claim if succeeds {
     @engine.workers.get(Int(result)) is some(leaf)
+      and leaf.parent == Int(parent)
+      and leaf.restart == restart
       and leaf.stop_timeout == stop_timeout
       and leaf.start_timeout == start_timeout
   }
@@ -108,6 +112,10 @@ pub fn Tree.add_worker(
 // Adds a supervisor as another's last child. It's ready once all of its own children are.
 pub fn Tree.add_supervisor(edit self, parent: SupervisorId, policy: Policy) -> SupervisorId
     fails AddError {
+  claim if succeeds {
+    @engine.has_policy(Int(result), policy) and @engine.parent(Int(result)) == Int(parent)
+  }
+
   @engine.add_supervisor(parent, policy)
 }
 
@@ -217,6 +225,12 @@ pub fn Tree.exited(edit self, run: Run, take reason: Reason, now: MonotonicTime)
     @engine.runs.is_over(run)
   } else {
     identical(self, old self)
+  }
+
+  // An exit that deserves a restart is held against its supervisor's limit.
+  claim if (old self).is_current(run)
+      and (old @engine).has_failed(Int(run.worker), :exited(reason)) {
+    @engine.has_answered(Int(run.worker), now, old @engine)
   }
 
   @engine.exited(run, reason, now)
@@ -336,4 +350,31 @@ spec fn Engine.is_within(self, id: Int, top: Int) -> Bool {
 spec fn Engine.is_removed(self, id: Int) -> Bool {
   if @workers.get(id) is some(leaf) { return leaf.is_removed }
   if @supervisors.get(id) is some(branch) { branch.is_removed } else { id <= @last_id }
+}
+
+// Whether the end of a worker's run is a failure: it was meant to run, and is to be restarted.
+spec fn Engine.has_failed(self, id: Int, cause: Cause<Reason>) -> Bool {
+  leaf = @workers.get(id) else return false
+  @is_meant_to_run(id) and not leaf.is_removed and match (leaf.restart, cause) {
+    (:no, _) => false
+    (:on_failure, :exited(reason)) => @is_failure(reason)
+    else => true
+  }
+}
+
+// Whether a child's supervisor has granted it a restart, or has given up if it was at its limit.
+spec fn Engine.has_answered(
+  self,
+  child: Int,
+  now: MonotonicTime,
+  earlier: Engine<Worker, Reason>,
+) -> Bool {
+  earlier.parent(child) is some(parent)
+    and earlier.supervisors.get(parent) is some(was)
+    and @supervisors.get(parent) is some(branch)
+    and branch.supervisor.has_answered(child, now, was.supervisor)
+}
+
+spec fn Engine.has_policy(self, id: Int, policy: Policy) -> Bool {
+  @supervisors.get(id) is some(branch) and branch.supervisor.has_policy(policy)
 }

@@ -92,9 +92,10 @@ pub type Supervisor {
   // Other changes leave its status alone.
   claim every pub method except [start, stop, child_failed, next] { @status == old @status }
 
-  // Only a new life clears the count, and nothing changes the limit.
-  claim every pub method except [start] {
-    (old @budget.history).is_prefix_of(@budget.history)
+  // Only a new life clears the count, and nothing changes the policy.
+  claim every pub method except [start] { (old @budget.history).is_prefix_of(@budget.history) }
+  claim every pub method {
+    @strategy == old @strategy
       and @budget.max_restarts == old @budget.max_restarts
       and @budget.window == old @budget.window
   }
@@ -109,12 +110,10 @@ pub type Supervisor {
   }
 
 pub fn Supervisor.new(policy: Policy) -> Supervisor {
-  claim result.strategy == policy.strategy and result.status == :idle
+  claim result.has_policy(policy) and result.status == :idle
   claim every child: Int {
     result.place(child) == :absent and not result.dismissed.has(child)
   }
-
-  claim result.budget.max_restarts == policy.max_restarts and result.budget.window == policy.window
 
   Supervisor { strategy: policy.strategy, budget: Budget.new(policy.max_restarts, policy.window) }
 }
@@ -141,12 +140,12 @@ pub fn Supervisor.add(edit self, child: Int) {
   _ = @waiting.put(child, ())
 }
 
-// Begins a new life, with a fresh count of restarts.
+// Begins a new life, with a fresh count of restarts. The last life has to be over, with no child
+// left alive, or this would be a way around the limit.
 pub fn Supervisor.start(edit self) {
   proved require @status == :idle
   claim @status == :starting and @has_same_places(old self)
   claim @budget.history.size == 0 and @budget.owed.size == 0
-  claim @budget.max_restarts == old @budget.max_restarts and @budget.window == old @budget.window
 
   @status = :starting
   @budget = Budget.new(@budget.max_restarts, @budget.window)
@@ -210,7 +209,7 @@ pub fn Supervisor.child_failed(edit self, child: Int, now: MonotonicTime) -> Res
 
   // It gives up exactly when it's at its limit.
   claim (result == :restart) == (old @budget).has_room(now)
-  claim if result == :restart { @budget.owed.has(child) } else { @status == :stopping }
+  claim @has_answered(child, now, old self)
 
   // A restart dooms just the siblings that the strategy names, and loses track of none.
   claim if result == :restart {
@@ -388,6 +387,27 @@ pub spec fn Supervisor.keeps_grants(self, earlier: Supervisor) -> Bool {
         or @place(child) == :kept and @budget.history.size == earlier.budget.history.size + 1
     }
   }
+}
+
+// Whether a child's failure has been met with a grant if the limit allowed one, and else by giving
+// up.
+pub spec fn Supervisor.has_answered(
+  self,
+  child: Int,
+  now: MonotonicTime,
+  earlier: Supervisor,
+) -> Bool {
+  if earlier.budget.has_room(now) {
+    @budget.owed.has(child) and @status == earlier.status
+  } else {
+    @status == :stopping
+  }
+}
+
+pub spec fn Supervisor.has_policy(self, policy: Policy) -> Bool {
+  @strategy == policy.strategy
+    and @budget.max_restarts == policy.max_restarts
+    and @budget.window == policy.window
 }
 
 // Which of the supervisor's lists a child is in.
