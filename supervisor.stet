@@ -286,8 +286,11 @@ pub fn Supervisor.next(edit self, now: MonotonicTime) -> Action? {
     }
   }
 
+  // It's only ready when every child is, apart from those that are leaving.
   claim if result is some(:report_running) {
-    every child: Int { @place(child) != :waiting and not @is_starting(child) }
+    every child: Int {
+      @place(child) == :absent or @dismissed.has(child) or @keeps(child) and not @is_starting(child)
+    }
   }
 
   // One that's stopping starts nothing, and a restart that was granted is counted when it happens.
@@ -330,7 +333,7 @@ fn Supervisor.start_next(edit self, now: MonotonicTime) -> Action? {
     return :start(child)
   }
 
-  if @status == :running or not @starting.is_empty() { return none }
+  if @status == :running or not @starting.is_empty() or @is_group_stopping() { return none }
   @status = :running
   :report_running
 }
@@ -341,8 +344,14 @@ fn Supervisor.must_wait(self, child: Int) -> Bool {
   match @strategy {
     // Once these children have all started they're independent, and a slow one holds up no other.
     :one_for_one => follows_unready_sibling and @status == :starting
-    :one_for_all | :rest_for_one => follows_unready_sibling or @stopping is not none
+    :one_for_all | :rest_for_one => follows_unready_sibling or @is_group_stopping()
   }
+}
+
+// Says whether a child is being stopped that its siblings depend on, or that may have to start
+// again.
+fn Supervisor.is_group_stopping(self) -> Bool {
+  @strategy != :one_for_one and @stopping is not none
 }
 
 // Dooms every kept child, from this one on.

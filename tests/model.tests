@@ -178,14 +178,15 @@ fn Model.move(self, id: Int) -> Move? {
     return if is_waiting { none } else { :finish(id) }
   }
 
+  is_group = policy.strategy != :one_for_one
+  if is_group and is_waiting { return none }
+
   // A supervisor that gave up before it was ready is still what its parent is waiting for.
   unready = children.filter(child => not @nodes[child].is_ready and @is_up(child))
   child = children.first_where(child => @nodes[child].status == :idle) else {
     return if status == :starting and unready.is_empty() { :become_ready(id) } else { none }
   }
 
-  is_group = policy.strategy != :one_for_one
-  if is_group and is_waiting { return none }
   if (is_group or status == :starting) and unready.any(other => other < child) { return none }
   :start(child)
 }

@@ -2,11 +2,13 @@
 // shown to the watcher.
 
 import random { Rng }
-import supervision { Instruction, Policy, Restart, Run, Strategy, SupervisorId, Tree, WorkerId }
+import supervision {
+  Instruction, Policy, Restart, Run, Status, Strategy, SupervisorId, Tree, WorkerId,
+}
 import ../helpers { at }
 import ./model { Model, Node }
 import ./rig { Exit, is_crash }
-import ./watcher { Watcher, Worker }
+import ./watcher { Supervisor, Watcher, Worker }
 
 type World {
   rng: Rng,
@@ -36,7 +38,7 @@ fn World.new(seed: u64) -> World {
     rng,
     tree: Tree<Int, Exit>.new(policy, is_crash),
     model: Model.new(policy),
-    watcher: Watcher { root_policy: policy },
+    watcher: Watcher.new(policy),
   }
 
   for _ in 0..world.rng.below(12) { world.add() }
@@ -57,6 +59,7 @@ fn World.add(edit self) {
     policy = random_policy(edit @rng, [0, 1, 2])
     expect @tree.add_supervisor(SupervisorId(parent), policy) == SupervisorId(id)
     @model.nodes.push(Node { parent, policy })
+    @watcher.supervisors[id] = Supervisor { path: @model.lineage(id).reversed(), policy }
   } else {
     restart = pick(edit @rng, [Restart.always, :always, :always, :on_failure, :no])
     stop_timeout = pick(edit @rng, [0s, 1s, 2s, 4s, 1m, 24h, forever])
@@ -65,7 +68,7 @@ fn World.add(edit self) {
     expect added == WorkerId(id)
     @model.nodes.push(Node { parent, restart, stop_timeout, start_timeout })
     path = @model.lineage(id).reversed()
-    @watcher.workers[id] = Worker { path, stop_timeout, start_timeout }
+    @watcher.workers[id] = Worker { path, restart, stop_timeout, start_timeout }
   }
 }
 
@@ -79,6 +82,7 @@ fn World.remove(edit self) {
 
   @model.remove(id)
   if id == 0 { @watcher.is_shutting_down = true } else { @watcher.removed.add(id) }
+  @watcher.see_statuses(@tree)
 }
 
 fn World.started(edit self, run: Run) {
@@ -91,20 +95,22 @@ fn World.exited(edit self, run: Run) {
   exit = pick(edit @rng, [Exit.clean, :crash, :crash])
   @tree.exited(run, exit, @now)
   @model.exited(run, exit, @now)
-  @watcher.ended(run)
+  @watcher.ended(run, :exited(exit))
+  @watcher.see_statuses(@tree)
 }
 
 fn World.shut_down(edit self) {
   @tree.shut_down()
   @model.shut_down()
   @watcher.is_shutting_down = true
+  @watcher.see_statuses(@tree)
 }
 
 fn World.next(edit self) -> Instruction<Int, Exit> {
   instruction = @tree.next(@now)
   expect instruction == @model.next(@now)
   if @tree.is_shutting_down() { @watcher.is_shutting_down = true }
-  @watcher.see(instruction, @now)
+  @watcher.see(instruction, @tree, @now)
   if instruction is :start(run, _) { @runs.push(run) }
   instruction
 }
@@ -192,10 +198,9 @@ test "once the trouble is over, a tree that hasn't given up has every worker run
 
   expect last == :wait(none)
   for id, worker in world.watcher.workers {
-    is_removed = worker.path.any(above => world.watcher.removed.has(above))
+    is_removed = world.watcher.is_removed(worker.path)
     status = world.tree.worker_status(WorkerId(id))
-    if is_removed { expect status is none }
-    if not is_removed and world.model.nodes[id].restart == :always { expect status == :running }
+    expect status == if is_removed { none } else { some(Status.running) }
     expect (worker.run is not none) == (status is not none)
   }
 }

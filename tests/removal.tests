@@ -67,3 +67,20 @@ test "a worker's status follows its life" {
   _ = rig.exit("a")
   expect rig.tree.worker_status(a) is none
 }
+
+test "a supervisor isn't ready while a child is being stopped for a restart, whatever is removed" {
+  var rig = Rig([])
+  group = rig.tree.add_supervisor(rig.tree.root(), Policy {
+    strategy: each(Strategy.one_for_all, :rest_for_one),
+  })
+
+  for name in ["x", "y"] { rig.tree.add_worker(group, name) }
+  rig.tree.add_worker(rig.tree.root(), "b")
+  rig.slow = ["y"]
+  expect rig.settle() == "start x, start y"
+  expect rig.crash("x") == "stop y, until 5s"
+  rig.tree.remove_worker(rig.run("x").worker)
+  expect rig.settle() == "until 5s"
+  expect rig.exit("y") == "start y"
+  expect rig.ready("y") == "start b"
+}
