@@ -82,7 +82,7 @@ fn World.remove(edit self) {
 
   @model.remove(id)
   if id == 0 { @watcher.is_shutting_down = true } else { @watcher.removed.add(id) }
-  @watcher.see_statuses(@tree)
+  @watcher.see_statuses(@tree, @now)
 }
 
 fn World.started(edit self, run: Run) {
@@ -96,14 +96,14 @@ fn World.exited(edit self, run: Run) {
   @tree.exited(run, exit, @now)
   @model.exited(run, exit, @now)
   @watcher.ended(run, :exited(exit))
-  @watcher.see_statuses(@tree)
+  @watcher.see_statuses(@tree, @now)
 }
 
 fn World.shut_down(edit self) {
   @tree.shut_down()
   @model.shut_down()
   @watcher.is_shutting_down = true
-  @watcher.see_statuses(@tree)
+  @watcher.see_statuses(@tree, @now)
 }
 
 fn World.next(edit self) -> Instruction<Int, Exit> {

@@ -14,7 +14,6 @@ pub data Worker {
   is_ready: Bool = false,
   was_asked: Bool = false,
   deadline: MonotonicTime? = none,
-  start_count: Int = 0,
 }
 
 pub data Supervisor {
@@ -26,13 +25,15 @@ pub data Supervisor {
 
   // The crashes before this position are known to be from its earlier lives.
   first_crash: Int = 0,
+
+  // When it has restarted a child that had failed. These are certain to be from its present life.
+  restarts: List<MonotonicTime> = [],
 }
 
 // A worker's end that nobody asked for, and that deserves a restart.
-pub data Crash { path: List<Int> }
+pub data Crash { path: List<Int>, restarted_at: MonotonicTime? = none }
 
 pub data Watcher {
-  root_policy: Policy,
   workers: Map<Int, Worker> = Map(),
   supervisors: Map<Int, Supervisor>,
   crashes: List<Crash> = [],
@@ -41,12 +42,14 @@ pub data Watcher {
   // The children that were removed or have finished. A removal stops a worker while later ones
   // carry on, and so excuses it from the order.
   removed: Set<Int> = Set(),
-  root_restarts: List<MonotonicTime> = [],
+
+  // The children that are certain to have failed, and haven't been started again.
+  failed: Set<Int> = Set(),
 }
 
 pub fn Watcher.new(policy: Policy) -> Watcher {
   root = Supervisor { path: [0], policy, status: :starting }
-  Watcher { root_policy: policy, supervisors: Map.of_pairs([(0, root)]) }
+  Watcher { supervisors: Map.of_pairs([(0, root)]) }
 }
 
 pub fn Watcher.started(edit self, run: Run) {
@@ -63,6 +66,7 @@ pub fn Watcher.ended(edit self, run: Run, cause: Cause<Exit>) {
   has_finished = worker.restart == :on_failure and cause == :exited(:clean) and not worker.was_asked
   if worker.restart == :no or has_finished { @removed.add(id) }
   if not worker.was_asked and not @is_removed(worker.path) {
+    if not @has_reason_to_stop(worker.path) { @failed.add(id) }
     @crashes.push(Crash { path: worker.path })
   }
 
@@ -70,9 +74,9 @@ pub fn Watcher.ended(edit self, run: Run, cause: Cause<Exit>) {
 }
 
 // Looks at how the supervisors stand after a call.
-pub fn Watcher.see_statuses(edit self, tree: Tree<Int, Exit>) {
-  before = copy @supervisors
-  for id, was in before {
+pub fn Watcher.see_statuses(edit self, tree: Tree<Int, Exit>, now: MonotonicTime) {
+  before = copy self
+  for id, was in before.supervisors {
     status = tree.supervisor_status(SupervisorId(id))
     edit supervisor = @supervisor(id)
     supervisor.status = status
@@ -81,11 +85,31 @@ pub fn Watcher.see_statuses(edit self, tree: Tree<Int, Exit>) {
     }
   }
 
+  for id, was in before.supervisors {
+    status = @supervisor(id).status
+    if id == 0 or before.has_reason_to_stop(was.path) {
+      @failed.swap_remove(id)
+    } else if was.status == :stopping and status != :stopping {
+      @failed.add(id)
+    }
+
+    if status is some(:starting | :running) { @see_restart(was.path, now) }
+  }
+
+  for id, _ in before.supervisors {
+    if before.may_begin_new_life(id) {
+      @supervisor(id).restarts.clear()
+      for child in @children(id) { @failed.swap_remove(child) }
+    }
+
+    @expect_within_limit(id, now)
+  }
+
   // A supervisor is only ready once its children are. But if one below it was stopping, that may
   // have failed upward later in the same call.
-  for id, was in before {
+  for id, was in before.supervisors {
     has_become_ready = was.status != :running and @supervisor(id).status == :running
-    if has_become_ready and not is_stopping_within(before, id) {
+    if has_become_ready and not before.is_stopping_within(id) {
       expect @children(id).all(child => @is_ready(child))
     }
   }
@@ -103,7 +127,7 @@ pub fn Watcher.see(
     @ended(run, :timed_out)
   }
 
-  @see_statuses(tree)
+  @see_statuses(tree, now)
   match instruction {
     :start(run, _) => @see_start(run, now)
     :stop(run, _) => @see_stop(run, now)
@@ -122,18 +146,29 @@ fn Watcher.see_start(edit self, run: Run, now: MonotonicTime) {
   expect not @is_removed(@worker(run).path)
   @expect_start_order(@worker(run).path)
 
-  // The root has just one life, and under one-for-one each later start of its worker is a restart.
-  is_root_worker = @worker(run).path.size == 2
-  if @root_policy.strategy == :one_for_one and is_root_worker and @worker(run).start_count > 0 {
-    @root_restarts.push(now)
-    recent = @root_restarts.count(time => now - time < @root_policy.window)
-    expect recent <= @root_policy.max_restarts
+  path = @worker(run).path
+  @see_restart(path, now)
+  @expect_within_limit(path[path.size - 2], now)
+  for edit crash in @crashes {
+    if crash.path == path and crash.restarted_at is none { crash.restarted_at = now }
   }
 
   edit worker = @worker(run)
   worker.run = run
-  worker.start_count += 1
   worker.deadline = deadline(now, worker.start_timeout)
+}
+
+// Counts a child's start as a restart if it had failed.
+fn Watcher.see_restart(edit self, path: [Int], now: MonotonicTime) {
+  if not @failed.has(path[path.size - 1]) { return }
+  @failed.swap_remove(path[path.size - 1])
+  @supervisor(path[path.size - 2]).restarts.push(now)
+}
+
+fn Watcher.expect_within_limit(self, id: Int, now: MonotonicTime) {
+  supervisor = @supervisor(id)
+  recent = supervisor.restarts.count(time => now - time < supervisor.policy.window)
+  expect recent <= supervisor.policy.max_restarts
 }
 
 // At each level above a worker that's starting, the children before its own branch are ready.
@@ -155,6 +190,7 @@ fn Watcher.expect_start_order(self, path: [Int]) {
 fn Watcher.see_stop(edit self, run: Run, now: MonotonicTime) {
   expect @worker(run).run == run and not @worker(run).was_asked
   path = @worker(run).path
+  expect @has_reason_to_stop(path)
   parent = path[path.size - 2]
   is_removed = @is_removed(path)
   for _, other in @workers {
@@ -170,6 +206,40 @@ fn Watcher.see_stop(edit self, run: Run, now: MonotonicTime) {
   edit worker = @worker(run)
   worker.was_asked = true
   worker.deadline = deadline(now, worker.stop_timeout)
+}
+
+// Says whether there's anything that could make a child's supervisor stop it. A crash could do that
+// at any level above it, until its worker has been started again.
+fn Watcher.has_reason_to_stop(self, path: [Int]) -> Bool {
+  @is_shutting_down
+    or @is_removed(path)
+    or path[..path.size - 1].any(above => @supervisor(above).status == :stopping)
+    or @crashes.any(crash => crash.restarted_at is none and @is_restarted_with(path, crash.path))
+}
+
+// Says whether the strategy where two paths part would stop the first for a failure on the second.
+fn Watcher.is_restarted_with(self, path: [Int], failed: [Int]) -> Bool {
+  for depth in 1..min(path.size, failed.size) {
+    if path[depth] == failed[depth] { continue }
+    return match @supervisor(path[depth - 1]).policy.strategy {
+      :one_for_one => false
+      :one_for_all => true
+      :rest_for_one => path[depth] > failed[depth]
+    }
+  }
+
+  false
+}
+
+// Says whether the next call could end a supervisor's life, and so clear its count.
+fn Watcher.may_begin_new_life(self, id: Int) -> Bool {
+  id != 0
+    and not @has_live_worker(id)
+    and (@has_reason_to_stop(@supervisor(id).path) or @is_stopping_within(id))
+}
+
+fn Watcher.has_live_worker(self, id: Int) -> Bool {
+  @workers.any((_, worker) => worker.run is not none and worker.path.has(id))
 }
 
 // Returns the children that a supervisor still has.
@@ -206,6 +276,6 @@ fn deadline(now: MonotonicTime, timeout: Duration) -> MonotonicTime? {
 }
 
 // Says whether a supervisor, or any below it, is stopping.
-fn is_stopping_within(supervisors: Map<Int, Supervisor>, top: Int) -> Bool {
-  supervisors.any((_, supervisor) => supervisor.path.has(top) and supervisor.status == :stopping)
+fn Watcher.is_stopping_within(self, top: Int) -> Bool {
+  @supervisors.any((_, supervisor) => supervisor.path.has(top) and supervisor.status == :stopping)
 }
