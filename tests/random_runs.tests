@@ -109,8 +109,8 @@ fn World.shut_down(edit self) {
 fn World.next(edit self) -> Instruction<Int, Exit> {
   instruction = @tree.next(@now)
   expect instruction == @model.next(@now)
-  if @tree.is_shutting_down() { @watcher.is_shutting_down = true }
   @watcher.see(instruction, @tree, @now)
+  expect @tree.is_shutting_down() == @watcher.is_shutting_down
   if instruction is :start(run, _) { @runs.push(run) }
   instruction
 }

@@ -1,7 +1,7 @@
 // Looks for harm in a tree's instructions, knowing only what its caller knows. Unlike the model, it
 // doesn't work out what should come next, so it can catch a mistake that the two share.
 
-import supervision { Cause, Instruction, Policy, Restart, Run, Status, SupervisorId, Tree }
+import supervision { Cause, Instruction, Outcome, Policy, Restart, Run, Status, SupervisorId, Tree }
 import ./rig { Exit }
 
 pub data Worker {
@@ -43,8 +43,12 @@ pub data Watcher {
   // carry on, and so excuses it from the order.
   removed: Set<Int> = Set(),
 
-  // The children that are certain to have failed, and haven't been started again.
-  failed: Set<Int> = Set(),
+  // The children that are certain to have failed, and haven't been started again. Each has the runs
+  // that its supervisor's strategy says must end first.
+  failed: Map<Int, List<Run>> = Map(),
+
+  // Whether the root reached its limit before any shutdown.
+  has_given_up: Bool = false,
 }
 
 pub fn Watcher.new(policy: Policy) -> Watcher {
@@ -66,7 +70,7 @@ pub fn Watcher.ended(edit self, run: Run, cause: Cause<Exit>) {
   has_finished = worker.restart == :on_failure and cause == :exited(:clean) and not worker.was_asked
   if worker.restart == :no or has_finished { @removed.add(id) }
   if not worker.was_asked and not @is_removed(worker.path) {
-    if not @has_reason_to_stop(worker.path) { @failed.add(id) }
+    if not @has_reason_to_stop(worker.path) { @see_failure(worker.path) }
     @crashes.push(Crash { path: worker.path })
   }
 
@@ -76,42 +80,86 @@ pub fn Watcher.ended(edit self, run: Run, cause: Cause<Exit>) {
 // Looks at how the supervisors stand after a call.
 pub fn Watcher.see_statuses(edit self, tree: Tree<Int, Exit>, now: MonotonicTime) {
   before = copy self
-  for id, was in before.supervisors {
-    status = tree.supervisor_status(SupervisorId(id))
-    edit supervisor = @supervisor(id)
-    supervisor.status = status
-    if status != was.status and status is some(:idle | :starting) {
-      supervisor.first_crash = @crashes.size
-    }
+  for id, edit supervisor in @supervisors {
+    supervisor.status = tree.supervisor_status(SupervisorId(id))
   }
 
-  for id, was in before.supervisors {
-    status = @supervisor(id).status
-    if id == 0 or before.has_reason_to_stop(was.path) {
-      @failed.swap_remove(id)
-    } else if was.status == :stopping and status != :stopping {
-      @failed.add(id)
-    }
+  for id, _ in before.supervisors { @see_status(id, before, now) }
 
-    if status is some(:starting | :running) { @see_restart(was.path, now) }
-  }
-
+  // What was counted may be from an earlier life, so forget it before judging the limit.
   for id, _ in before.supervisors {
     if before.may_begin_new_life(id) {
       @supervisor(id).restarts.clear()
-      for child in @children(id) { @failed.swap_remove(child) }
+      for child in @children(id) { _ = @failed.swap_remove(child) }
     }
 
     @expect_within_limit(id, now)
   }
+}
+
+fn Watcher.see_status(edit self, id: Int, before: Watcher, now: MonotonicTime) {
+  path = @supervisor(id).path
+  was = before.supervisor(id).status
+  status = @supervisor(id).status
+
+  // One that ends for no other reason has failed upward.
+  if id == 0 or before.has_reason_to_stop(path) {
+    _ = @failed.swap_remove(id)
+  } else if was == :stopping and status != :stopping {
+    @see_failure(path)
+  }
+
+  if status is some(:starting | :running) { @see_restart(path, now) }
+  if status == was { return }
+
+  // The root has nobody to restart it, so its end can't hide.
+  is_ending = status == :stopping or id == 0 and status == :idle
+  if is_ending and was != :stopping and not @has_reason_to_stop(path) { @see_giving_up(id, now) }
+
+  // A life only ends once all of its workers have.
+  if was == :stopping or status is none | some(:idle) or was == :running and status == :starting {
+    expect not @has_live_worker(id)
+    @supervisor(id).first_crash = @crashes.size
+  }
 
   // A supervisor is only ready once its children are. But if one below it was stopping, that may
   // have failed upward later in the same call.
-  for id, was in before.supervisors {
-    has_become_ready = was.status != :running and @supervisor(id).status == :running
-    if has_become_ready and not before.is_stopping_within(id) {
-      expect @children(id).all(child => @is_ready(child))
+  if status == :running and not before.is_stopping_within(id) {
+    expect @children(id).all(child => @is_ready(child))
+  }
+}
+
+// A supervisor only gives up after more crashes, in this life and this window, than it may restart.
+fn Watcher.see_giving_up(edit self, id: Int, now: MonotonicTime) {
+  supervisor = @supervisor(id)
+  recent = @crashes[supervisor.first_crash..].count(crash => {
+    crash.path.has(id) and now - (crash.restarted_at else now) < supervisor.policy.window
+  })
+
+  expect recent > supervisor.policy.max_restarts
+  if id == 0 {
+    @has_given_up = true
+    @is_shutting_down = true
+  }
+}
+
+fn Watcher.see_failure(edit self, path: [Int]) {
+  siblings = @workers.filter_map((_, worker) => {
+    if worker.path.has(path[path.size - 2]) and @is_restarted_with(worker.path, path) {
+      worker.run
+    } else {
+      none
     }
+  })
+
+  @failed[path[path.size - 1]] = siblings
+}
+
+fn Watcher.see_done(self, outcome: Outcome<Int, Exit>) {
+  expect @is_shutting_down and not @has_live_worker(0)
+  expect (outcome is :gave_up(_)) == @has_given_up
+  if outcome is :gave_up(failure) {
+    expect @crashes.any(crash => crash.path.last() == failure.worker and crash.restarted_at is none)
   }
 }
 
@@ -137,7 +185,7 @@ pub fn Watcher.see(
         expect until is some(time) and now < time <= deadline
       }
     }
-    :done(_) => expect @is_shutting_down and @workers.all((_, worker) => worker.run is none)
+    :done(outcome) => @see_done(outcome)
   }
 }
 
@@ -147,6 +195,7 @@ fn Watcher.see_start(edit self, run: Run, now: MonotonicTime) {
   @expect_start_order(@worker(run).path)
 
   path = @worker(run).path
+  expect path[..path.size - 1].all(above => @supervisor(above).status is some(:starting | :running))
   @see_restart(path, now)
   @expect_within_limit(path[path.size - 2], now)
   for edit crash in @crashes {
@@ -160,8 +209,8 @@ fn Watcher.see_start(edit self, run: Run, now: MonotonicTime) {
 
 // Counts a child's start as a restart if it had failed.
 fn Watcher.see_restart(edit self, path: [Int], now: MonotonicTime) {
-  if not @failed.has(path[path.size - 1]) { return }
-  @failed.swap_remove(path[path.size - 1])
+  siblings = @failed.swap_remove(path[path.size - 1]) else return
+  expect siblings.all(run => @worker(run).run != run)
   @supervisor(path[path.size - 2]).restarts.push(now)
 }
 
@@ -231,11 +280,13 @@ fn Watcher.is_restarted_with(self, path: [Int], failed: [Int]) -> Bool {
   false
 }
 
-// Says whether the next call could end a supervisor's life, and so clear its count.
+// Says whether the next call could end a supervisor's life, and so clear its count. It might give
+// up in that call, or one above it might, when another below them has stopped.
 fn Watcher.may_begin_new_life(self, id: Int) -> Bool {
+  path = @supervisor(id).path
   id != 0
     and not @has_live_worker(id)
-    and (@has_reason_to_stop(@supervisor(id).path) or @is_stopping_within(id))
+    and (@has_reason_to_stop(path) or @is_stopping_within(path[1]))
 }
 
 fn Watcher.has_live_worker(self, id: Int) -> Bool {
