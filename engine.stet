@@ -118,6 +118,7 @@ fn Engine.next(edit self, now: MonotonicTime) -> Instruction<Worker, Reason> {
   }
 
   claim if result is :start(run, _) { not @is_asked(run.worker) }
+  claim if result is :stop(run, _) { not (old self).is_asked(run.worker) }
   claim if result is :done(_) { @status(root_id) == :idle }
   claim every worker: WorkerId {
     if (old self).is_meant_to_run(Int(worker)) and @is_meant_to_run(Int(worker)) {
@@ -145,6 +146,10 @@ fn Engine.next(edit self, now: MonotonicTime) -> Instruction<Worker, Reason> {
       prove before.keeps_deadlines(old self)
       prove @keeps_deadlines(before)
       proof holds_only_shrink(before, self, id)
+      prove if instruction is :stop(run, _) {
+        not before.is_asked(run.worker) and not checked.is_asked(run.worker)
+      }
+
       return instruction
     }
   }

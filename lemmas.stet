@@ -105,7 +105,7 @@ proof fn later_workers_have_ended<Worker: Copy + Owned, Reason: Copy + Owned>(
   }
 }
 
-// So a supervisor only begins a new life, with a fresh count, once all of its workers have ended.
+// No worker is alive below an idle supervisor, which is the only kind that's given a fresh count.
 proof fn idle_means_no_workers<Worker: Copy + Owned, Reason: Copy + Owned>(
   engine: Engine<Worker, Reason>,
   id: Int,

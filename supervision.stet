@@ -63,10 +63,16 @@ AddError is Shown {
 // Worker is your description of a worker, and Reason is why one exited. An id or a Run is only for
 // the tree that it came from.
 pub type Tree<Worker: Copy + Owned, Reason: Copy + Owned> { engine: Engine<Worker, Reason> }
+  // Each supervisor knows just which of its children are alive. shape.stet has the details.
   claim @engine.is_valid()
 
   // A shutdown is never undone, and a run that's over never becomes current again.
   claim every pub method { @engine.follows(old @engine) }
+
+  // A run only begins with a `:start`, and only ends with a `:kill` or a report that it exited.
+  claim every pub method except [next, exited] {
+    every run: Run { @is_current(run) == (old self).is_current(run) }
+  }
 
   // Nothing changes a worker's timeouts, or moves the deadline of one that has been asked to stop.
   claim every pub method { @engine.keeps_deadlines(old @engine) }
@@ -134,6 +140,11 @@ pub fn Tree.next(edit self, now: MonotonicTime) -> Instruction<Worker, Reason> {
   claim if @is_shutting_down() { result is not :start(_, _) }
   claim if result is :kill(run, _) { @engine.runs.is_over(run) }
 
+  claim every run: Run {
+    @is_current(run) == (old self).is_current(run)
+      or result is :start(named, _) | :kill(named, _) and named == run
+  }
+
   // No worker runs twice at once.
   claim if result is :start(run, _) {
     (old @engine).runs.current(run.worker) is none and @is_current(run)
@@ -151,6 +162,7 @@ pub fn Tree.next(edit self, now: MonotonicTime) -> Instruction<Worker, Reason> {
     }
   }
 
+  // It's only done after a shutdown, and with no worker alive.
   claim if result is :done(_) { @is_shutting_down() }
   claim every run: Run {
     if result is :done(_) { not @is_current(run) }
@@ -227,6 +239,8 @@ pub fn Tree.exited(edit self, run: Run, take reason: Reason, now: MonotonicTime)
     identical(self, old self)
   }
 
+  claim @engine.runs.differs_only_in(run.worker, (old @engine).runs)
+
   // An exit that deserves a restart is held against its supervisor's limit.
   claim if (old self).is_current(run)
       and (old @engine).has_failed(Int(run.worker), :exited(reason)) {
@@ -250,7 +264,11 @@ pub fn Tree.is_shutting_down(self) -> Bool { @engine.is_shutting_down() }
 pub fn Tree.is_current(self, run: Run) -> Bool { @engine.is_current(run) }
 
 // Returns none once the worker has left the tree. One that's `:idle` is waiting to be started.
-pub fn Tree.worker_status(self, worker: WorkerId) -> Status? { @engine.worker_status(worker) }
+pub fn Tree.worker_status(self, worker: WorkerId) -> Status? {
+  claim (result == :stopping) == @engine.is_asked(worker)
+
+  @engine.worker_status(worker)
+}
 
 // Returns none once the supervisor has left the tree. It's `:running` from when all of its children
 // have started until it begins to stop, even while it restarts some of them.
