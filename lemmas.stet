@@ -29,10 +29,7 @@ proof fn holds_ignore_runs<Worker: Copy + Owned, Reason: Copy + Owned>(
   later: Engine<Worker, Reason>,
 ) {
   require identical(later, Engine { ..earlier, runs: later.runs })
-  claim every id: Int { later.is_held(id) == earlier.is_held(id) } by {
-    holds_only_shrink(earlier, later, id)
-    holds_only_shrink(later, earlier, id)
-  }
+  claim every id: Int { later.is_held(id) == earlier.is_held(id) }
 }
 
 // Every supervisor above a node that's alive is alive too.
