@@ -38,7 +38,7 @@ pub fn Runs.current(self, worker: WorkerId) -> Run? {
 
 pub fn Runs.is_current(self, run: Run) -> Bool { @live.get(run.worker)?.number == run.number }
 
-pub fn Runs.begin(edit self, worker: WorkerId) -> Run {
+internal fn Runs.begin(edit self, worker: WorkerId) -> Run {
   proved require @current(worker) is none
   claim @current(worker) == result and @deadline(worker) is none
   claim @differs_only_in(worker, old self)

@@ -2,6 +2,9 @@
 //
 // A child is just a number here, whether it's a worker or another supervisor. A child that was
 // added later has a higher number, so the numbers are the start order.
+//
+// A method that has a `proved require` is `internal`. If it were `pub`, each program that imports
+// the package would have to prove the tree's claims again.
 
 import sorted { SortedMap }
 import ./budget { Budget, Window }
@@ -133,7 +136,7 @@ pub fn Supervisor.waiting_children(self) -> List<Int> {
   @waiting.keys()
 }
 
-pub fn Supervisor.add(edit self, child: Int) {
+internal fn Supervisor.add(edit self, child: Int) {
   proved require @place(child) == :absent
   claim @has_moved(child, :waiting, old self)
 
@@ -142,7 +145,7 @@ pub fn Supervisor.add(edit self, child: Int) {
 
 // Begins a new life, with a fresh count of restarts. The last life has to be over, with no child
 // left alive, or this would be a way around the limit.
-pub fn Supervisor.start(edit self) {
+internal fn Supervisor.start(edit self) {
   proved require @status == :idle
   claim @status == :starting and @has_same_places(old self)
   claim @budget.history.size == 0 and @budget.owed.size == 0
@@ -151,7 +154,7 @@ pub fn Supervisor.start(edit self) {
   @budget = Budget.new(@budget.max_restarts, @budget.window)
 }
 
-pub fn Supervisor.stop(edit self) {
+internal fn Supervisor.stop(edit self) {
   proved require @status != :idle
   claim @has_only_doomed(old self)
   claim @status == :stopping and @stopping == old @stopping
@@ -187,7 +190,7 @@ pub fn Supervisor.child_started(edit self, child: Int) {
 }
 
 // Notes that a child is no longer alive. It waits to be started again.
-pub fn Supervisor.child_ended(edit self, child: Int) {
+internal fn Supervisor.child_ended(edit self, child: Int) {
   proved require @is_alive(child)
   claim @has_moved(child, :waiting, old self)
   claim old @stopping == child or @stopping == old @stopping
@@ -198,7 +201,7 @@ pub fn Supervisor.child_ended(edit self, child: Int) {
 
 // Notes that a kept child has ended and should be restarted. If the limit doesn't allow that, the
 // supervisor begins to stop.
-pub fn Supervisor.child_failed(edit self, child: Int, now: MonotonicTime) -> Response {
+internal fn Supervisor.child_failed(edit self, child: Int, now: MonotonicTime) -> Response {
   proved require @keeps(child)
   claim @place(child) == :waiting and (result == :give_up or @status == old @status)
   claim every other: Int {
@@ -431,6 +434,8 @@ pub spec fn Supervisor.place(self, child: Int) -> Place {
   claim @status != :idle or result is :absent | :waiting
   claim @status != :stopping or result != :kept
 
+  // A proof's numbers have no limit, but a child's fits in an Int.
+  if child < Int.min_value() or child > Int.max_value() { return :absent }
   if @stopping == child { return :stopping }
   if @doomed.has(child) { return :doomed }
   if @kept.has(child) { return :kept }
