@@ -61,18 +61,31 @@ A `:kill` ends the run, and the next instruction may start the same worker again
 Each decision takes time in proportion to the tree's depth, and to the logarithm of its size. With 200,000 workers under one supervisor, a restart takes about a microsecond. [NOTES.md](NOTES.md) has the finer rules.
 
 ## What's proved
-Of the whole tree:
-- Once `is_shutting_down()` is true, as it is after `shut_down()`, it stays so, and the tree never says `:start` again.
-- A run that has exited or been killed is never current again, and a report about a run that isn't current changes nothing.
+These say what a tree never does. That it goes on to start or stop anything at all is only tested.
+
+Of the whole tree, however deeply it's nested:
+- **Stop order.** When a worker is asked to stop, no later worker of its supervisor is alive. Nor is any later worker below a supervisor that's stopping it as part of a restart, of giving up or of a shutdown. Each of those has exited or been killed. The one exception is a child that you removed, whose later siblings carry on.
+- **Deadlines.** A run is asked to stop just once, and its deadline is then exactly its `stop_timeout` away, and never moves. The same goes for `start_timeout`, until the worker is ready or has to stop. No worker is killed before its deadline, or while it's ready and hasn't been asked to stop. `:wait` never goes past a deadline, and once one has passed, `next` says nothing but `:kill` until that run is over.
+- **Failures.** If a worker that's meant to run exits in a way that deserves a restart or is too slow to start, or a supervisor that's meant to run ends, its supervisor grants it a restart if its limit allows one, and otherwise begins to stop. If that's the root, the tree is shutting down.
+- **A fresh count.** A supervisor only begins a new life after it has stopped, when no worker below it is alive.
+- **Starts.** No worker is started while it's running, or below a supervisor that has to stop.
+- **Shutdown.** Once `is_shutting_down()` is true, as it is after `shut_down()`, it stays so, and the tree never says `:start` again. It only says `:done` after that, and with no worker alive.
+- **Reports.** A run only ends when it's reported to have exited or is killed. It's never current again, and a report about a run that isn't current changes nothing.
 
 Of each supervisor by itself:
 - It asks one child at a time to stop, always the last of those that it has to stop. When it's stopping itself, no later child is alive, and it ends only after them all.
+- It starts its children first to last, each once those before it have been reported ready. A one-for-one supervisor that has become ready doesn't wait for that. It only becomes ready when all of its children are, apart from those that you removed.
 - A restart stops just the siblings that the strategy names.
-- Starting a child that's owed a restart is counted, and no window ever holds more of those than the limit. It gives up exactly when the restarts in the window, with those still to be made, have reached the limit. A new life has a fresh count.
+- A restart that's granted stays owed until its child starts or leaves, and that start is counted. No window ever holds more of those than the limit. It gives up exactly when the restarts in the window, with those still to be made, have reached the limit. A new life has a fresh count.
 
-The whole-tree proofs are checked for the demo's types of worker and reason, or for Int. The tree only copies such values, and passes reasons to `is_failure`.
+The claims are at the top of each function, and those about the whole tree are in [supervision.stet](supervision.stet). They're checked for the demo's types of worker and reason, or for Int. The tree only copies such values, and passes reasons to `is_failure`. Your program needn't prove them again, unless a claim of its own relies on them, which takes about half a minute.
 
 ## What's only tested
-The code that joins supervisors into a tree is only tested. That covers passing failures up and stops down, shutting down when the root gives up, which exits deserve a restart, start order, deadlines, removal, and that every call and every shutdown comes to an end. Besides examples, random trees are run through random events, compared with a plain model, and watched for harm from the caller's side.
+- That a tree makes progress: it doesn't say `:wait` when it has something to start or stop, and every call and every shutdown comes to an end.
+- Start order across supervisors, since nothing proves when one tells its parent that it's ready.
+- That nothing is stopped, counted against a limit or taken out of the tree without cause, and that removal takes out just what you name.
+- That an instruction carries the right worker's description, which failure `:done` reports, and the statuses.
 
-That no worker is started while it's running is checked on every start. That check and a few lookups of the tree's own ids would panic if the package had a bug.
+Besides examples, random trees are run through random events and compared with a plain model. A watcher that knows only what a caller does also looks at each run for harm: to the start and stop order, to deadlines, to each supervisor's limit, and in escalation. Where a caller can't tell what happened inside one call, the watcher gives the tree the benefit of the doubt.
+
+A few lookups of the tree's own ids, and that a supervisor which ends unasked has a failure to report, are checked at run time. They would panic if the package had a bug.
