@@ -65,7 +65,7 @@ These say what a tree never does. That it goes on to start or stop anything at a
 
 Of the whole tree, however deeply it's nested:
 - **Stop order.** When a worker is asked to stop, no later worker of its supervisor is alive. Nor is any later worker below a supervisor that's stopping it as part of a restart, of giving up or of a shutdown. Each of those has exited or been killed. The one exception is a child that you removed, whose later siblings carry on.
-- **Deadlines.** A run is asked to stop just once, and its deadline is then exactly its `stop_timeout` away, and never moves. The same goes for `start_timeout`, until the worker is ready or has to stop. No worker is killed before its deadline, or while it's ready and hasn't been asked to stop. `:wait` never goes past a deadline, and once one has passed, `next` says nothing but `:kill` until that run is over.
+- **Deadlines.** A run is asked to stop just once, and its deadline is then exactly its `stop_timeout` away, and never moves. The same goes for `start_timeout`, until the worker is ready or has to stop. No worker is killed before its deadline, or while it's ready and hasn't been asked to stop. `:wait` never goes past a deadline, and once one has passed, `next` says nothing but `:kill` for as long as it applies.
 - **Failures.** If a worker that's meant to run exits in a way that deserves a restart or is too slow to start, or a supervisor that's meant to run ends, its supervisor grants it a restart if its limit allows one, and otherwise begins to stop. If that's the root, the tree is shutting down.
 - **A fresh count.** A supervisor only begins a new life after it has stopped, when no worker below it is alive.
 - **Starts.** No worker is started while it's running, or below a supervisor that has to stop.
