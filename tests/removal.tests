@@ -1,4 +1,5 @@
 import supervision { Policy, Strategy }
+import ../helpers { at }
 import ./rig { Rig }
 
 test "a removed worker is stopped, and neither counts as a failure nor comes back" {
@@ -25,14 +26,47 @@ test "under one-for-one, a slow removal doesn't hold up a new worker" {
   expect rig.exit("a") == "stop b, done"
 }
 
-test "removing a worker that's owed a restart frees its place in the count" {
-  var rig = Rig(["a", "b"], Policy { strategy: :rest_for_one, max_restarts: 1 })
+test "a restart that has stopped a sibling still counts if the failed worker is removed" {
+  var rig = Rig(["a", "b"], Policy {
+    strategy: each(Strategy.one_for_all, :rest_for_one),
+    max_restarts: 1,
+    window: 1s,
+  })
+
   _ = rig.settle()
   rig.slow = ["b"]
   expect rig.crash("a") == "stop b, until 5s"
   rig.tree.remove_worker(rig.run("a").worker)
-  expect rig.exit("b") == "start b"
-  expect rig.crash("b") == "start b"
+  expect rig.wait(5s) == "kill b, start b"
+
+  // It counts for one window from then, and no longer.
+  var later = copy rig
+  _ = rig.wait(1s - 1us)
+  expect rig.crash("b") == "gave up on b: crash"
+  _ = later.wait(1s)
+  expect later.crash("b") == "start b"
+}
+
+test "it also counts if the sibling has already been started again" {
+  var rig = Rig(["a", "b"], Policy { strategy: :one_for_all, max_restarts: 1 })
+  _ = rig.settle()
+  rig.slow = ["a"]
+  _ = rig.crash("b")
+  expect rig.exit("a") == "start a"
+  rig.tree.remove_worker(rig.run("b").worker)
+  expect rig.ready("a") == ""
+  expect rig.crash("a") == "gave up on a: crash"
+}
+
+test "removing a failed worker frees its place in the count if no sibling was stopped for it" {
+  var rig =
+    Rig(["a", "b"], Policy { strategy: each(Strategy.one_for_one, :rest_for_one), max_restarts: 1 })
+
+  _ = rig.settle()
+  rig.tree.exited(rig.run("b"), :crash, at(0s))
+  rig.tree.remove_worker(rig.run("b").worker)
+  expect rig.settle() == ""
+  expect rig.crash("a") == "start a"
 }
 
 test "a removed subtree stops in reverse, and takes no new children" {
