@@ -72,8 +72,7 @@ fn World.add(edit self) {
   }
 }
 
-fn World.remove(edit self) {
-  id = @rng.below(@model.nodes.size)
+fn World.remove(edit self, id: Int) {
   if @model.nodes[id].policy is none {
     @tree.remove_worker(WorkerId(id))
   } else {
@@ -95,7 +94,7 @@ fn World.exited(edit self, run: Run) {
   exit = pick(edit @rng, [Exit.clean, :crash, :crash])
   @tree.exited(run, exit, @now)
   @model.exited(run, exit, @now)
-  @watcher.ended(run, :exited(exit))
+  @watcher.ended(run, :exited(exit), @now)
   @watcher.see_statuses(@tree, @now)
 }
 
@@ -119,7 +118,7 @@ fn World.next(edit self) -> Instruction<Int, Exit> {
 fn World.step(edit self) {
   live_run = @rng.choice(@runs.filter(run => @model.is_current(run)))
   any_run = @rng.choice(@runs)
-  match @rng.below(200) {
+  match @rng.below(210) {
     0..=99 => match @next() {
       :start(run, _) => if @rng.below(3) > 0 { @started(run) }
       :stop(run, _) => if @rng.below(2) > 0 { @exited(run) }
@@ -135,7 +134,9 @@ fn World.step(edit self) {
     178..=185 => if any_run is some(run) { @started(run) }
     186..=191 => if any_run is some(run) { @exited(run) }
     192..=197 => @add()
-    else => @remove()
+    198..=199 => @remove(@rng.below(@model.nodes.size))
+    // A caller may well remove a child because it has just failed.
+    else => if @rng.choice(@watcher.failed.keys()) is some(id) { @remove(id) }
   }
 }
 

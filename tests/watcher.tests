@@ -14,6 +14,9 @@ pub data Worker {
   is_ready: Bool = false,
   was_asked: Bool = false,
   deadline: MonotonicTime? = none,
+
+  // When its runs ended. These are certain to be from its supervisor's present life.
+  ends: List<MonotonicTime> = [],
 }
 
 pub data Supervisor {
@@ -63,7 +66,7 @@ pub fn Watcher.started(edit self, run: Run) {
   }
 }
 
-pub fn Watcher.ended(edit self, run: Run, cause: Cause<Exit>) {
+pub fn Watcher.ended(edit self, run: Run, cause: Cause<Exit>, now: MonotonicTime) {
   id = Int(run.worker)
   worker = @worker(run)
   if worker.run != run { return }
@@ -75,6 +78,7 @@ pub fn Watcher.ended(edit self, run: Run, cause: Cause<Exit>) {
   }
 
   @workers[id] = Worker { ..worker, run: none, is_ready: false, was_asked: false, deadline: none }
+  @worker(run).ends.push(now)
 }
 
 // Looks at how the supervisors stand after a call.
@@ -90,7 +94,10 @@ pub fn Watcher.see_statuses(edit self, tree: Tree<Int, Exit>, now: MonotonicTime
   for id, _ in before.supervisors {
     if before.may_begin_new_life(id) {
       @supervisor(id).restarts.clear()
-      for child in @children(id) { _ = @failed.swap_remove(child) }
+      for child in @children(id) {
+        _ = @failed.swap_remove(child)
+        if edit @workers.get(child) is some(worker) { worker.ends.clear() }
+      }
     }
 
     @expect_within_limit(id, now)
@@ -172,7 +179,7 @@ pub fn Watcher.see(
   // A kill comes before whatever it leads to, and any other instruction after.
   if instruction is :kill(run, _) {
     expect @worker(run).run == run and @worker(run).deadline is some(time) and time <= now
-    @ended(run, :timed_out)
+    @ended(run, :timed_out, now)
   }
 
   @see_statuses(tree, now)
@@ -198,6 +205,7 @@ fn Watcher.see_start(edit self, run: Run, now: MonotonicTime) {
   expect path[..path.size - 1].all(above => @supervisor(above).status is some(:starting | :running))
   @see_restart(path, now)
   @expect_within_limit(path[path.size - 2], now)
+  @expect_not_restarted_too_often(@worker(run))
   for edit crash in @crashes {
     if crash.path == path and crash.restarted_at is none { crash.restarted_at = now }
   }
@@ -218,6 +226,14 @@ fn Watcher.expect_within_limit(self, id: Int, now: MonotonicTime) {
   supervisor = @supervisor(id)
   recent = supervisor.restarts.count(time => now - time < supervisor.policy.window)
   expect recent <= supervisor.policy.max_restarts
+}
+
+// Whatever ended a worker's runs, it isn't brought back from more of them in one window than its
+// supervisor's limit.
+fn Watcher.expect_not_restarted_too_often(self, worker: Worker) {
+  latest = worker.ends.last() else return
+  policy = @supervisor(worker.path[worker.path.size - 2]).policy
+  expect worker.ends.count(time => latest - time < policy.window) <= policy.max_restarts
 }
 
 // At each level above a worker that's starting, the children before its own branch are ready.
