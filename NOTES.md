@@ -4,7 +4,6 @@
 - **Does a restart change the "start order"?** Say a, b and c start, and a is restarted alone. We keep the order in which they were added, as Erlang does, so a shutdown still stops c, b, a. Otherwise a logger that had once crashed would be stopped before its users.
 - **Must a killed worker be reported gone before the next is asked?** We read "exiting or being killed" as no. A kill ends the run, so a worker that never answers can't hold up a shutdown.
 - **Is a restart dated by the failure, or by the new start?** They differ when siblings are slow to stop. We count it from the failure until one window after the new start, so the limit holds on either reading.
-- **Does a restart still count if the failed child is removed before it starts again?** We say no, though any siblings that were stopped for it are still started again. So each such removal lets a group restart once more than its limit.
 - **Is it "one at a time" across the whole tree?** We read it as for each supervisor. If a subtree has asked a worker to stop for a restart of its own, a shutdown doesn't wait for that before it asks a later worker. The subtree asks no more until its turn.
 
 ## Rules that must always hold
@@ -19,6 +18,7 @@
 - Children start first to last, each once those before it are ready. A supervisor is ready when all of its children are, and so not while one is being stopped for a restart.
 - After a one-for-one supervisor has become ready, its children are restarted and added without waiting for each other.
 - A restart leaves the window exactly one window after the new start.
+- If a failed child is removed before it starts again, its restart only counts if that has siblings to stop. It's then dated from when they have all stopped, or from the first `next` after the removal if that's later.
 - A worker that exits before it's ready is treated like any other that exits. One that's killed for being slow to start has failed.
 - An exit doesn't count against the limit if the worker was going to be stopped anyway.
 - An `:on_failure` worker that's asked to stop for a sibling's restart comes back, whatever its exit reason. A `:no` worker doesn't.

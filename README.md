@@ -76,7 +76,7 @@ Of each supervisor by itself:
 - It asks one child at a time to stop, always the last of those that it has to stop. When it's stopping itself, no later child is alive, and it ends only after them all.
 - It starts its children first to last, each once those before it have been reported ready. A one-for-one supervisor that has become ready doesn't wait for that. It only becomes ready when all of its children are, apart from those that you removed.
 - A restart stops just the siblings that the strategy names.
-- A restart that's granted stays owed until its child starts or leaves, and that start is counted. No window ever holds more of those than the limit. It gives up exactly when the restarts in the window, with those still to be made, have reached the limit. A new life has a fresh count.
+- A restart that's granted stays owed until it's counted, which is when its child starts. If the child leaves first, it's only dropped if no sibling had to stop for it, and is otherwise counted before any more children start. No window ever holds more of those than the limit. It gives up exactly when the restarts in the window, with those still to be made, have reached the limit. A new life has a fresh count.
 
 The claims are at the top of each function, and those about the whole tree are in [supervision.stet](supervision.stet). They're checked for the demo's types of worker and reason, or for Int. The tree only copies such values, and passes reasons to `is_failure`. Your program needn't prove them again, unless a claim of its own relies on them, which takes about half a minute.
 

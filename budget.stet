@@ -58,7 +58,8 @@ pub fn Budget.grant(edit self, child: Int, now: MonotonicTime) -> Bool {
   true
 }
 
-// Notes that a child is starting. That's a restart only if it was granted one.
+// Notes that a child is starting, or being passed over. That's a restart only if it was granted
+// one.
 pub fn Budget.spend(edit self, child: Int, now: MonotonicTime) {
   claim @history
     == if (old @owed).has(child) { old @history + [max(old @clock, now)] } else { old @history }
@@ -73,7 +74,7 @@ pub fn Budget.spend(edit self, child: Int, now: MonotonicTime) {
   @history = proof_only(@history + [@clock])
 }
 
-// Takes back the grant of a child that won't be started after all.
+// Takes back the grant for a restart that won't happen after all.
 pub fn Budget.cancel(edit self, child: Int) {
   claim every other: Int {
     @owed.has(other) == ((old @owed).has(other) and other != child)

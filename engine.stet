@@ -229,6 +229,7 @@ fn Engine.step(edit self, id: Int, now: MonotonicTime) -> Instruction<Worker, Re
     :stop(child) if @workers.has(child) => return @stop_worker(WorkerId(child), now)
     :start(child) => @start_supervisor(child)
     :stop(child) => @stop_supervisor(child)
+    :skip(_) => {}
     :report_running => if @branch(id).parent is some(parent) { @child_started(parent, id) }
     :report_stopped => @end_supervisor(id, now)
   }
@@ -265,7 +266,7 @@ fn Engine.decide(edit self, id: Int, now: MonotonicTime) -> Action? {
       and if @parent(id) is some(parent) { @place(parent, id) is :kept | :doomed | :stopping }
   }
 
-  claim if result is some(:report_running) | none {
+  claim if result is some(:skip(_) | :report_running) | none {
     @is_valid() and @leaves_workers_alone(old self)
   }
 

@@ -18,8 +18,9 @@ pub data Policy { strategy: Strategy = :one_for_one, max_restarts: Size = 3, win
 
 pub type Status = idle | starting | running | stopping
 
-// What the supervisor wants done next. The last two are news for its parent.
-pub type Action = start(Int) | stop(Int) | report_running | report_stopped
+// What the supervisor wants done next. A report is news for its parent. `skip` needs nothing done:
+// it stands for the start of a failed child that has left, whose restart still had to be counted.
+pub type Action = start(Int) | skip(Int) | stop(Int) | report_running | report_stopped
 
 pub type Response = restart | give_up
 
@@ -46,10 +47,18 @@ pub type Supervisor {
   // The kept or doomed children that have been told to start, and aren't ready yet.
   starting: Children = SortedMap.new(),
 
+  // The children that are owed a restart for which siblings were stopped. Those siblings come back
+  // even if the child leaves, so such a restart can't be taken back.
+  disruptive: Set<Int> = Set(),
+
+  // Those of them that have left.
+  departed: Children = SortedMap.new(),
+
   // The children that have been singled out to be stopped. Only proofs have this.
   pub readonly dismissed: ProofOnly<SpecSet<Int>> = proof_only(SpecSet<Int>()),
 }
   claim @waiting.is_valid() and @kept.is_valid() and @doomed.is_valid() and @starting.is_valid()
+  claim @departed.is_valid()
 
   // Each child is in just one of waiting, kept, doomed and stopping.
   claim every child: Int { not @waiting.has(child) or not @is_alive(child) }
@@ -103,8 +112,17 @@ pub type Supervisor {
       and @budget.window == old @budget.window
   }
 
-  // A grant lasts until its child leaves or is started, and that start is counted.
-  claim every child: Int { not @budget.owed.has(child) or @waiting.has(child) }
+  // A grant lasts until it's counted. It's only dropped if its child leaves, and no sibling was
+  // stopped for it.
+  claim every child: Int {
+    if @budget.owed.has(child) {
+      @waiting.has(child) or @departed.has(child) and not @is_alive(child)
+    }
+  }
+  claim every child: Int {
+    if @disruptive.has(child) { @budget.owed.has(child) and @strategy != :one_for_one }
+  }
+  claim every child: Int { not @departed.has(child) or @disruptive.has(child) }
   claim every pub method except [start] { @keeps_grants(old self) }
 
   // A child that has been asked to stop is waited for until it ends.
@@ -152,6 +170,8 @@ internal fn Supervisor.start(edit self) {
 
   @status = :starting
   @budget = Budget.new(@budget.max_restarts, @budget.window)
+  @disruptive = Set()
+  @departed = SortedMap.new()
 }
 
 internal fn Supervisor.stop(edit self) {
@@ -222,6 +242,13 @@ internal fn Supervisor.child_failed(edit self, child: Int, now: MonotonicTime) -
     }
   }
 
+  // If it dooms any, it's bound to be counted.
+  claim if result == :restart {
+    every sibling: Int {
+      if (old self).keeps(sibling) and @has_doomed(sibling) { @disruptive.has(child) }
+    }
+  }
+
   claim every sibling: Int {
     sibling == child or @is_alive(sibling) == (old self).is_alive(sibling)
   }
@@ -232,12 +259,14 @@ internal fn Supervisor.child_failed(edit self, child: Int, now: MonotonicTime) -
     return :give_up
   }
 
-  match @strategy {
-    :one_for_one => {}
-    :one_for_all => doom_from(edit @kept, edit @doomed, Int.min_value())
-    :rest_for_one => doom_from(edit @kept, edit @doomed, child)
+  first = match @strategy {
+    :one_for_one => return :restart
+    :one_for_all => Int.min_value()
+    :rest_for_one => child
   }
 
+  if @kept.last()?.key is some(last) and last >= first { @disruptive.add(child) }
+  doom_from(edit @kept, edit @doomed, first)
   :restart
 }
 
@@ -245,7 +274,7 @@ pub fn Supervisor.forget(edit self, child: Int) {
   claim @has_moved(child, :absent, old self)
   claim old @stopping == child or @stopping == old @stopping
 
-  @budget.cancel(child)
+  if @disruptive.has(child) { _ = @departed.put(child, ()) } else { @budget.cancel(child) }
   _ = @waiting.remove(child)
   _ = @kept.remove(child)
   _ = @doomed.remove(child)
@@ -303,7 +332,19 @@ pub fn Supervisor.next(edit self, now: MonotonicTime) -> Action? {
   }
 
   claim if @budget.history.size > old @budget.history.size {
-    result is some(:start(_)) and @budget.history == old @budget.history + [(old @budget).date(now)]
+    result is some(:start(_) | :skip(_))
+      and @budget.history == old @budget.history + [(old @budget).date(now)]
+  }
+
+  claim @budget.history.size + @budget.owed.size == old @budget.history.size + old @budget.owed.size
+
+  // One whose child has left is counted after its siblings have stopped, and before they start.
+  claim if result is some(:skip(child)) {
+    (old @departed).has(child) and @stopping is none and @doomed.is_empty()
+  }
+
+  claim if result is some(:start(_)) {
+    every child: Int { not @departed.has(child) }
   }
 
   if @stopping is none and @doomed.pop_last() is some(last) {
@@ -327,11 +368,18 @@ fn Supervisor.start_next(edit self, now: MonotonicTime) -> Action? {
   require @status is :starting | :running
   proved require @stopping is not none or @doomed.is_empty()
 
+  if @stopping is none and @departed.pop_first()?.key is some(child) {
+    @disruptive.swap_remove(child)
+    @budget.spend(child, now)
+    return :skip(child)
+  }
+
   if @waiting.first()?.key is some(child) {
     if @must_wait(child) { return none }
     _ = @waiting.remove(child)
     _ = @kept.put(child, ())
     _ = @starting.put(child, ())
+    @disruptive.swap_remove(child)
     @budget.spend(child, now)
     return :start(child)
   }
@@ -390,13 +438,18 @@ pub spec fn Supervisor.is_alive(self, child: Int) -> Bool {
   @kept.has(child) or @doomed.has(child) or @stopping == child
 }
 
-// Whether each child that was owed a restart still is, unless it has left, or started and been
-// counted.
+// Whether each child that was owed a restart still is, unless that has been counted, or the child
+// has left without any sibling having been stopped for it.
 pub spec fn Supervisor.keeps_grants(self, earlier: Supervisor) -> Bool {
   every child: Int {
-    if earlier.budget.owed.has(child) and not @budget.owed.has(child) {
-      @place(child) == :absent
-        or @place(child) == :kept and @budget.history.size == earlier.budget.history.size + 1
+    if @budget.owed.has(child) {
+      @disruptive.has(child) or not earlier.disruptive.has(child)
+    } else if earlier.budget.owed.has(child) {
+      is_counted = @budget.history.size == earlier.budget.history.size + 1
+      is_counted and (@place(child) == :kept or earlier.departed.has(child))
+        or @place(child) == :absent and not earlier.disruptive.has(child)
+    } else {
+      true
     }
   }
 }
@@ -465,7 +518,7 @@ pub spec fn Supervisor.has_only_doomed(self, earlier: Supervisor) -> Bool {
 // Whether an action was due, and has moved the children and the status as it says.
 pub spec fn Supervisor.has_done(self, action: Action?, earlier: Supervisor) -> Bool {
   match action {
-    none => @status == earlier.status and @has_same_places(earlier)
+    none | some(:skip(_)) => @status == earlier.status and @has_same_places(earlier)
     some(:start(child)) => @status == earlier.status
       and earlier.place(child) == :waiting
       and @has_moved(child, :kept, earlier)

@@ -12,6 +12,7 @@ pub data Node {
   is_removed: Bool = false,
   must_stop: Bool = false,
   is_owed_restart: Bool = false,
+  has_stopped_siblings: Bool = false,
 
   // These are for a supervisor. A worker has no policy.
   policy: Policy? = none,
@@ -43,6 +44,17 @@ fn Model.children(self, parent: Int) -> List<Int> {
   var ids = List<Int>()
   for id, node in @nodes {
     if node.parent == parent and not node.is_gone { ids.push(id) }
+  }
+
+  ids
+}
+
+// Returns the children whose restarts haven't been counted yet, even if they're gone.
+fn Model.owed(self, parent: Int) -> List<Int> {
+  var ids = List<Int>()
+  for id, node in @nodes {
+    is_called_off = node.is_gone and not node.has_stopped_siblings
+    if node.parent == parent and node.is_owed_restart and not is_called_off { ids.push(id) }
   }
 
   ids
@@ -120,18 +132,20 @@ fn Model.end(edit self, id: Int, failure: Failure<Int, Exit>?, now: MonotonicTim
   parent = @nodes[id].parent else return
   policy = @nodes[parent].policy else panic("a parent is a supervisor")
   recent = @nodes[parent].restarts.count(time => now - time < policy.window)
-  owed = @children(parent).count(child => @nodes[child].is_owed_restart)
-  if recent + owed >= policy.max_restarts {
+  if recent + @owed(parent).size >= policy.max_restarts {
     @nodes[parent].failure = failure
     if parent == 0 { @outcome = :gave_up(failure else panic("it has failed")) }
     return @stop_all(parent)
   }
 
   @nodes[id].is_owed_restart = true
-  for sibling in @children(parent) {
-    if policy.strategy == :one_for_all { @condemn(sibling) }
-    if policy.strategy == :rest_for_one and sibling > id { @condemn(sibling) }
-  }
+  siblings = @children(parent).filter(sibling => {
+    policy.strategy == :one_for_all or policy.strategy == :rest_for_one and sibling > id
+  })
+
+  @nodes[id].has_stopped_siblings =
+    siblings.any(sibling => @is_up(sibling) and not @nodes[sibling].must_stop)
+  for sibling in siblings { @condemn(sibling) }
 }
 
 fn Model.deadline(self, id: Int) -> (MonotonicTime, Int)? {
@@ -160,7 +174,7 @@ pub fn Model.next(edit self, now: MonotonicTime) -> Instruction<Int, Exit> {
   :wait(ids.filter_map(id => @deadline(id)).min().map(deadline => deadline.0))
 }
 
-type Move = start(Int) | stop(Int) | become_ready(Int) | finish(Int)
+type Move = start(Int) | count(Int) | stop(Int) | become_ready(Int) | finish(Int)
 
 // Returns what a supervisor can do now.
 fn Model.move(self, id: Int) -> Move? {
@@ -180,6 +194,7 @@ fn Model.move(self, id: Int) -> Move? {
 
   is_group = policy.strategy != :one_for_one
   if is_group and is_waiting { return none }
+  if @owed(id).first_where(child => @nodes[child].is_gone) is some(child) { return :count(child) }
 
   // A supervisor that gave up before it was ready is still what its parent is waiting for.
   unready = children.filter(child => not @nodes[child].is_ready and @is_up(child))
@@ -193,6 +208,12 @@ fn Model.move(self, id: Int) -> Move? {
 
 fn Model.is_up(self, id: Int) -> Bool { @nodes[id].status != :idle and not @was_asked(id) }
 
+fn Model.count_restart(edit self, id: Int, now: MonotonicTime) {
+  parent = @nodes[id].parent else panic("the root isn't started again")
+  if @nodes[id].is_owed_restart { @nodes[parent].restarts.push(now) }
+  @nodes[id].is_owed_restart = false
+}
+
 fn Model.make(edit self, move: Move, now: MonotonicTime) -> Instruction<Int, Exit>? {
   match move {
     :become_ready(id) => @nodes[id] = Node { ..@nodes[id], status: :running, is_ready: true }
@@ -202,10 +223,10 @@ fn Model.make(edit self, move: Move, now: MonotonicTime) -> Instruction<Int, Exi
       @stop_all(id)
       if @nodes[id].policy is none { return :stop(@run(id), id) }
     }
+    :count(id) => @count_restart(id, now)
     :start(id) => {
-      parent = @nodes[id].parent else panic("the root isn't started again")
-      if @nodes[id].is_owed_restart { @nodes[parent].restarts.push(now) }
-      for other in @children(id) + [id] { @nodes[other].is_owed_restart = false }
+      @count_restart(id, now)
+      for child in @owed(id) { @nodes[child].is_owed_restart = false }
       @nodes[id] = Node {
         ..@nodes[id],
         status: :starting,
