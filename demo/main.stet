@@ -72,11 +72,11 @@ fn supervise(edit tree: Tree<Driver, Exit>, news: Notify) -> Outcome<Driver, Exi
 }
 
 // Gives each run a task, which is canceled if the run is killed. A panic ends only that run.
-fn run_drivers(news: Notify) {
+fn run_drivers(news: Notify, life: concurrent fn(Run, Driver) -> Exit) {
   tasks.workers(next: () => news.wait_for_item(() => Mail.take_launch()), work: (take launch) => {
     (run, driver) = launch
     exit = tasks.cancel_when(
-      () => tasks.isolated(() => drive(run, driver, news)) catch _ { Exit.crashed },
+      () => tasks.isolated(() => life(run, driver)) catch _ { Exit.crashed },
       () => {
         _ = news.wait_until(test: () => Mail.signal_for(run) == :kill)
       },
@@ -101,7 +101,7 @@ fn main() -> u8 {
       () => supervise(edit tree, news),
       () => {
         _ = tasks.all(
-          () => run_drivers(news),
+          () => run_drivers(news, (run, driver) => drive(run, driver, news)),
           () => {
             if tasks.sleep(1500ms) is :woke { send(:switched_off, news) }
           },
