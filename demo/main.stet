@@ -5,7 +5,7 @@
 // For workers of your own, change Driver, Exit, robot and drive.
 
 import supervision { Outcome, Policy, Run, Tree }
-import tasks { Notify }
+import tasks { Limits, Notify }
 
 type Driver = logger | bus | lidar | planner
 type Exit = stopped | lost_device | crashed
@@ -29,7 +29,7 @@ fn drive(run: Run, driver: Driver, news: Notify) -> Exit {
 
   if driver == :planner { _ = tasks.sleep(forever) }
   life = if driver == :lidar and Mail.is_first_lidar() { 300ms } else { forever }
-  if news.wait_until(life, () => Mail.signal_for(run) is not none) {
+  if news.wait_until(life, () => Mail.signal_for(run) != :carry_on) {
     :stopped
   } else {
     :lost_device
@@ -59,6 +59,10 @@ fn supervise(edit tree: Tree<Driver, Exit>, news: Notify) -> Outcome<Driver, Exi
       :kill(run, driver) => {
         Console.print("kill {driver}")
         Mail.signal(run, :kill)
+
+        // The tree takes the run to be over, so its task has to end before anything else is done.
+        news.wake_all()
+        _ = news.wait_until(test: () => not Mail.has_task(run))
       }
       :wait(deadline) => {
         timeout = deadline.map(time => time - Clock.monotonic()) else forever
@@ -72,20 +76,27 @@ fn supervise(edit tree: Tree<Driver, Exit>, news: Notify) -> Outcome<Driver, Exi
 }
 
 // Gives each run a task, which is canceled if the run is killed. A panic ends only that run.
+// `supervise` waits for a killed task, so none may be left in the queue or ignore its cancel for
+// long.
 fn run_drivers(news: Notify, life: concurrent fn(Run, Driver) -> Exit) {
-  tasks.workers(next: () => news.wait_for_item(() => Mail.take_launch()), work: (take launch) => {
-    (run, driver) = launch
-    exit = tasks.cancel_when(
-      () => tasks.isolated(() => life(run, driver)) catch _ { Exit.crashed },
-      () => {
-        _ = news.wait_until(test: () => Mail.signal_for(run) == :kill)
-      },
-    )
+  limits = Limits { stop_after_cancel: 1s }
+  tasks.workers(
+    tasks.unlimited,
+    next: () => news.wait_for_item(() => Mail.take_launch()),
+    work: (take launch) => {
+      (run, driver) = launch
+      exit = tasks.cancel_when(
+        () => tasks.isolated(limits, () => life(run, driver)) catch _ { Exit.crashed },
+        () => {
+          _ = news.wait_until(test: () => Mail.signal_for(run) == :kill)
+        },
+      )
 
-    // After a kill this report is late, which does no harm.
-    Mail.forget(run)
-    send(:exited(run, exit), news)
-  })
+      // After a kill this report is late, which does no harm.
+      Mail.forget(run)
+      send(:exited(run, exit), news)
+    },
+  )
 }
 
 fn send(event: Event, news: Notify) {
@@ -118,7 +129,7 @@ fn main() -> u8 {
 // What the tasks tell each other. Whoever changes it wakes the others.
 
 type Event = ready(Run) | exited(Run, Exit) | switched_off
-type Signal = stop | kill
+type Signal = carry_on | stop | kill
 
 shared port Mail = Mailbox {
   post,
@@ -128,6 +139,7 @@ shared port Mail = Mailbox {
   take_launch,
   signal,
   signal_for,
+  has_task,
   forget,
   is_first_lidar,
 }
@@ -135,6 +147,8 @@ shared port Mail = Mailbox {
 type Mailbox {
   events: Deque<Event> = Deque(),
   launches: Deque<(Run, Driver)> = Deque(),
+
+  // The latest signal for each run whose task hasn't ended.
   signals: Map<Run, Signal> = Map(),
   has_lidar_run: Bool = false,
 }
@@ -142,9 +156,19 @@ type Mailbox {
 fn Mailbox.post(edit self, event: Event) { @events.push_back(event) }
 fn Mailbox.has_event(self) -> Bool { not @events.is_empty() }
 fn Mailbox.take_event(edit self) -> Event? { @events.pop_front() }
-fn Mailbox.launch(edit self, run: Run, driver: Driver) { @launches.push_back((run, driver)) }
+
+fn Mailbox.launch(edit self, run: Run, driver: Driver) {
+  @launches.push_back((run, driver))
+  @signals[run] = :carry_on
+}
+
 fn Mailbox.take_launch(edit self) -> (Run, Driver)? { @launches.pop_front() }
-fn Mailbox.signal(edit self, run: Run, signal: Signal) { @signals[run] = signal }
+
+fn Mailbox.signal(edit self, run: Run, signal: Signal) {
+  if @has_task(run) { @signals[run] = signal }
+}
+
+fn Mailbox.has_task(self, run: Run) -> Bool { @signals.has(run) }
 fn Mailbox.signal_for(self, run: Run) -> Signal? { @signals.get(run) }
 fn Mailbox.forget(edit self, run: Run) { _ = @signals.swap_remove(run) }
 fn Mailbox.is_first_lidar(edit self) -> Bool { not replace(edit @has_lidar_run, true) }
