@@ -36,9 +36,14 @@ pub type Budget {
     and @recent.items() == @history[@history.size - @recent.size..]
   claim every i in 0..@history.size - @recent.size { @clock - @history[i] >= @window }
 
+  // The clock only moves to a time that it's given. If it ran ahead, restarts would leave the
+  // window too soon, and all of the above would still hold.
+  claim every pub method except [grant, spend] { @clock == old @clock }
+
 pub fn Budget.new(max_restarts: Size, window: Window) -> Budget {
   claim result.history.size == 0 and result.owed.size == 0
   claim result.max_restarts == max_restarts and result.window == window
+  claim result.clock == MonotonicTime.distant_past()
 
   Budget { max_restarts, window }
 }
@@ -50,7 +55,7 @@ pub fn Budget.grant(edit self, child: Int, now: MonotonicTime) -> Bool {
     @owed.has(other) == ((old @owed).has(other) or result and other == child)
   }
 
-  claim @history == old @history
+  claim @history == old @history and @clock == max(old @clock, now)
 
   @advance(now)
   if @recent.size + @owed.size >= @max_restarts { return false }
@@ -66,6 +71,8 @@ pub fn Budget.spend(edit self, child: Int, now: MonotonicTime) {
   claim every other: Int {
     @owed.has(other) == ((old @owed).has(other) and other != child)
   }
+
+  claim @clock == if (old @owed).has(child) { max(old @clock, now) } else { old @clock }
 
   if not @owed.has(child) { return }
   @advance(now)

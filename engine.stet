@@ -120,6 +120,10 @@ fn Engine.next(edit self, now: MonotonicTime) -> Instruction<Worker, Reason> {
   claim if result is :start(run, _) { not @is_asked(run.worker) }
   claim if result is :stop(run, _) { not (old self).is_asked(run.worker) }
   claim if result is :done(_) { @status(root_id) == :idle }
+  claim if result is :kill(run, _) and (old self).has_failed(Int(run.worker), :timed_out) {
+    @has_answered(Int(run.worker), now, old self)
+  }
+
   claim every worker: WorkerId {
     if (old self).is_meant_to_run(Int(worker)) and @is_meant_to_run(Int(worker)) {
       @runs.current(worker) is none or @runs.deadline(worker) == (old @runs).deadline(worker)
@@ -224,6 +228,14 @@ fn Engine.step(edit self, id: Int, now: MonotonicTime) -> Instruction<Worker, Re
     else => false
   }
 
+  // One that stops while it's meant to run has failed upward.
+  claim if (old self).is_meant_to_run(id)
+      and not (old self).is_removed(id)
+      and (old self).status(id) == :stopping
+      and @status(id) == :idle {
+    @has_answered(id, now, old self)
+  }
+
   match try @decide(id, now) {
     :start(child) if @workers.has(child) => return @start_worker(WorkerId(child), now)
     :stop(child) if @workers.has(child) => return @stop_worker(WorkerId(child), now)
@@ -320,6 +332,10 @@ fn Engine.kill(edit self, run: Run, now: MonotonicTime) -> Instruction<Worker, R
   proved require @is_valid() and @is_current(run)
   claim @is_valid() and @keeps_deadlines(old self) and @runs.differs_only_in(run.worker, old @runs)
   claim @runs.current(run.worker) is none
+  claim result is :kill(killed, _) and killed == run
+  claim if (old self).has_failed(Int(run.worker), :timed_out) {
+    @has_answered(Int(run.worker), now, old self)
+  }
 
   description = @leaf(Int(run.worker)).description
   @end_run(run, :timed_out, now)

@@ -205,6 +205,11 @@ pub fn Tree.next(edit self, now: MonotonicTime) -> Instruction<Worker, Reason> {
     if (old @engine).time_limit(worker) is some(time) and time <= now { result is :kill(_, _) }
   }
 
+  // One that's killed for being slow to start is held against its supervisor's limit.
+  claim if result is :kill(run, _) and (old @engine).has_failed(Int(run.worker), :timed_out) {
+    @engine.has_answered(Int(run.worker), now, old @engine)
+  }
+
   // The caller isn't told to wait past a deadline, or for one that has passed.
   claim if result is :wait(until) {
     every worker: WorkerId {
