@@ -58,7 +58,7 @@ A worker has:
 
 A `:kill` ends the run, and the next instruction may start the same worker again, so finish the kill first. Ids and runs only mean something to the tree that made them.
 
-Each decision takes time in proportion to the tree's depth, and to the logarithm of its size. With 200,000 workers under one supervisor, a restart takes about a microsecond. [NOTES.md](NOTES.md) has the finer rules.
+Starting or stopping a child takes time in proportion to its depth, and to the logarithm of the tree's size. One call may do that for many supervisors, or mark a whole group to be stopped. With 200,000 workers under one supervisor, a restart takes about a microsecond. A chain of 1,000 supervisors starts in about 15 ms, and that grows with the square of its length. [NOTES.md](NOTES.md) has the finer rules.
 
 ## What's proved
 These say what a tree never does. That it goes on to start or stop anything at all is only tested.
@@ -83,7 +83,8 @@ The claims are at the top of each function, and those about the whole tree are i
 ## What's only tested
 - That a tree makes progress: it doesn't say `:wait` when it has something to start or stop, and every call and every shutdown comes to an end.
 - Start order across supervisors, since nothing proves when one tells its parent that it's ready.
-- That nothing is stopped, counted against a limit or taken out of the tree without cause, and that removal takes out just what you name.
+- That nothing is stopped, counted against a limit or taken out of the tree without cause, and that removal takes out just what you name. So it's also only tested that no other child is excused from the stop order.
+- That the tree gives a supervisor the right time to date a restart by, and that no worker is brought back more often than its supervisor's limit allows, whatever ended its runs.
 - That an instruction carries the right worker's description, which failure `:done` reports, and the statuses.
 
 Besides examples, random trees are run through random events and compared with a plain model. A watcher that knows only what a caller does also looks at each run for harm: to the start and stop order, to deadlines, to each supervisor's limit, and in escalation. Where a caller can't tell what happened inside one call, the watcher gives the tree the benefit of the doubt.
