@@ -1,11 +1,7 @@
 # Notes
 
 ## Open questions
-- **Does a restart change the "start order"?** Say a, b and c start, and a is restarted alone. We keep the order in which they were added, as Erlang does, so a shutdown still stops c, b, a. Otherwise a logger that had once crashed would be stopped before its users.
-- **Must a killed worker be reported gone before the next is asked?** We read "exiting or being killed" as no. A kill ends the run, so a worker that never answers can't hold up a shutdown.
-- **Is a restart dated by the failure, or by the new start?** They differ when siblings are slow to stop. We count it from the failure until one window after the failed child's new start, so the limit holds on either reading. Its siblings' starts aren't dated. So if the failed child takes longer than a window to be ready, those after it may come back once more in a window than the limit. And while an earlier sibling is still starting, the restart goes on counting, however old it is. Counting until the last sibling has started would prevent the first, but make a slow group give up sooner.
-- **Does a subtree stay ready once it has been?** We say yes, as Erlang does. Its parent goes on starting later children while the subtree restarts its own workers, or stops them after giving up. The alternative is to hold those children back until it's whole again.
-- **Is it "one at a time" across the whole tree?** We read it as for each supervisor. If a subtree has asked a worker to stop for a restart of its own, a shutdown doesn't wait for that before it asks a later worker. The subtree asks no more until its turn. The alternative is to wait for that worker first, which only makes the shutdown longer.
+There are none.
 
 ## Rules that must always hold
 1. My workers are stopped last to first, and none is asked until the one before has exited or been killed.
@@ -14,11 +10,18 @@
 4. A late or repeated report about an earlier run changes nothing.
 5. Nothing starts once the tree is shutting down.
 6. A failure restarts just the workers that the strategy names, and no worker runs twice at once.
+7. A failed child never starts before its pause is over, unless its supervisor has begun a new life.
+8. I'm never told to wait past the end of a pause that's still ahead, or for a time that has passed.
+9. A pause never delays a stop, a kill or a shutdown, and never lets a supervisor exceed its limit.
 
 ## Other rules
+- The start order is the order in which children were added. A restart doesn't change it, and so doesn't change the stop order.
+- A kill ends the run. The next worker is asked without waiting for a report.
+- "One at a time" holds for each supervisor. If a subtree has asked a worker to stop for a restart of its own, a shutdown doesn't wait for that before it asks a later worker. The subtree asks no more until its turn.
 - Children start first to last, each once those before it are ready. A supervisor becomes ready when all of its children are, and so not while one is being stopped for a restart.
+- A subtree stays ready once it has been. Its parent goes on starting later children while the subtree's own children pause or restart, or are stopped after it gives up.
 - After a one-for-one supervisor has become ready, its children are restarted and added without waiting for each other.
-- A restart leaves the window exactly one window after the new start.
+- A restart counts from the failure, through any pause or wait for a sibling, until exactly one window after the failed child's new start. Its siblings' starts aren't dated. So if the failed child takes longer than a window to be ready, those after it may come back once more in a window than the limit.
 - If a failed child is removed before it starts again, its restart only counts if that has siblings to stop. It's then dated from when they have all stopped, or from the first `next` after the removal if that's later.
 - A worker that exits before it's ready is treated like any other that exits. One that's killed for being slow to start has failed.
 - An exit doesn't count against the limit if the worker was going to be stopped anyway.
@@ -30,3 +33,14 @@
 - A report that arrives after a deadline, but before `next` has said `:kill`, is accepted.
 - A supervisor stops its removed children one at a time, like any others. A shutdown lets a removal that's under way finish before that supervisor's later children are asked. Removing the root shuts the tree down.
 - For a supervisor's count, a time that's earlier than one it has already counted is taken as that later time.
+
+## Rules of a backoff
+- Each child, worker or supervisor, has a streak, which begins at 0. Each failure of its own that earns a restart adds one. Being stopped for a sibling adds nothing.
+- When a run ends, for whatever cause, the streak first goes back to 0 if that run had become ready and was started at least the steady time before. A supervisor's life is its run. A worker that's asked to stop before it's ready doesn't become ready, whatever is reported afterward.
+- At a streak of 1 the child waits the first pause, and each further failure doubles that. No pause exceeds the longest, not even the first. A pause may be 0s, and one of `forever` or more still has an end and a deadline.
+- A pause runs from the time reported with the exit, or that of the call which kills a slow starter or finds that a subtree has finished giving up. The child may start exactly when it ends. Once `next` has found a pause to be over, an earlier time doesn't bring it back.
+- Siblings that the strategy names are stopped at once. Under one-for-all, no child starts until the pause is over. Under rest-for-one, and under a one-for-one supervisor that isn't ready yet, the later children wait. Under a ready one-for-one supervisor, no other child waits. A sibling's failure leaves a pause as it is.
+- A failure that would take a streak past the longest streak makes the supervisor give up, as at its limit. A restarted supervisor's children have no streaks or pauses, though its own streak goes on.
+- Removing a child ends its pause, and frees the siblings that waited for it. Once a supervisor has to stop, or one above it does, its children's pauses are dropped, even while it awaits its turn.
+- `:wait` gives the earliest of the workers' deadlines and the ends of pauses that are still ahead, even if that pause's child will then have to wait for a sibling.
+- From a child's failure until it starts again or its pause is dropped, I can ask for its streak and when its pause ends, which may be in the past. Otherwise, or without a backoff, the answer is none.
