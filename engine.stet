@@ -11,6 +11,7 @@ type Engine<Worker: Copy + Owned, Reason: Copy + Owned> {
   workers: Map<Int, Leaf<Worker>> = Map(),
   supervisors: Map<Int, Branch<Worker, Reason>>,
   runs: Runs = Runs.new(),
+  alarms: Alarms = Alarms.new(),
 
   // The supervisors that may have something to do.
   agenda: SortedSet<Int> = SortedSet.new(),
@@ -140,7 +141,7 @@ fn Engine.next(edit self, now: MonotonicTime) -> Instruction<Worker, Reason> {
     }
   }
 
-  while @agenda.pop_first() is some(id) {
+  while @next_on_agenda(now) is some(id) {
     invariant @is_valid() and @follows(old self)
     invariant @leaves_workers_alone(checked)
 
@@ -159,7 +160,7 @@ fn Engine.next(edit self, now: MonotonicTime) -> Instruction<Worker, Reason> {
   }
 
   prove @keeps_deadlines(old self)
-  if @branch(root_id).supervisor.status != :idle { return :wait(@next_deadline()?.time) }
+  if @branch(root_id).supervisor.status != :idle { return :wait(@wake_time()) }
   :done(@outcome else panic("the root only stops once the tree has an outcome"))
 }
 
@@ -215,6 +216,17 @@ fn Engine.add_child(edit self, parent: Int) -> Int fails AddError {
   @last_id += 1
   @wake(parent).add(@last_id)
   @last_id
+}
+
+// Returns a supervisor that may have something to do, after ending the pauses that are over. That's
+// done each time, since a subtree's failure can begin a pause of 0s in the middle of a call.
+fn Engine.next_on_agenda(edit self, now: MonotonicTime) -> Int? {
+  while @alarms.earliest() is some(alarm) and alarm.time <= now {
+    @wake(alarm.parent).end_pause(alarm.child, now)
+    @alarms.cancel(alarm.child)
+  }
+
+  @agenda.pop_first()
 }
 
 // Does what a supervisor wants, and returns an instruction if that takes the caller's help.
@@ -362,7 +374,7 @@ fn Engine.end_run(edit self, run: Run, take cause: Cause<Reason>, now: Monotonic
   } else if @is_wanted(parent, id) {
     @fail_child(parent, id, Failure { worker: @leaf(id).description, cause }, now)
   } else {
-    @wake(parent).child_ended(id)
+    @wake(parent).child_ended(id, now)
   }
 }
 
@@ -378,6 +390,13 @@ fn Engine.stays(self, id: Int, cause: Cause<Reason>) -> Bool {
       :timed_out => true
     }
   }
+}
+
+// Returns when `next` has to be called again, if nothing happens first.
+fn Engine.wake_time(edit self) -> MonotonicTime? {
+  deadline = @next_deadline()?.time
+  pause_end = @alarms.earliest()?.time else return deadline
+  min(pause_end, deadline else pause_end)
 }
 
 // Returns the earliest deadline that still applies. A worker that's waiting for its turn to stop no
@@ -479,7 +498,7 @@ fn Engine.end_supervisor(edit self, id: Int, now: MonotonicTime) {
   } else if @is_wanted(parent, id) {
     @fail_child(parent, id, failure else panic("it wasn't asked to stop, so it gave up"), now)
   } else {
-    @wake(parent).child_ended(id)
+    @wake(parent).child_ended(id, now)
   }
 }
 
@@ -496,8 +515,11 @@ fn Engine.fail_child(
 
   claim @has_answered(child, now, old self)
 
-  if @wake(parent).child_failed(child, now) == :restart { return }
-  if parent == root_id { @outcome = :gave_up(failure) } else { @branch(parent).failure = failure }
+  if @wake(parent).child_failed(child, now) == :give_up {
+    if parent == root_id { @outcome = :gave_up(failure) } else { @branch(parent).failure = failure }
+  } else if @branch(parent).supervisor.pause(child) is some(pause) {
+    @alarms.set(Alarm { time: pause.ends_at, parent, child })
+  }
 }
 
 // Takes a child that isn't alive out of the tree, along with all that's below it.
@@ -524,6 +546,7 @@ fn Engine.erase(edit self, id: Int) -> List<Int> {
     if (old self).is_loose(other) { @is_loose(other) }
   }
 
+  @alarms.cancel(id)
   _ = @workers.swap_remove(id)
   branch = @supervisors.swap_remove(id) else return []
   _ = @agenda.remove(id)

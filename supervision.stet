@@ -10,8 +10,10 @@ must only panic explicitly
 part engine, shape, lemmas
 
 import sorted { SortedSet }
+import ./alarms { Alarm, Alarms }
 import ./budget
 import ./runs { Deadline, Runs }
+import ./streaks
 import ./supervisor { Action, Place, Supervisor }
 
 pub type Run = runs.Run
@@ -21,6 +23,8 @@ pub type Status = supervisor.Status
 pub type Strategy = supervisor.Strategy
 pub type Policy = supervisor.Policy
 pub type Window = budget.Window
+pub type Backoff = streaks.Backoff
+pub type Delay = streaks.Delay
 
 // Which of a worker's exits deserve a restart. After any other exit, it leaves the tree for good.
 pub type Restart = always | on_failure | no
@@ -40,7 +44,7 @@ pub type Instruction<Worker: Owned, Reason: Owned> =
   // No worker is alive, and none will be started.
   | done(Outcome<Worker, Reason>)
 
-// Why a tree ended: you shut it down, or its root reached its restart limit first.
+// Why a tree ended: you shut it down, or its root gave up first.
 pub type Outcome<Worker: Owned, Reason: Owned> = shut_down | gave_up(Failure<Worker, Reason>)
 
 // The failure that was one too many, in the worker that the trouble came from.

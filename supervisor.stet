@@ -8,13 +8,20 @@
 
 import sorted { SortedMap }
 import ./budget { Budget, Window }
+import ./streaks { Backoff, Pause, Streaks }
 
 // Which children are restarted when one fails: just that one, all of them, or that one and those
 // that start after it.
 pub type Strategy = one_for_one | one_for_all | rest_for_one
 
 // A supervisor gives up rather than make more than max_restarts restarts within any one window.
-pub data Policy { strategy: Strategy = :one_for_one, max_restarts: Size = 3, window: Window = 5s }
+// Without a backoff, it restarts a child with no pause.
+pub data Policy {
+  strategy: Strategy = :one_for_one,
+  max_restarts: Size = 3,
+  window: Window = 5s,
+  backoff: Backoff? = none,
+}
 
 pub type Status = idle | starting | running | stopping
 
@@ -30,10 +37,15 @@ type Children = SortedMap<Int, ()>
 pub type Supervisor {
   strategy: Strategy,
   budget: Budget,
+  streaks: Streaks,
   pub readonly status: Status = :idle,
 
-  // The children that aren't alive.
+  // The children that aren't alive, and will be started when their turn comes.
   waiting: Children = SortedMap.new(),
+
+  // The children that have failed, and have no turn until their pause is over or the supervisor
+  // begins a new life.
+  paused: Children = SortedMap.new(),
 
   // The children that are alive, and may stay so.
   kept: Children = SortedMap.new(),
@@ -136,7 +148,11 @@ pub fn Supervisor.new(policy: Policy) -> Supervisor {
     result.place(child) == :absent and not result.dismissed.has(child)
   }
 
-  Supervisor { strategy: policy.strategy, budget: Budget.new(policy.max_restarts, policy.window) }
+  Supervisor {
+    strategy: policy.strategy,
+    budget: Budget.new(policy.max_restarts, policy.window),
+    streaks: Streaks.new(policy.backoff),
+  }
 }
 
 // Says whether a child is alive, with no plan to stop it.
@@ -147,11 +163,14 @@ pub fn Supervisor.has_doomed(self, child: Int) -> Bool { @doomed.has(child) }
 
 pub fn Supervisor.is_starting(self, child: Int) -> Bool { @starting.has(child) }
 
+// Returns a child's pause, from its failure until it starts again.
+pub fn Supervisor.pause(self, child: Int) -> Pause? { @streaks.pause(child) }
+
 // Returns the children that aren't alive, which is all of them if the supervisor is idle.
 pub fn Supervisor.waiting_children(self) -> List<Int> {
   claim every child in result { @place(child) == :waiting }
 
-  @waiting.keys()
+  @waiting.keys() + @paused.keys()
 }
 
 internal fn Supervisor.add(edit self, child: Int) {
@@ -161,8 +180,8 @@ internal fn Supervisor.add(edit self, child: Int) {
   _ = @waiting.put(child, ())
 }
 
-// Begins a new life, with a fresh count of restarts. The last life has to be over, with no child
-// left alive, or this would be a way around the limit.
+// Begins a new life, with a fresh count of restarts and no streaks or pauses. The last life has to
+// be over, with no child left alive, or this would be a way around the limit.
 internal fn Supervisor.start(edit self) {
   proved require @status == :idle
   claim @status == :starting and @has_same_places(old self)
@@ -172,6 +191,8 @@ internal fn Supervisor.start(edit self) {
   @budget = Budget.new(@budget.max_restarts, @budget.window)
   @disruptive = Set()
   @departed = SortedMap.new()
+  @streaks = Streaks.new(@streaks.backoff)
+  while @paused.pop_last() is some(last) { _ = @waiting.put(last.key, ()) }
 }
 
 internal fn Supervisor.stop(edit self) {
@@ -207,20 +228,22 @@ pub fn Supervisor.child_started(edit self, child: Int) {
   }
 
   _ = @starting.remove(child)
+  @streaks.mark_ready(child)
 }
 
 // Notes that a child is no longer alive. It waits to be started again.
-internal fn Supervisor.child_ended(edit self, child: Int) {
+internal fn Supervisor.child_ended(edit self, child: Int, now: MonotonicTime) {
   proved require @is_alive(child)
   claim @has_moved(child, :waiting, old self)
   claim old @stopping == child or @stopping == old @stopping
 
-  @forget(child)
+  @streaks.end_run(child, now)
+  @unlist(child)
   @add(child)
 }
 
-// Notes that a kept child has ended and should be restarted. If the limit doesn't allow that, the
-// supervisor begins to stop.
+// Notes that a kept child has ended and should be restarted. If the limit or the longest streak
+// doesn't allow that, the supervisor begins to stop.
 internal fn Supervisor.child_failed(edit self, child: Int, now: MonotonicTime) -> Response {
   proved require @keeps(child)
   claim @place(child) == :waiting and (result == :give_up or @status == old @status)
@@ -253,10 +276,16 @@ internal fn Supervisor.child_failed(edit self, child: Int, now: MonotonicTime) -
     sibling == child or @is_alive(sibling) == (old self).is_alive(sibling)
   }
 
-  @child_ended(child)
-  if not @budget.grant(child, now) {
+  @child_ended(child, now)
+  if @streaks.is_at_longest(child) or not @budget.grant(child, now) {
     @stop()
     return :give_up
+  }
+
+  @streaks.add_failure(child, now)
+  if @pause(child) is not none {
+    _ = @waiting.remove(child)
+    _ = @paused.put(child, ())
   }
 
   first = match @strategy {
@@ -270,12 +299,24 @@ internal fn Supervisor.child_failed(edit self, child: Int, now: MonotonicTime) -
   :restart
 }
 
+// Lets a child start in its turn, if its pause is over.
+pub fn Supervisor.end_pause(edit self, child: Int, now: MonotonicTime) {
+  pause = @pause(child) else return
+  if pause.ends_at <= now and @paused.remove(child) is not none { _ = @waiting.put(child, ()) }
+}
+
 pub fn Supervisor.forget(edit self, child: Int) {
   claim @has_moved(child, :absent, old self)
   claim old @stopping == child or @stopping == old @stopping
 
   if @disruptive.has(child) { _ = @departed.put(child, ()) } else { @budget.cancel(child) }
+  @streaks.forget(child)
+  @unlist(child)
+}
+
+fn Supervisor.unlist(edit self, child: Int) {
   _ = @waiting.remove(child)
+  _ = @paused.remove(child)
   _ = @kept.remove(child)
   _ = @doomed.remove(child)
   _ = @starting.remove(child)
@@ -381,21 +422,25 @@ fn Supervisor.start_next(edit self, now: MonotonicTime) -> Action? {
     _ = @starting.put(child, ())
     @disruptive.swap_remove(child)
     @budget.spend(child, now)
+    @streaks.begin_run(child, now)
     return :start(child)
   }
 
-  if @status == :running or not @starting.is_empty() or @is_group_stopping() { return none }
+  if @status == :running or @is_group_stopping() { return none }
+  if not @starting.is_empty() or not @paused.is_empty() { return none }
   @status = :running
   :report_running
 }
 
-// Says whether a child's start has to wait for a sibling to start or stop.
+// Says whether a child's start has to wait for a sibling to start, stop or finish a pause.
 fn Supervisor.must_wait(self, child: Int) -> Bool {
   follows_unready_sibling = @starting.first()?.key is some(sibling) and sibling < child
+    or @paused.first()?.key is some(failed) and failed < child
   match @strategy {
     // Once these children have all started they're independent, and a slow one holds up no other.
     :one_for_one => follows_unready_sibling and @status == :starting
-    :one_for_all | :rest_for_one => follows_unready_sibling or @is_group_stopping()
+    :one_for_all => follows_unready_sibling or @is_group_stopping() or not @paused.is_empty()
+    :rest_for_one => follows_unready_sibling or @is_group_stopping()
   }
 }
 

@@ -15,7 +15,7 @@ fn Supervisor.settle(edit self) -> List<Action> {
   while @next(now) is some(action) {
     actions.push(action)
     if action is :start(child) { @child_started(child) }
-    if action is :stop(child) { @child_ended(child) }
+    if action is :stop(child) { @child_ended(child, now) }
   }
 
   actions
@@ -35,7 +35,7 @@ test "each child is waited for before the next" {
   expect supervisor.next(now) == :start(2) and supervisor.next(now) is none
   supervisor.stop()
   expect supervisor.next(now) == :stop(2) and supervisor.next(now) is none
-  supervisor.child_ended(2)
+  supervisor.child_ended(2, now)
   expect supervisor.next(now) == :stop(1) and supervisor.next(now) is none
 }
 
@@ -43,7 +43,7 @@ test "a child that ends before its turn isn't asked to stop" {
   var supervisor = with_children([1, 2, 3])
   _ = supervisor.settle()
   supervisor.stop()
-  supervisor.child_ended(2)
+  supervisor.child_ended(2, now)
   expect supervisor.settle() == [:stop(3), :stop(1), :report_stopped]
 }
 

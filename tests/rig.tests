@@ -16,6 +16,9 @@ pub data Rig {
 
   // These workers ignore their instructions. The others obey at once.
   slow: List<Text> = [],
+
+  // These crash as soon as they're started, without becoming ready.
+  broken: List<Text> = [],
 }
 
 // Returns a rig whose root has these workers.
@@ -33,6 +36,7 @@ pub fn Rig.settle(edit self) -> Text {
       :start(run, name) => {
         log.push("start {name}")
         @runs[name] = run
+        if @broken.has(name) { @tree.exited(run, :crash, at(@elapsed)) }
         if not @slow.has(name) { @tree.started(run) }
       }
       :stop(run, name) => {
@@ -67,6 +71,9 @@ pub fn Rig.wait(edit self, time: Duration) -> Text {
   @elapsed += time
   @settle()
 }
+
+// Waits until this long after the test's clock began.
+pub fn Rig.wait_until(edit self, elapsed: Duration) -> Text { @wait(elapsed - @elapsed) }
 
 pub fn Rig.ready(edit self, name: Str) -> Text {
   @tree.started(@run(name))

@@ -1,0 +1,125 @@
+import supervision { Backoff, Policy }
+import ./rig { Rig }
+
+const backoff = Backoff { first_pause: 100ms, longest_pause: 400ms, steady_time: 1s }
+const usual = Policy { max_restarts: 100, backoff }
+
+// Returns a tree that started at 0s, and has run until 2s.
+fn running(names: [Str], policy: Policy = usual) -> Rig {
+  var rig = Rig([], policy)
+  for name in names {
+    rig.tree.add_worker(rig.tree.root(), name, stop_timeout: 500ms, start_timeout: 2s)
+  }
+
+  _ = rig.settle()
+  _ = rig.wait(2s)
+  rig
+}
+
+test "each child's pauses grow with its own streak, until it has a steady run" {
+  var rig = running(["a", "b"])
+  rig.broken = ["a"]
+  expect rig.crash("a") == "until 2.1s"
+  expect rig.wait_until(2099ms) == "until 2.1s"
+  expect rig.wait_until(2100ms) == "start a, until 2.3s"
+  expect rig.wait_until(2300ms) == "start a, until 2.7s"
+  expect rig.wait_until(2700ms) == "start a, until 3.1s"
+  _ = rig.wait_until(2750ms)
+  expect rig.crash("b") == "until 2.85s"
+  rig.tree.add_worker(rig.tree.root(), "c")
+  expect rig.wait_until(2760ms) == "start c, until 2.85s"
+  expect rig.wait_until(2850ms) == "start b, until 3.1s"
+  rig.broken = []
+  expect rig.wait_until(3100ms) == "start a"
+
+  _ = rig.wait_until(4099ms)
+  expect rig.crash("a") == "until 4.499s"
+  expect rig.wait_until(4499ms) == "start a"
+  _ = rig.wait_until(5499ms)
+  expect rig.crash("a") == "until 5.599s"
+  rig.slow = ["a"]
+  expect rig.wait_until(5599ms) == "start a, until 7.599s"
+  expect rig.wait_until(7599ms) == "kill a, until 7.799s"
+  expect rig.wait_until(7799ms) == "start a, until 9.799s"
+}
+
+test "one-for-all stops the siblings at once, and starts no child until the pause is over" {
+  var rig = running(["a", "b", "c"], Policy { ..usual, strategy: :one_for_all })
+  expect rig.crash("b") == "stop c, stop a, until 2.1s"
+  expect rig.wait_until(2100ms) == "start a, start b, start c"
+}
+
+test "a pause runs while a sibling is slow to stop" {
+  var rig = running(["a", "b", "c"], Policy { ..usual, strategy: :one_for_all })
+  rig.slow = ["c"]
+  expect rig.crash("b") == "stop c, until 2.1s"
+  expect rig.wait_until(2100ms) == "until 2.5s"
+  rig.slow = []
+  expect rig.wait_until(2500ms) == "kill c, stop a, start a, start b, start c"
+}
+
+// Returns a rest-for-one tree at 2150ms, whose b has failed twice and is pausing until 2300ms.
+fn with_b_pausing() -> Rig {
+  var rig = running(["a", "b", "c"], Policy { ..usual, strategy: :rest_for_one })
+  rig.broken = ["b"]
+  expect rig.crash("b") == "stop c, until 2.1s"
+  expect rig.wait_until(2100ms) == "start b, until 2.3s"
+  rig.broken = []
+  _ = rig.wait_until(2150ms)
+  rig
+}
+
+test "under rest-for-one only the later children wait, and a sibling's failure moves no pause" {
+  var rig = with_b_pausing()
+  expect rig.crash("a") == "until 2.25s"
+  expect rig.wait_until(2250ms) == "start a, until 2.3s"
+  expect rig.wait_until(2300ms) == "start b, start c"
+}
+
+test "removing a child ends its pause, and frees those that waited for it" {
+  var rig = with_b_pausing()
+  rig.tree.remove_worker(rig.run("b").worker)
+  expect rig.settle() == "start c"
+}
+
+test "a subtree has a streak of its own, and its children have none in its next life" {
+  outer = Backoff { first_pause: 1s, longest_pause: 4s, steady_time: 10s }
+  var rig = Rig([], Policy { ..usual, backoff: outer })
+  group = rig.tree.add_supervisor(rig.tree.root(), Policy { ..usual, max_restarts: 2 })
+  rig.tree.add_worker(group, "a")
+  rig.broken = ["a"]
+  starts = [0ms, 100ms, 300ms, 1300ms, 1400ms, 1600ms, 3600ms, 3700ms]
+  for i in 1..starts.size {
+    expect rig.wait_until(starts[i - 1]) == "start a, until {starts[i]}"
+  }
+}
+
+// Returns a tree whose worker always fails at once, just before its fourth start, at 700ms.
+fn hopeless(longest_streak: Size?) -> Rig {
+  policy = Policy { max_restarts: 2, window: 50ms, backoff: Backoff { ..backoff, longest_streak } }
+  var rig = Rig(["a"], policy)
+  rig.broken = ["a"]
+  expect rig.settle() == "start a, until 100ms"
+  expect rig.wait_until(100ms) == "start a, until 300ms"
+  expect rig.wait_until(300ms) == "start a, until 700ms"
+  rig
+}
+
+test "a supervisor gives up rather than go past the longest streak" {
+  var rig = hopeless(3)
+  expect rig.wait_until(700ms) == "start a, gave up on a: crash"
+}
+
+test "with no longest streak, a child that stays under the limit is restarted for ever" {
+  var rig = hopeless(none)
+  for _ in 0..300 {
+    expect rig.wait(400ms) == "start a, until {rig.elapsed + 400ms}"
+  }
+}
+
+test "a restart counts against the limit throughout its pause" {
+  var rig = running(["a", "b"], Policy { ..usual, max_restarts: 1, window: 50ms })
+  _ = rig.crash("a")
+  _ = rig.wait_until(2090ms)
+  expect rig.crash("b") == "gave up on b: crash"
+}
