@@ -208,6 +208,21 @@ fn Engine.supervisor_status(self, supervisor: SupervisorId) -> Status? {
   @supervisors.get(Int(supervisor))?.supervisor.status
 }
 
+fn Engine.worker_pause(self, worker: WorkerId) -> Pause? {
+  @pause(try @workers.get(Int(worker))?.parent, Int(worker))
+}
+
+fn Engine.supervisor_pause(self, supervisor: SupervisorId) -> Pause? {
+  @pause(try @supervisors.get(Int(supervisor))?.parent, Int(supervisor))
+}
+
+fn Engine.pause(self, parent: Int, child: Int) -> Pause? {
+  proved require @is_linked()
+
+  pause = try @branch(parent).supervisor.pause(child)
+  if @is_on_hold(parent) { none } else { pause }
+}
+
 fn Engine.add_child(edit self, parent: Int) -> Int fails AddError {
   proved require @is_valid()
 
@@ -395,8 +410,21 @@ fn Engine.stays(self, id: Int, cause: Cause<Reason>) -> Bool {
 // Returns when `next` has to be called again, if nothing happens first.
 fn Engine.wake_time(edit self) -> MonotonicTime? {
   deadline = @next_deadline()?.time
-  pause_end = @alarms.earliest()?.time else return deadline
+  pause_end = @next_pause_end() else return deadline
   min(pause_end, deadline else pause_end)
+}
+
+// Returns the earliest end of a pause that still applies. A supervisor isn't told when it's put on
+// hold, since there may be any number below the one that has to stop, so its pauses are dropped
+// here.
+fn Engine.next_pause_end(edit self) -> MonotonicTime? {
+  while @alarms.earliest() is some(alarm) {
+    if @pause(alarm.parent, alarm.child) is not none { return alarm.time }
+    if @is_on_hold(alarm.parent) { @branch(alarm.parent).supervisor.drop_pauses() }
+    @alarms.cancel(alarm.child)
+  }
+
+  none
 }
 
 // Returns the earliest deadline that still applies. A worker that's waiting for its turn to stop no

@@ -25,6 +25,7 @@ pub type Policy = supervisor.Policy
 pub type Window = budget.Window
 pub type Backoff = streaks.Backoff
 pub type Delay = streaks.Delay
+pub type Pause = streaks.Pause
 
 // Which of a worker's exits deserve a restart. After any other exit, it leaves the tree for good.
 pub type Restart = always | on_failure | no
@@ -283,6 +284,15 @@ pub fn Tree.worker_status(self, worker: WorkerId) -> Status? {
 // have started until it begins to stop, even while it restarts some of them.
 pub fn Tree.supervisor_status(self, supervisor: SupervisorId) -> Status? {
   @engine.supervisor_status(supervisor)
+}
+
+// Returns a failed worker's streak and when its pause ends, from its failure until it starts again.
+// It's none without a backoff, and once its supervisor or one above that has to stop.
+pub fn Tree.worker_pause(self, worker: WorkerId) -> Pause? { @engine.worker_pause(worker) }
+
+// Does the same for a supervisor that has finished giving up, and that its parent will restart.
+pub fn Tree.supervisor_pause(self, supervisor: SupervisorId) -> Pause? {
+  @engine.supervisor_pause(supervisor)
 }
 
 // Whether nothing that's final in an earlier state of the tree has been undone.

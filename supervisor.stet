@@ -163,7 +163,7 @@ pub fn Supervisor.has_doomed(self, child: Int) -> Bool { @doomed.has(child) }
 
 pub fn Supervisor.is_starting(self, child: Int) -> Bool { @starting.has(child) }
 
-// Returns a child's pause, from its failure until it starts again.
+// Returns a child's pause, from its failure until it starts again or the pause is dropped.
 pub fn Supervisor.pause(self, child: Int) -> Pause? { @streaks.pause(child) }
 
 // Returns the children that aren't alive, which is all of them if the supervisor is idle.
@@ -203,7 +203,11 @@ internal fn Supervisor.stop(edit self) {
 
   doom_from(edit @kept, edit @doomed, Int.min_value())
   @status = :stopping
+  @drop_pauses()
 }
+
+// Forgets the streaks and pauses of a life that's about to end. That lets no child start.
+pub fn Supervisor.drop_pauses(edit self) { @streaks = Streaks.new(@streaks.backoff) }
 
 // Has one child stopped in its turn, unless that's already in hand.
 pub fn Supervisor.dismiss(edit self, child: Int) {

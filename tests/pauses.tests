@@ -1,4 +1,5 @@
-import supervision { Backoff, Policy }
+import supervision { Backoff, Pause, Policy }
+import ../helpers { at }
 import ./rig { Rig }
 
 const backoff = Backoff { first_pause: 100ms, longest_pause: 400ms, steady_time: 1s }
@@ -24,6 +25,7 @@ test "each child's pauses grow with its own streak, until it has a steady run" {
   expect rig.wait_until(2100ms) == "start a, until 2.3s"
   expect rig.wait_until(2300ms) == "start a, until 2.7s"
   expect rig.wait_until(2700ms) == "start a, until 3.1s"
+  expect rig.pause("a") == Pause { streak: 4, ends_at: at(3100ms) } and rig.pause("b") is none
   _ = rig.wait_until(2750ms)
   expect rig.crash("b") == "until 2.85s"
   rig.tree.add_worker(rig.tree.root(), "c")
@@ -31,6 +33,7 @@ test "each child's pauses grow with its own streak, until it has a steady run" {
   expect rig.wait_until(2850ms) == "start b, until 3.1s"
   rig.broken = []
   expect rig.wait_until(3100ms) == "start a"
+  expect rig.pause("a") is none
 
   _ = rig.wait_until(4099ms)
   expect rig.crash("a") == "until 4.499s"
@@ -54,6 +57,7 @@ test "a pause runs while a sibling is slow to stop" {
   rig.slow = ["c"]
   expect rig.crash("b") == "stop c, until 2.1s"
   expect rig.wait_until(2100ms) == "until 2.5s"
+  expect rig.pause("b") == Pause { streak: 1, ends_at: at(2100ms) } and rig.pause("c") is none
   rig.slow = []
   expect rig.wait_until(2500ms) == "kill c, stop a, start a, start b, start c"
 }
@@ -79,6 +83,7 @@ test "under rest-for-one only the later children wait, and a sibling's failure m
 test "removing a child ends its pause, and frees those that waited for it" {
   var rig = with_b_pausing()
   rig.tree.remove_worker(rig.run("b").worker)
+  expect rig.pause("b") is none
   expect rig.settle() == "start c"
 }
 
@@ -91,6 +96,10 @@ test "a subtree has a streak of its own, and its children have none in its next 
   starts = [0ms, 100ms, 300ms, 1300ms, 1400ms, 1600ms, 3600ms, 3700ms]
   for i in 1..starts.size {
     expect rig.wait_until(starts[i - 1]) == "start a, until {starts[i]}"
+    if starts[i] == 3600ms {
+      expect rig.tree.supervisor_pause(group) == Pause { streak: 2, ends_at: at(3600ms) }
+      expect rig.pause("a") is none
+    }
   }
 }
 
@@ -122,4 +131,38 @@ test "a restart counts against the limit throughout its pause" {
   _ = rig.crash("a")
   _ = rig.wait_until(2090ms)
   expect rig.crash("b") == "gave up on b: crash"
+}
+
+// Returns a tree at 2s whose root has a supervisor of a, this far down, and then b, which is slow.
+fn nested(depth: Int, root: Policy = usual) -> Rig {
+  var rig = Rig([], root)
+  var parent = rig.tree.root()
+  for _ in 0..depth { parent = rig.tree.add_supervisor(parent, usual) }
+  rig.tree.add_worker(parent, "a")
+  rig.tree.add_worker(rig.tree.root(), "b", stop_timeout: 500ms)
+  _ = rig.settle()
+  _ = rig.wait(2s)
+  rig.slow = ["b"]
+  rig
+}
+
+test "a shutdown drops the pauses of a subtree that awaits its turn" {
+  var rig = nested(each(0, 1, 3))
+  expect rig.crash("a") == "until 2.1s"
+  _ = rig.wait_until(2050ms)
+  rig.tree.shut_down()
+  expect rig.pause("a") is none
+  expect rig.settle() == "stop b, until 2.55s"
+  expect rig.pause("a") is none
+  _ = rig.wait_until(2060ms)
+  expect rig.exit("b") == "done"
+}
+
+test "so does a restart from above, and the subtree's next life doesn't wait for them" {
+  var rig = nested(each(1, 3), Policy { strategy: :one_for_all })
+  rig.tree.add_worker(rig.tree.root(), "c")
+  expect rig.crash("a") == "start c, until 2.1s"
+  expect rig.crash("c") == "stop b, until 2.5s"
+  expect rig.pause("a") is none
+  expect rig.exit("b") == "start a, start b"
 }

@@ -1,6 +1,6 @@
 // Drives a tree of named workers as a caller would, and writes down its instructions.
 
-import supervision { Policy, Run, Tree }
+import supervision { Pause, Policy, Run, Tree }
 import ../helpers { at }
 
 pub type Exit = clean | crash
@@ -66,6 +66,8 @@ pub fn Rig.settle(edit self) -> Text {
 }
 
 pub fn Rig.run(self, name: Str) -> Run { @runs.get(name) else panic("{name} never started") }
+
+pub fn Rig.pause(self, name: Str) -> Pause? { @tree.worker_pause(@run(name).worker) }
 
 pub fn Rig.wait(edit self, time: Duration) -> Text {
   @elapsed += time
