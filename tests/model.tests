@@ -1,7 +1,9 @@
 // A slow, plain supervision tree. It has one list of nodes, which it searches for every decision,
 // and it remembers every restart. A worker's description is its position in that list.
 
-import supervision { Cause, Failure, Instruction, Outcome, Policy, Restart, Run, Status, WorkerId }
+import supervision {
+  Cause, Failure, Instruction, Outcome, Pause, Policy, Restart, Run, Status, WorkerId,
+}
 import ./rig { Exit }
 
 pub data Node {
@@ -13,6 +15,11 @@ pub data Node {
   must_stop: Bool = false,
   is_owed_restart: Bool = false,
   has_stopped_siblings: Bool = false,
+  streak: Int = 0,
+  started_at: MonotonicTime = MonotonicTime.distant_past(),
+
+  // This is kept until the node starts again or its supervisor does, even if it has been dropped.
+  pause_end: MonotonicTime? = none,
 
   // These are for a supervisor. A worker has no policy.
   policy: Policy? = none,
@@ -66,6 +73,20 @@ fn Model.run(self, id: Int) -> Run { Run { worker: WorkerId(id), number: @nodes[
 
 pub fn Model.is_current(self, run: Run) -> Bool {
   run == @run(Int(run.worker)) and @nodes[Int(run.worker)].status != :idle
+}
+
+pub fn Model.pause(self, id: Int) -> Pause? {
+  node = @nodes[id]
+  ends_at = try node.pause_end
+  is_dropped =
+    @lineage(id).any(above => { @nodes[above].must_stop or @nodes[above].status == :stopping })
+
+  if node.is_gone or is_dropped or @nodes[try node.parent].status == :idle { return none }
+  Pause { streak: node.streak, ends_at }
+}
+
+fn Model.is_pausing(self, id: Int, now: MonotonicTime) -> Bool {
+  @pause(id) is some(pause) and now < pause.ends_at
 }
 
 pub fn Model.can_add_to(self, parent: Int) -> Bool {
@@ -127,15 +148,28 @@ fn Model.end(edit self, id: Int, failure: Failure<Int, Exit>?, now: MonotonicTim
   is_expected = @was_asked(id) or @is_condemned(id)
   @nodes[id] = Node { ..@nodes[id], status: :idle, must_stop: false, failure: none }
   if @nodes[id].is_removed { return @erase(id) }
-  if is_expected { return }
 
   parent = @nodes[id].parent else return
   policy = @nodes[parent].policy else panic("a parent is a supervisor")
+  if policy.backoff is some(backoff) and @nodes[id].is_ready {
+    if @nodes[id].started_at + backoff.steady_time <= now { @nodes[id].streak = 0 }
+  }
+
+  if is_expected { return }
+
+  streak = @nodes[id].streak + 1
+  is_hopeless = policy.backoff?.longest_streak is some(longest) and streak > longest
   recent = @nodes[parent].restarts.count(time => now - time < policy.window)
-  if recent + @owed(parent).size >= policy.max_restarts {
+  if recent + @owed(parent).size >= policy.max_restarts or is_hopeless {
     @nodes[parent].failure = failure
     if parent == 0 { @outcome = :gave_up(failure else panic("it has failed")) }
     return @stop_all(parent)
+  }
+
+  if policy.backoff is some(backoff) {
+    var pause: Duration = backoff.first_pause
+    for _ in 1..streak { pause += pause }
+    @nodes[id] = Node { ..@nodes[id], streak, pause_end: now + min(pause, backoff.longest_pause) }
   }
 
   @nodes[id].is_owed_restart = true
@@ -166,18 +200,20 @@ pub fn Model.next(edit self, now: MonotonicTime) -> Instruction<Int, Exit> {
     return :kill(@run(id), id)
   }
 
-  while ids.filter_map(id => @move(id)).first() is some(move) {
+  while ids.filter_map(id => @move(id, now)).first() is some(move) {
     if @make(move, now) is some(instruction) { return instruction }
   }
 
   if @nodes[0].status == :idle { return :done(@outcome else panic("the root has stopped")) }
-  :wait(ids.filter_map(id => @deadline(id)).min().map(deadline => deadline.0))
+  deadlines = ids.filter_map(id => @deadline(id)).map(deadline => deadline.0)
+  pause_ends = ids.filter(id => @is_pausing(id, now)).filter_map(id => @nodes[id].pause_end)
+  :wait((deadlines + pause_ends).min())
 }
 
 type Move = start(Int) | count(Int) | stop(Int) | become_ready(Int) | finish(Int)
 
 // Returns what a supervisor can do now.
-fn Model.move(self, id: Int) -> Move? {
+fn Model.move(self, id: Int, now: MonotonicTime) -> Move? {
   policy = try @nodes[id].policy
   status = @nodes[id].status
   if status == :idle or @is_condemned(id) { return none }
@@ -198,11 +234,19 @@ fn Model.move(self, id: Int) -> Move? {
 
   // A supervisor that gave up before it was ready is still what its parent is waiting for.
   unready = children.filter(child => not @nodes[child].is_ready and @is_up(child))
-  child = children.first_where(child => @nodes[child].status == :idle) else {
-    return if status == :starting and unready.is_empty() { :become_ready(id) } else { none }
+  pausing = children.filter(child => @is_pausing(child, now))
+  child = children.first_where(
+    child => @nodes[child].status == :idle and not pausing.has(child)
+  ) else {
+    is_whole = unready.is_empty() and pausing.is_empty()
+    return if status == :starting and is_whole { :become_ready(id) } else { none }
   }
 
-  if (is_group or status == :starting) and unready.any(other => other < child) { return none }
+  if policy.strategy == :one_for_all and not pausing.is_empty() { return none }
+  if (is_group or status == :starting) and (unready + pausing).any(other => other < child) {
+    return none
+  }
+
   :start(child)
 }
 
@@ -227,12 +271,18 @@ fn Model.make(edit self, move: Move, now: MonotonicTime) -> Instruction<Int, Exi
     :start(id) => {
       @count_restart(id, now)
       for child in @owed(id) { @nodes[child].is_owed_restart = false }
+      for child in @children(id) {
+        @nodes[child] = Node { ..@nodes[child], streak: 0, pause_end: none }
+      }
+
       @nodes[id] = Node {
         ..@nodes[id],
         status: :starting,
         is_ready: false,
         restarts: [],
         since: now,
+        started_at: now,
+        pause_end: none,
       }
 
       if @nodes[id].policy is none {

@@ -3,7 +3,7 @@
 
 import random { Rng }
 import supervision {
-  Instruction, Policy, Restart, Run, Status, Strategy, SupervisorId, Tree, WorkerId,
+  Backoff, Instruction, Policy, Restart, Run, Status, Strategy, SupervisorId, Tree, WorkerId,
 }
 import ../helpers { at }
 import ./model { Model, Node }
@@ -12,6 +12,7 @@ import ./watcher { Supervisor, Watcher, Worker }
 
 type World {
   rng: Rng,
+  has_backoffs: Bool,
   tree: Tree<Int, Exit>,
   model: Model,
   watcher: Watcher,
@@ -23,19 +24,31 @@ type World {
 
 fn pick<T: Copy>(edit rng: Rng, choices: [T]) -> T { choices[rng.below(choices.size)] }
 
-fn random_policy(edit rng: Rng, limits: [Size]) -> Policy {
-  Policy {
+fn random_policy(edit rng: Rng, limits: [Size], has_backoffs: Bool) -> Policy {
+  policy = Policy {
     strategy: pick(edit rng, Strategy.all),
     max_restarts: pick(edit rng, limits),
     window: pick(edit rng, [1s, 3s, 10s, 1h]),
   }
+
+  if not has_backoffs or rng.below(4) == 0 { return policy }
+  backoff = Backoff {
+    first_pause: pick(edit rng, [0s, 1us, 500ms, 1s, 1s, 3s, forever]),
+    longest_pause: pick(edit rng, [0s, 2s, 3s, 3s, 1m, forever]),
+    steady_time: pick(edit rng, [0s, 1s, 2s, 5s, 1h]),
+    longest_streak: if rng.below(3) == 0 { Size.of(rng.below(4)) } else { none },
+  }
+
+  // A streak can only grow long under a high limit.
+  Policy { ..policy, max_restarts: pick(edit rng, [policy.max_restarts, 20]), backoff }
 }
 
-fn World.new(seed: u64) -> World {
+fn World.new(seed: u64, has_backoffs: Bool) -> World {
   var rng = random.new(seed)
-  policy = random_policy(edit rng, [1, 3, 8])
+  policy = random_policy(edit rng, [1, 3, 8], has_backoffs)
   var world = World {
     rng,
+    has_backoffs,
     tree: Tree<Int, Exit>.new(policy, is_crash),
     model: Model.new(policy),
     watcher: Watcher.new(policy),
@@ -56,7 +69,7 @@ fn World.add(edit self) {
   if not @model.can_add_to(parent) {
     expect @tree.add_worker(SupervisorId(parent), id) fails _
   } else if @rng.below(3) == 0 {
-    policy = random_policy(edit @rng, [0, 1, 2])
+    policy = random_policy(edit @rng, [0, 1, 2], @has_backoffs)
     expect @tree.add_supervisor(SupervisorId(parent), policy) == SupervisorId(id)
     @model.nodes.push(Node { parent, policy })
     @watcher.supervisors[id] = Supervisor { path: @model.lineage(id).reversed(), policy }
@@ -140,7 +153,8 @@ fn World.step(edit self) {
   }
 }
 
-// From here on every worker does as it's told, and none fails. Returns the last instruction.
+// From here on every worker does as it's told, none fails, and pauses are waited out. Returns
+// the last instruction.
 fn World.obey(edit self) -> Instruction<Int, Exit> {
   for _, worker in copy @watcher.workers {
     if worker.run is some(run) {
@@ -153,6 +167,7 @@ fn World.obey(edit self) -> Instruction<Int, Exit> {
       :start(run, _) => @started(run)
       :stop(run, _) => @exited(run)
       :kill(_, _) => {}
+      :wait(some(time)) if @watcher.pause_ends(@tree).has(time) => @now = time
       :wait(deadline) => return :wait(deadline)
       :done(outcome) => return :done(outcome)
     }
@@ -162,20 +177,21 @@ fn World.obey(edit self) -> Instruction<Int, Exit> {
 fn World.expect_same_statuses(self) {
   expect @tree.is_shutting_down() == (@model.outcome is not none)
   for id, node in @model.nodes {
-    status = if node.policy is none {
-      @tree.worker_status(WorkerId(id))
+    (status, pause) = if node.policy is none {
+      (@tree.worker_status(WorkerId(id)), @tree.worker_pause(WorkerId(id)))
     } else {
-      @tree.supervisor_status(SupervisorId(id))
+      (@tree.supervisor_status(SupervisorId(id)), @tree.supervisor_pause(SupervisorId(id)))
     }
 
+    expect pause == @model.pause(id)
     expect status == if node.is_gone { none } else { some(node.status) }
   }
 }
 
 test "a tree agrees with the plain model and does no harm, and its shutdown ends" (seed: u64) {
   set_time_limit(120s)
-  for round in 0..10 {
-    var world = World(seed +% u64(round))
+  for round in 0..20 {
+    var world = World(seed +% u64(round), has_backoffs: round >= 10)
     shutdown_step = 50 + world.rng.below(250)
     for step in 0..shutdown_step + 50 {
       if step == shutdown_step { world.shut_down() }
@@ -189,7 +205,7 @@ test "a tree agrees with the plain model and does no harm, and its shutdown ends
 
 test "once the trouble is over, a tree that hasn't given up has every worker running" (seed: u64) {
   set_time_limit(120s)
-  var world = World(seed)
+  var world = World(seed, has_backoffs: each(false, true))
   for _ in 0..world.rng.below(200) { world.step() }
   last = world.obey()
   if world.tree.is_shutting_down() {

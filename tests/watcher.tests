@@ -1,7 +1,9 @@
 // Looks for harm in a tree's instructions, knowing only what its caller knows. Unlike the model, it
 // doesn't work out what should come next, so it can catch a mistake that the two share.
 
-import supervision { Cause, Instruction, Outcome, Policy, Restart, Run, Status, SupervisorId, Tree }
+import supervision {
+  Cause, Instruction, Outcome, Policy, Restart, Run, Status, SupervisorId, Tree, WorkerId,
+}
 import ./rig { Exit }
 
 pub data Worker {
@@ -50,6 +52,9 @@ pub data Watcher {
   // that its supervisor's strategy says must end first.
   failed: Map<Int, List<Run>> = Map(),
 
+  // When each of those failed.
+  failed_at: Map<Int, MonotonicTime> = Map(),
+
   // Whether the root reached its limit before any shutdown.
   has_given_up: Bool = false,
 }
@@ -73,7 +78,7 @@ pub fn Watcher.ended(edit self, run: Run, cause: Cause<Exit>, now: MonotonicTime
   has_finished = worker.restart == :on_failure and cause == :exited(:clean) and not worker.was_asked
   if worker.restart == :no or has_finished { @removed.add(id) }
   if not worker.was_asked and not @is_removed(worker.path) {
-    if not @has_reason_to_stop(worker.path) { @see_failure(worker.path) }
+    if not @has_reason_to_stop(worker.path) { @see_failure(worker.path, now) }
     @crashes.push(Crash { path: worker.path })
   }
 
@@ -113,10 +118,14 @@ fn Watcher.see_status(edit self, id: Int, before: Watcher, now: MonotonicTime) {
   if id == 0 or before.has_reason_to_stop(path) {
     _ = @failed.swap_remove(id)
   } else if was == :stopping and status != :stopping {
-    @see_failure(path)
+    @see_failure(path, now)
   }
 
-  if status is some(:starting | :running) { @see_restart(path, now) }
+  if id != 0 and status is some(:starting | :running) {
+    if not before.may_begin_new_life(path[path.size - 2]) { @expect_has_paused(path, now) }
+    @see_restart(path, now)
+  }
+
   if status == was { return }
 
   // The root has nobody to restart it, so its end can't hide.
@@ -136,21 +145,24 @@ fn Watcher.see_status(edit self, id: Int, before: Watcher, now: MonotonicTime) {
   }
 }
 
-// A supervisor only gives up after more crashes, in this life and this window, than it may restart.
+// A supervisor only gives up after more crashes, in this life and this window, than it may restart,
+// or more in this life than its longest streak.
 fn Watcher.see_giving_up(edit self, id: Int, now: MonotonicTime) {
   supervisor = @supervisor(id)
   recent = @crashes[supervisor.first_crash..].count(crash => {
     crash.path.has(id) and now - (crash.restarted_at else now) < supervisor.policy.window
   })
 
+  in_this_life = @crashes[supervisor.first_crash..].count(crash => crash.path.has(id))
   expect recent > supervisor.policy.max_restarts
+    or supervisor.policy.backoff?.longest_streak is some(longest) and in_this_life > longest
   if id == 0 {
     @has_given_up = true
     @is_shutting_down = true
   }
 }
 
-fn Watcher.see_failure(edit self, path: [Int]) {
+fn Watcher.see_failure(edit self, path: [Int], now: MonotonicTime) {
   siblings = @workers.filter_map((_, worker) => {
     if worker.path.has(path[path.size - 2]) and @is_restarted_with(worker.path, path) {
       worker.run
@@ -160,6 +172,7 @@ fn Watcher.see_failure(edit self, path: [Int]) {
   })
 
   @failed[path[path.size - 1]] = siblings
+  @failed_at[path[path.size - 1]] = now
 }
 
 fn Watcher.see_done(self, outcome: Outcome<Int, Exit>) {
@@ -187,13 +200,26 @@ pub fn Watcher.see(
     :start(run, _) => @see_start(run, now)
     :stop(run, _) => @see_stop(run, now)
     :kill(_, _) => {}
-    :wait(until) => for _, worker in @workers {
-      if worker.was_asked and worker.deadline is some(deadline) {
-        expect until is some(time) and now < time <= deadline
-      }
-    }
+    :wait(until) => @see_wait(until, tree, now)
     :done(outcome) => @see_done(outcome)
   }
+}
+
+fn Watcher.see_wait(self, until: MonotonicTime?, tree: Tree<Int, Exit>, now: MonotonicTime) {
+  asked = @workers.values().filter(worker => worker.was_asked)
+  deadlines = asked.filter_map(worker => worker.deadline)
+  for deadline in deadlines + @pause_ends(tree).filter(end => now < end) {
+    expect until is some(time) and now < time <= deadline
+  }
+
+  // A shutdown only waits for a worker that it has asked to stop.
+  if @is_shutting_down { expect not asked.is_empty() and until == deadlines.min() }
+}
+
+// Returns the ends of all the pauses that the tree tells of.
+pub fn Watcher.pause_ends(self, tree: Tree<Int, Exit>) -> List<MonotonicTime> {
+  @workers.filter_map((id, _) => tree.worker_pause(WorkerId(id))?.ends_at)
+    + @supervisors.filter_map((id, _) => tree.supervisor_pause(SupervisorId(id))?.ends_at)
 }
 
 fn Watcher.see_start(edit self, run: Run, now: MonotonicTime) {
@@ -203,6 +229,7 @@ fn Watcher.see_start(edit self, run: Run, now: MonotonicTime) {
 
   path = @worker(run).path
   expect path[..path.size - 1].all(above => @supervisor(above).status is some(:starting | :running))
+  @expect_has_paused(path, now)
   @see_restart(path, now)
   @expect_within_limit(path[path.size - 2], now)
   @expect_not_restarted_too_often(@worker(run))
@@ -220,6 +247,14 @@ fn Watcher.see_restart(edit self, path: [Int], now: MonotonicTime) {
   siblings = @failed.swap_remove(path[path.size - 1]) else return
   expect siblings.all(run => @worker(run).run != run)
   @supervisor(path[path.size - 2]).restarts.push(now)
+}
+
+// Whatever its streak, a child that had failed doesn't start before the shortest pause is over.
+fn Watcher.expect_has_paused(self, path: [Int], now: MonotonicTime) {
+  id = path[path.size - 1]
+  if @failed.has(id) and @supervisor(path[path.size - 2]).policy.backoff is some(backoff) {
+    expect now - @failed_at[id] >= min(backoff.first_pause, backoff.longest_pause)
+  }
 }
 
 fn Watcher.expect_within_limit(self, id: Int, now: MonotonicTime) {
