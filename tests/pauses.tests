@@ -166,3 +166,93 @@ test "so does a restart from above, and the subtree's next life doesn't wait for
   expect rig.pause("a") is none
   expect rig.exit("b") == "start a, start b"
 }
+
+test "until a one-for-one supervisor is ready, the children after a pause wait, and so does its parent" {
+  var rig = Rig([])
+  group = rig.tree.add_supervisor(rig.tree.root(), usual)
+  for name in ["a", "b"] { rig.tree.add_worker(group, name) }
+  rig.tree.add_worker(rig.tree.root(), "c")
+  rig.broken = ["a"]
+  expect rig.settle() == "start a, until 100ms"
+  rig.broken = ["b"]
+  expect rig.wait(100ms) == "start a, start b, until 200ms"
+  rig.broken = []
+  expect rig.wait(100ms) == "start b, start c"
+}
+
+test "a ready subtree stays ready while its children pause" {
+  var rig = nested(1, Policy { strategy: :rest_for_one })
+  expect rig.crash("a") == "until 2.1s"
+  expect rig.crash("b") == "start b, until 2.1s"
+}
+
+// Returns a's streak after it fails, has a run that's stopped for b, and fails again at once.
+fn streak_across_a_stop(run_length: Duration, is_ready: Bool) -> Int? {
+  var rig = running(["b", "a"], Policy { ..usual, strategy: :one_for_all })
+  _ = rig.crash("a")
+  rig.slow = ["a"]
+  _ = rig.wait(100ms)
+  if is_ready { _ = rig.ready("a") }
+  _ = rig.wait(run_length)
+  _ = rig.crash("b")
+
+  // It's too late for a worker to become ready once it has been asked to stop.
+  _ = rig.ready("a")
+  _ = rig.exit("a")
+  _ = rig.wait(100ms)
+  _ = rig.crash("a")
+  rig.pause("a")?.streak
+}
+
+test "being stopped for a sibling adds nothing to a streak, and ends it if the run was steady" {
+  expect streak_across_a_stop(999ms, is_ready: true) == 2
+  expect streak_across_a_stop(1s, is_ready: true) == 1
+  expect streak_across_a_stop(1s, is_ready: false) == 2
+}
+
+test "a subtree's streak ends after a steady life" {
+  var rig = Rig([], usual)
+  group = rig.tree.add_supervisor(rig.tree.root(), Policy { max_restarts: 0 })
+  rig.tree.add_worker(group, "a")
+  _ = rig.settle()
+  for (life, pause) in [(0s, 100ms), (999ms, 200ms), (1s, 100ms)] {
+    _ = rig.wait(life)
+    expect rig.crash("a") == "until {rig.elapsed + pause}"
+    expect rig.wait(pause) == "start a"
+  }
+}
+
+test "a subtree's pause runs from when it has finished giving up" {
+  var rig = Rig([], usual)
+  group = rig.tree.add_supervisor(rig.tree.root(), Policy { max_restarts: 0 })
+  for name in ["a", "b"] { rig.tree.add_worker(group, name) }
+  _ = rig.settle()
+  rig.slow = ["b"]
+  expect rig.crash("a") == "stop b, until 5s"
+  expect rig.tree.supervisor_pause(group) is none
+  expect rig.wait(5s) == "kill b, until 5.1s"
+}
+
+test "a pause runs from the time that's reported with the exit" {
+  var rig = running(["a", "b"])
+  rig.tree.exited(rig.run("a"), :crash, at(1950ms))
+  rig.tree.exited(rig.run("b"), :crash, at(1900ms))
+  expect rig.settle() == "start b, until 2.05s"
+}
+
+test "a pause of 0s is over at once, even if it begins in the middle of a call" {
+  var rig = Rig([], Policy { backoff: Backoff { ..backoff, first_pause: 0s } })
+  group = rig.tree.add_supervisor(rig.tree.root(), Policy { max_restarts: 0 })
+  rig.tree.add_worker(group, "a")
+  _ = rig.settle()
+  expect rig.crash("a") == "start a"
+}
+
+test "a pause has a deadline however long it is" {
+  pause = each(24h, forever, forever * 2)
+  long = Backoff { ..backoff, first_pause: pause, longest_pause: pause }
+  var rig = running(["a"], Policy { backoff: long })
+  expect rig.crash("a") == "until {2s + pause}"
+  expect rig.wait(pause - 1us) == "until {2s + pause}"
+  expect rig.wait(1us) == "start a"
+}
