@@ -1,7 +1,7 @@
 // Runs large trees through the built package, and prints how long each part takes. A step that
 // searched all of a supervisor's children would take hours here.
 
-import supervision { Policy, Run, Strategy, SupervisorId, Tree }
+import supervision { Backoff, Policy, Run, Strategy, SupervisorId, Tree }
 
 const handler_count = 200_000
 
@@ -19,6 +19,15 @@ fn Server.add(edit self, parent: SupervisorId) {
 
 fn Server.exit(edit self, worker: Int, is_crash: Bool) {
   @tree.exited(@runs[worker] else panic("worker {worker} never started"), is_crash, @now)
+}
+
+// Crashes the workers last to first, so that their pauses end against the start order.
+fn Server.crash_all(edit self, gap: Duration) {
+  for worker in reverse 0..@runs.size {
+    @now += gap
+    @exit(worker, is_crash: true)
+    if @tree.next(@now) is not :wait(some(_)) { panic("worker {worker} didn't pause") }
+  }
 }
 
 // Follows instructions until there are none. Every tenth worker has to be killed.
@@ -49,8 +58,8 @@ fn timed<E>(title: Str, expected: Tally, work: fn() -> Tally fails E) fails E {
   Console.print("{title}: {(Clock.monotonic() - began).ms()} ms")
 }
 
-fn server(strategy: Strategy) -> Server {
-  policy = Policy { strategy, max_restarts: handler_count }
+fn server(strategy: Strategy, backoff: Backoff? = none) -> Server {
+  policy = Policy { strategy, max_restarts: handler_count, backoff }
   Server { tree: Tree<Int, Bool>.new(policy, has_crashed), now: Clock.monotonic() }
 }
 
@@ -100,5 +109,39 @@ fn main() {
   timed("restart them all", Tally { starts: n, stops: n - 1, kills: n / 10 }, () => {
     groups.exit(1, is_crash: true)
     groups.settle()
+  })
+
+  time_pauses(has_subtrees: false)
+  time_pauses(has_subtrees: true)
+}
+
+// Has every handler pause at once, either under the root or each under a supervisor of its own.
+fn time_pauses(has_subtrees: Bool) {
+  n = handler_count
+  backoff = Backoff { first_pause: 10s, longest_pause: 1m, steady_time: 1h }
+  var pool = server(:one_for_one, backoff)
+  for _ in 0..n {
+    root = pool.tree.root()
+    pool.add(if has_subtrees { pool.tree.add_supervisor(root, Policy { backoff }) } else { root })
+  }
+
+  _ = pool.settle()
+  title = if has_subtrees { "{n} subtrees" } else { "{n} handlers" }
+  timed("pause in {title}, and restart each", Tally { starts: n }, () => {
+    pool.crash_all(gap: 1us)
+    pool.settle()
+  })
+
+  timed("pause again, and restart all at once", Tally { starts: n }, () => {
+    pool.now += 5s
+    pool.crash_all(gap: 0s)
+    pool.settle()
+  })
+
+  timed("pause again, and shut down", Tally {}, () => {
+    pool.now += 5s
+    pool.crash_all(gap: 1us)
+    pool.tree.shut_down()
+    pool.settle()
   })
 }
