@@ -121,6 +121,8 @@ fn Engine.next(edit self, now: MonotonicTime) -> Instruction<Worker, Reason> {
   claim if result is :start(run, _) { not @is_asked(run.worker) }
   claim if result is :stop(run, _) { not (old self).is_asked(run.worker) }
   claim if result is :done(_) { @status(root_id) == :idle }
+  claim if result is :wait(until) { @has_no_deadline_before(until) }
+  claim if result is :wait(some(time)) { now < time }
   claim if result is :kill(run, _) and (old self).has_failed(Int(run.worker), :timed_out) {
     @has_answered(Int(run.worker), now, old self)
   }
@@ -209,10 +211,14 @@ fn Engine.supervisor_status(self, supervisor: SupervisorId) -> Status? {
 }
 
 fn Engine.worker_pause(self, worker: WorkerId) -> Pause? {
+  proved require @is_linked()
+
   @pause(try @workers.get(Int(worker))?.parent, Int(worker))
 }
 
 fn Engine.supervisor_pause(self, supervisor: SupervisorId) -> Pause? {
+  proved require @is_linked()
+
   @pause(try @supervisors.get(Int(supervisor))?.parent, Int(supervisor))
 }
 
@@ -236,7 +242,15 @@ fn Engine.add_child(edit self, parent: Int) -> Int fails AddError {
 // Returns a supervisor that may have something to do, after ending the pauses that are over. That's
 // done each time, since a subtree's failure can begin a pause of 0s in the middle of a call.
 fn Engine.next_on_agenda(edit self, now: MonotonicTime) -> Int? {
+  proved require @is_valid()
+  claim @is_valid() and @follows(old self) and @leaves_workers_alone(old self)
+  claim every child: Int {
+    if @alarms.get(child) is some(alarm) { now < alarm.time }
+  }
+
   while @alarms.earliest() is some(alarm) and alarm.time <= now {
+    invariant @is_valid() and @follows(old self) and @leaves_workers_alone(old self)
+
     @wake(alarm.parent).end_pause(alarm.child, now)
     @alarms.cancel(alarm.child)
   }
@@ -313,6 +327,11 @@ fn Engine.decide(edit self, id: Int, now: MonotonicTime) -> Action? {
 
   action = try @branch(id).supervisor.next(now)
   _ = @agenda.add(id)
+
+  // The search for is_valid_except is slow without these.
+  prove every node: Int { @parent(node) == (old self).parent(node) }
+  prove @has_alarms()
+  prove @is_linked()
   action
 }
 
@@ -409,16 +428,50 @@ fn Engine.stays(self, id: Int, cause: Cause<Reason>) -> Bool {
 
 // Returns when `next` has to be called again, if nothing happens first.
 fn Engine.wake_time(edit self) -> MonotonicTime? {
-  deadline = @next_deadline()?.time
-  pause_end = @next_pause_end() else return deadline
-  min(pause_end, deadline else pause_end)
+  proved require @is_valid()
+  claim @is_valid() and @follows(old self) and @keeps_deadlines(old self)
+  claim @has_no_deadline_before(result)
+  claim every worker: WorkerId { @runs.current(worker) == (old @runs).current(worker) }
+  claim every worker: WorkerId {
+    if @is_meant_to_run(Int(worker)) { @runs.deadline(worker) == (old @runs).deadline(worker) }
+  }
+
+  claim if result is some(time) {
+    (old @runs).earliest_deadline() is some(due) and due.time <= time
+      or (old @alarms).earliest() is some(alarm) and alarm.time <= time
+  }
+
+  pause_end = @next_pause_end()
+  deadline = @next_deadline()?.time else return pause_end
+  min(deadline, pause_end else deadline)
 }
 
 // Returns the earliest end of a pause that still applies. A supervisor isn't told when it's put on
 // hold, since there may be any number below the one that has to stop, so its pauses are dropped
 // here.
 fn Engine.next_pause_end(edit self) -> MonotonicTime? {
+  proved require @is_valid()
+  claim @is_valid() and @follows(old self) and @leaves_workers_alone(old self)
+  claim result == @alarms.earliest()?.time
+  claim every child: Int {
+    @alarms.get(child) is none or @alarms.get(child) == (old @alarms).get(child)
+  }
+
+  claim @only_drops_held_pauses(old self)
+
   while @alarms.earliest() is some(alarm) {
+    invariant @only_drops_held_pauses(old self)
+    invariant every id: Int { @parent(id) == (old self).parent(id) }
+    invariant every parent: Int {
+      every child: Int { @place(parent, child) == (old self).place(parent, child) }
+    }
+
+    invariant @is_valid() and @follows(old self) and @leaves_workers_alone(old self)
+    invariant every child: Int {
+      @alarms.get(child) is none or @alarms.get(child) == (old @alarms).get(child)
+    }
+
+    proof holds_only_shrink(old self, self, alarm.parent)
     if @pause(alarm.parent, alarm.child) is not none { return alarm.time }
     if @is_on_hold(alarm.parent) { @branch(alarm.parent).supervisor.drop_pauses() }
     @alarms.cancel(alarm.child)
@@ -548,6 +601,12 @@ fn Engine.fail_child(
   } else if @branch(parent).supervisor.pause(child) is some(pause) {
     @alarms.set(Alarm { time: pause.ends_at, parent, child })
   }
+
+  // The search for is_valid is slow without these.
+  prove every id: Int { @parent(id) == (old self).parent(id) }
+  prove every id: Int { @is_alive(id) == (old self).is_alive(id) }
+  prove @has_alarms()
+  prove @is_linked()
 }
 
 // Takes a child that isn't alive out of the tree, along with all that's below it.

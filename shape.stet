@@ -7,7 +7,10 @@ spec fn Engine.is_valid(self) -> Bool { @is_valid_except(root_id) }
 
 // The same, but for one child that has changed before its supervisor has been told, or after.
 spec fn Engine.is_valid_except(self, changed: Int) -> Bool {
-  @is_linked() and @root_follows_outcome() and every id: Int { id == changed or @parent_knows(id) }
+  @is_linked()
+    and @root_follows_outcome()
+    and @has_alarms()
+    and every id: Int { id == changed or @parent_knows(id) }
 }
 
 spec fn Engine.is_linked(self) -> Bool {
@@ -34,6 +37,27 @@ spec fn Engine.root_follows_outcome(self) -> Bool {
   @is_shutting_down() == (@status(root_id) is :stopping | :idle)
 }
 
+// Whether each pause that's under way has an alarm for its end.
+spec fn Engine.has_alarms(self) -> Bool {
+  every parent: Int {
+    every child: Int {
+      if @pause_end(parent, child) is some(end) {
+        @alarms.get(child) is some(alarm) and alarm.time == end and alarm.parent == parent
+      }
+    }
+  }
+}
+
+// Whether it's safe to wait this long, since no worker's time is up and no pause ends any sooner.
+spec fn Engine.has_no_deadline_before(self, until: MonotonicTime?) -> Bool {
+  every worker: WorkerId {
+    if @runs.deadline(worker) is some(deadline) { until is some(time) and time <= deadline }
+  }
+    and every child: Int {
+      if @alarms.get(child) is some(alarm) { until is some(time) and time <= alarm.time }
+    }
+}
+
 // Whether a node's supervisor is right about whether it's alive, and whether it's stopping.
 // A worker only has a deadline while it's starting or stopping.
 spec fn Engine.parent_knows(self, id: Int) -> Bool {
@@ -54,6 +78,10 @@ spec fn Engine.place(self, parent: Int, child: Int) -> Place {
 
 spec fn Engine.is_starting(self, parent: Int, child: Int) -> Bool {
   @supervisors.get(parent) is some(branch) and branch.supervisor.is_starting(child)
+}
+
+spec fn Engine.pause_end(self, parent: Int, child: Int) -> MonotonicTime? {
+  if @supervisors.get(parent) is some(branch) { branch.supervisor.pause_end(child) } else { none }
 }
 
 // A supervisor's status. Any other id counts as idle.
@@ -89,6 +117,17 @@ spec fn Engine.has_only_lifted_deadlines(self, earlier: Engine<Worker, Reason>) 
     @runs.current(worker) == earlier.runs.current(worker)
       and (@runs.deadline(worker) == earlier.runs.deadline(worker)
         or @runs.deadline(worker) is none and earlier.time_limit(worker) is none)
+  }
+}
+
+// Whether each pause is as it was, unless its supervisor had to stop.
+spec fn Engine.only_drops_held_pauses(self, earlier: Engine<Worker, Reason>) -> Bool {
+  every parent: Int {
+    every child: Int {
+      @pause_end(parent, child) == earlier.pause_end(parent, child)
+        or earlier.is_held(parent)
+        or earlier.is_shutting_down()
+    }
   }
 }
 

@@ -28,6 +28,7 @@ pub type Streaks {
   // A child whose streak is 0 isn't here, so this stays empty if there's no backoff.
   children: Map<Int, Streak> = Map(),
 }
+  claim every _, streak in @children { streak.length > 0 and @backoff is not none }
 
 pub fn Streaks.new(backoff: Backoff?) -> Streaks { Streaks { backoff } }
 
@@ -65,8 +66,9 @@ pub fn Streaks.end_run(edit self, child: Int, now: MonotonicTime) {
 // Adds a failure to a child's streak, and begins its pause.
 pub fn Streaks.add_failure(edit self, child: Int, now: MonotonicTime) {
   backoff = @backoff else return
-  length = @length(child) + 1
-  @children[child] = Streak { length, phase: :failed(now + backoff.pause_at(length)) }
+  edit streak = @children.get_or_insert(child, Streak { length: 0, phase: :failed(now) })
+  streak.length += 1
+  streak.phase = :failed(now + backoff.pause_at(streak.length))
 }
 
 pub fn Streaks.forget(edit self, child: Int) { _ = @children.swap_remove(child) }
@@ -74,11 +76,45 @@ pub fn Streaks.forget(edit self, child: Int) { _ = @children.swap_remove(child) 
 // Returns how long a child waits at this streak. However long that is, the pause can only be
 // doubled 60 times before it's the longest Duration.
 fn Backoff.pause_at(self, streak: Int) -> Duration {
+  claim result == @pause_for(streak) and 0s <= result <= @longest_pause
+
   var pause: Duration = @first_pause, doublings = 0
   while doublings + 1 < streak and 0s < pause < @longest_pause {
+    invariant doublings >= 0 and (doublings == 0 or doublings < streak) and pause >= 0s
+    invariant min(pause, @longest_pause) == @pause_for(doublings + 1)
+
     pause = pause * 2
     doublings += 1
   }
 
+  proof pauses_level_off(self, doublings + 1, streak)
   min(pause, @longest_pause)
+}
+
+// The pause at a streak: the first at 1, and then twice the one before, but never over the longest.
+pub spec fn Backoff.pause_for(self, streak: Int) -> Duration {
+  decreases streak
+
+  min(if streak <= 1 { @first_pause } else { @pause_for(streak - 1) * 2 }, @longest_pause)
+}
+
+// A child's streak once its run has ended at this time, before any failure is added.
+pub spec fn Streaks.length_after_run(self, child: Int, now: MonotonicTime) -> Int {
+  streak = @children.get(child) else return 0
+  is_steady = streak.phase is :ready(start)
+    and @backoff is some(backoff)
+    and now - start >= backoff.steady_time
+  if is_steady { 0 } else { streak.length }
+}
+
+// A pause that's 0s or the longest is the same at every later streak.
+proof fn pauses_level_off(backoff: Backoff, streak: Int, later: Int) {
+  require streak >= 1
+  decreases later
+  claim if later >= streak
+      and (backoff.pause_for(streak) == 0s or backoff.pause_for(streak) == backoff.longest_pause) {
+    backoff.pause_for(later) == backoff.pause_for(streak)
+  }
+
+  if later > streak { pauses_level_off(backoff, streak, later - 1) }
 }

@@ -224,6 +224,18 @@ pub fn Tree.next(edit self, now: MonotonicTime) -> Instruction<Worker, Reason> {
 
   claim if result is :wait(some(time)) { now < time }
 
+  // Nor past the end of a pause. Each that's over has been ended, by the time that this call was
+  // given.
+  claim if result is :wait(until) {
+    every parent: Int {
+      every child: Int {
+        if @engine.pause_end(parent, child) is some(end) { until is some(time) and time <= end }
+      }
+    }
+  }
+
+  claim before Supervisor.end_pause(_, _, time) { time == now }
+
   @engine.next(now)
 }
 
@@ -399,7 +411,7 @@ spec fn Engine.has_failed(self, id: Int, cause: Cause<Reason>) -> Bool {
   }
 }
 
-// Whether a child's supervisor has granted it a restart, or has given up if it was at its limit.
+// Whether a child's supervisor has granted it a restart, or has given up if it had to.
 spec fn Engine.has_answered(
   self,
   child: Int,

@@ -70,10 +70,13 @@ pub type Supervisor {
   pub readonly dismissed: ProofOnly<SpecSet<Int>> = proof_only(SpecSet<Int>()),
 }
   claim @waiting.is_valid() and @kept.is_valid() and @doomed.is_valid() and @starting.is_valid()
-  claim @departed.is_valid()
+  claim @departed.is_valid() and @paused.is_valid()
 
-  // Each child is in just one of waiting, kept, doomed and stopping.
+  // Each child is in just one of waiting, paused, kept, doomed and stopping.
   claim every child: Int { not @waiting.has(child) or not @is_alive(child) }
+  claim every child: Int {
+    not @paused.has(child) or not @waiting.has(child) and not @is_alive(child)
+  }
   claim every child: Int { not @kept.has(child) or not @doomed.has(child) }
   claim if @stopping is some(child) { not @kept.has(child) and not @doomed.has(child) }
   claim every child: Int {
@@ -122,13 +125,14 @@ pub type Supervisor {
     @strategy == old @strategy
       and @budget.max_restarts == old @budget.max_restarts
       and @budget.window == old @budget.window
+      and @streaks.backoff == old @streaks.backoff
   }
 
   // A grant lasts until it's counted. It's only dropped if its child leaves, and no sibling was
   // stopped for it.
   claim every child: Int {
     if @budget.owed.has(child) {
-      @waiting.has(child) or @departed.has(child) and not @is_alive(child)
+      @waiting.has(child) or @paused.has(child) or @departed.has(child) and not @is_alive(child)
     }
   }
   claim every child: Int {
@@ -140,6 +144,31 @@ pub type Supervisor {
   // A child that has been asked to stop is waited for until it ends.
   claim every pub method except [child_ended, child_failed, forget] {
     old @stopping is none or @stopping == old @stopping
+  }
+
+  // Only a failure begins a pause, and only under a backoff. Its end never moves.
+  claim every child: Int { not @paused.has(child) or @streaks.backoff is not none }
+  claim every pub method except [child_failed] {
+    every child: Int {
+      (not @is_paused(child) or (old self).is_paused(child))
+        and (@pause_end(child) is none or @pause_end(child) == (old self).pause_end(child))
+    }
+  }
+
+  // A child is paused until its pause is over, it leaves, or a new life begins.
+  claim every pub method except [end_pause, start] {
+    every child: Int {
+      if (old self).is_paused(child) { @is_paused(child) or @place(child) == :absent }
+    }
+  }
+
+  // A pause is only dropped when the supervisor stops, or is told to drop it.
+  claim every pub method except [drop_pauses] {
+    every child: Int {
+      if (old self).is_paused(child) and @is_paused(child) and @status != :stopping {
+        @pause(child) == (old self).pause(child)
+      }
+    }
   }
 
 pub fn Supervisor.new(policy: Policy) -> Supervisor {
@@ -186,13 +215,14 @@ internal fn Supervisor.start(edit self) {
   proved require @status == :idle
   claim @status == :starting and @has_same_places(old self)
   claim @budget.history.size == 0 and @budget.owed.size == 0
+  claim every child: Int { not @is_paused(child) and @streaks.length(child) == 0 }
 
   @status = :starting
   @budget = Budget.new(@budget.max_restarts, @budget.window)
   @disruptive = Set()
   @departed = SortedMap.new()
   @streaks = Streaks.new(@streaks.backoff)
-  while @paused.pop_last() is some(last) { _ = @waiting.put(last.key, ()) }
+  move_from(edit @paused, edit @waiting, Int.min_value())
 }
 
 internal fn Supervisor.stop(edit self) {
@@ -201,13 +231,18 @@ internal fn Supervisor.stop(edit self) {
   claim @status == :stopping and @stopping == old @stopping
   claim every child: Int { @is_alive(child) == (old self).is_alive(child) }
 
-  doom_from(edit @kept, edit @doomed, Int.min_value())
+  move_from(edit @kept, edit @doomed, Int.min_value())
   @status = :stopping
   @drop_pauses()
 }
 
 // Forgets the streaks and pauses of a life that's about to end. That lets no child start.
-pub fn Supervisor.drop_pauses(edit self) { @streaks = Streaks.new(@streaks.backoff) }
+pub fn Supervisor.drop_pauses(edit self) {
+  claim @has_same_places(old self) and @stopping == old @stopping
+  claim every child: Int { @pause(child) is none and @pause_end(child) is none }
+
+  @streaks = Streaks.new(@streaks.backoff)
+}
 
 // Has one child stopped in its turn, unless that's already in hand.
 pub fn Supervisor.dismiss(edit self, child: Int) {
@@ -240,6 +275,7 @@ internal fn Supervisor.child_ended(edit self, child: Int, now: MonotonicTime) {
   proved require @is_alive(child)
   claim @has_moved(child, :waiting, old self)
   claim old @stopping == child or @stopping == old @stopping
+  claim @streaks.length(child) == (old @streaks).length_after_run(child, now)
 
   @streaks.end_run(child, now)
   @unlist(child)
@@ -257,9 +293,17 @@ internal fn Supervisor.child_failed(edit self, child: Int, now: MonotonicTime) -
 
   claim old @stopping == child or @stopping == old @stopping
 
-  // It gives up exactly when it's at its limit.
-  claim (result == :restart) == (old @budget).has_room(now)
+  // It gives up exactly when it's at its limit, or the child is at its longest streak.
+  claim (result == :restart) == (old self).may_restart(child, now)
   claim @has_answered(child, now, old self)
+
+  // It begins or moves no sibling's pause.
+  claim @pause_end(child) == if result == :restart { @pause(child)?.ends_at } else { none }
+  claim every other: Int {
+    other == child
+      or @is_paused(other) == (old self).is_paused(other)
+        and @pause_end(other) == if result == :restart { (old self).pause_end(other) } else { none }
+  }
 
   // A restart dooms just the siblings that the strategy names, and loses track of none.
   claim if result == :restart {
@@ -299,12 +343,18 @@ internal fn Supervisor.child_failed(edit self, child: Int, now: MonotonicTime) -
   }
 
   if @kept.last()?.key is some(last) and last >= first { @disruptive.add(child) }
-  doom_from(edit @kept, edit @doomed, first)
+  move_from(edit @kept, edit @doomed, first)
   :restart
 }
 
 // Lets a child start in its turn, if its pause is over.
 pub fn Supervisor.end_pause(edit self, child: Int, now: MonotonicTime) {
+  claim @has_same_places(old self)
+  claim every other: Int {
+    is_over = other == child and (old self).pause_end(child) is some(end) and end <= now
+    @is_paused(other) == ((old self).is_paused(other) and not is_over)
+  }
+
   pause = @pause(child) else return
   if pause.ends_at <= now and @paused.remove(child) is not none { _ = @waiting.put(child, ()) }
 }
@@ -313,14 +363,15 @@ pub fn Supervisor.forget(edit self, child: Int) {
   claim @has_moved(child, :absent, old self)
   claim old @stopping == child or @stopping == old @stopping
 
+  @unlist(child)
   if @disruptive.has(child) { _ = @departed.put(child, ()) } else { @budget.cancel(child) }
   @streaks.forget(child)
-  @unlist(child)
-}
-
-fn Supervisor.unlist(edit self, child: Int) {
   _ = @waiting.remove(child)
   _ = @paused.remove(child)
+}
+
+// Takes a child off the lists of those that are alive.
+fn Supervisor.unlist(edit self, child: Int) {
   _ = @kept.remove(child)
   _ = @doomed.remove(child)
   _ = @starting.remove(child)
@@ -353,13 +404,21 @@ pub fn Supervisor.next(edit self, now: MonotonicTime) -> Action? {
   }
 
   // Children start first to last, each once those before it are ready. Only a one-for-one
-  // supervisor that has become ready doesn't wait for that.
+  // supervisor that has become ready doesn't wait for that, or for one that's paused.
   claim if result is some(:start(child)) {
+    is_independent = @strategy == :one_for_one and @status == :running
     @is_starting(child) and every earlier: Int {
       if earlier < child {
-        @place(earlier) != :waiting
-          and (not @is_starting(earlier) or @strategy == :one_for_one and @status == :running)
+        (@place(earlier) != :waiting or is_independent and @is_paused(earlier))
+          and (not @is_starting(earlier) or is_independent)
       }
+    }
+  }
+
+  // A paused child doesn't start, and under one-for-all, nor does any other.
+  claim if result is some(:start(child)) {
+    every other: Int {
+      if (old self).is_paused(other) { other != child and @strategy != :one_for_all }
     }
   }
 
@@ -454,32 +513,35 @@ fn Supervisor.is_group_stopping(self) -> Bool {
   @strategy != :one_for_one and @stopping is not none
 }
 
-// Dooms every kept child, from this one on.
-fn doom_from(edit kept: Children, edit doomed: Children, first: Int) {
-  proved require kept.is_valid() and doomed.is_valid()
-  claim kept.is_valid() and doomed.is_valid()
-  claim every child: Int { kept.has(child) == ((old kept).has(child) and child < first) }
+// Moves every child from this one on to another list.
+fn move_from(edit source: Children, edit target: Children, first: Int) {
+  proved require source.is_valid() and target.is_valid()
+  claim source.is_valid() and target.is_valid()
   claim every child: Int {
-    doomed.has(child) == ((old doomed).has(child) or (old kept).has(child) and child >= first)
+    source.has(child) == ((old source).has(child) and child < first)
   }
 
-  while kept.last()?.key is some(last) and last >= first {
-    invariant kept.is_valid() and doomed.is_valid()
+  claim every child: Int {
+    target.has(child) == ((old target).has(child) or (old source).has(child) and child >= first)
+  }
+
+  while source.last()?.key is some(last) and last >= first {
+    invariant source.is_valid() and target.is_valid()
     invariant every child: Int {
-      if kept.has(child) {
-        (old kept).has(child)
+      if source.has(child) {
+        (old source).has(child)
       } else {
-        not (old kept).has(child) or child >= first
+        not (old source).has(child) or child >= first
       }
     }
 
     invariant every child: Int {
-      doomed.has(child)
-        == ((old doomed).has(child) or (old kept).has(child) and not kept.has(child))
+      target.has(child)
+        == ((old target).has(child) or (old source).has(child) and not source.has(child))
     }
 
-    _ = kept.remove(last)
-    _ = doomed.put(last, ())
+    _ = source.remove(last)
+    _ = target.put(last, ())
   }
 }
 
@@ -503,28 +565,54 @@ pub spec fn Supervisor.keeps_grants(self, earlier: Supervisor) -> Bool {
   }
 }
 
-// Whether a child's failure has been met with a grant if the limit allowed one, and else by giving
-// up.
+pub spec fn Supervisor.is_paused(self, child: Int) -> Bool { @paused.has(child) }
+
+// When a paused child's pause ends, unless it has been dropped.
+pub spec fn Supervisor.pause_end(self, child: Int) -> MonotonicTime? {
+  opaque
+
+  claim result is none
+    or @is_paused(child) and @place(child) == :waiting and @pause(child) is not none
+
+  if child < Int.min_value() or child > Int.max_value() { return none }
+  if @paused.has(child) { @pause(child)?.ends_at } else { none }
+}
+
+// Whether the limit and the longest streak both allow for a child's failure.
+pub spec fn Supervisor.may_restart(self, child: Int, now: MonotonicTime) -> Bool {
+  @budget.has_room(now)
+    and if @streaks.backoff?.longest_streak is some(longest) {
+      @streaks.length_after_run(child, now) + 1 <= longest
+    }
+}
+
+// Whether a child's failure has been met with a grant and the right pause if those were allowed,
+// and else by giving up.
 pub spec fn Supervisor.has_answered(
   self,
   child: Int,
   now: MonotonicTime,
   earlier: Supervisor,
 ) -> Bool {
-  if earlier.budget.has_room(now) {
-    @budget.owed.has(child) and @status == earlier.status
-  } else {
-    @status == :stopping
-  }
+  if not earlier.may_restart(child, now) { return @status == :stopping }
+  @budget.owed.has(child)
+    and @status == earlier.status
+    and if @streaks.backoff is some(backoff) {
+      @is_paused(child)
+        and @pause(child) is some(pause)
+        and pause.streak == earlier.streaks.length_after_run(child, now) + 1
+        and pause.ends_at == now + backoff.pause_for(pause.streak)
+    }
 }
 
 pub spec fn Supervisor.has_policy(self, policy: Policy) -> Bool {
   @strategy == policy.strategy
     and @budget.max_restarts == policy.max_restarts
     and @budget.window == policy.window
+    and @streaks.backoff == policy.backoff
 }
 
-// Which of the supervisor's lists a child is in.
+// Which of the supervisor's lists a child is in. One that's paused counts as waiting.
 pub type Place = absent | waiting | kept | doomed | stopping
 
 pub spec fn Supervisor.place(self, child: Int) -> Place {
@@ -541,7 +629,7 @@ pub spec fn Supervisor.place(self, child: Int) -> Place {
   if @stopping == child { return :stopping }
   if @doomed.has(child) { return :doomed }
   if @kept.has(child) { return :kept }
-  if @waiting.has(child) { :waiting } else { :absent }
+  if @waiting.has(child) or @paused.has(child) { :waiting } else { :absent }
 }
 
 pub spec fn Place.is_same_or_doomed(self, later: Place) -> Bool {
