@@ -47,10 +47,12 @@ That starts logger, bus and lidar, and stops them in reverse. [demo/main.stet](d
 | `started(run)`, `exited(run, reason, now)` | Reports on a run, which is one life of a worker. If a worker can't be started, report that it exited. |
 | `shut_down()` | Begins to stop everything. `:done` then says whether you shut the tree down, or which failure made its root give up first. |
 | `worker_status(id)`, `supervisor_status(id)`, `is_current(run)`, `is_shutting_down()` | Say how things stand. |
+| `worker_pause(id)`, `supervisor_pause(id)` | Give a failed child's `streak` and the time that its pause `ends_at`, until it starts again. They give none at other times, without a backoff, or once a supervisor above has to stop. |
 
 A supervisor's `Policy` has:
 - `strategy`. When a child fails, `:one_for_one` (the default) restarts just that child, `:one_for_all` restarts them all, and `:rest_for_one` restarts it and those after it.
 - `max_restarts` (3) and `window` (5s). Rather than exceed that, the supervisor stops its children and fails upward. Restarting a group counts once.
+- `backoff` (none). With one, it pauses before a restart, as [below](#riding-out-an-outage). Without one, it restarts at once.
 
 A worker has:
 - `restart`. `:always` (the default) restarts it after any exit, `:on_failure` after those that `is_failure` picks, and `:no` never. A worker that isn't restarted leaves the tree for good, and its exit doesn't affect its siblings. `:no` suits a connection handler that can't be run again.
@@ -58,7 +60,29 @@ A worker has:
 
 A `:kill` ends the run, and the next instruction may start the same worker again, so finish the kill first. Ids and runs only mean something to the tree that made them.
 
-Starting or stopping a child takes time in proportion to its depth, and to the logarithm of the tree's size. One call may do that for many supervisors, or mark a whole group to be stopped. With 200,000 workers under one supervisor, a restart takes about a microsecond. A chain of 1,000 supervisors starts in about 15 ms, and that grows with the square of its length. [NOTES.md](NOTES.md) has the finer rules.
+Starting or stopping a child takes time in proportion to its depth, and to the logarithm of the tree's size. One call may do that for many supervisors, or mark a whole group to be stopped. With 200,000 workers under one supervisor, a restart takes about a microsecond, and under two if they all pause at once. If all of those pauses end or are dropped together, one call deals with them, in about 50 ms. A chain of 1,000 supervisors starts in about 15 ms, and that grows with the square of its length. [NOTES.md](NOTES.md) has the finer rules.
+
+## Riding out an outage
+Restarts that come at once use up a limit in milliseconds. This policy keeps trying a connection whose database is down for a minute:
+
+```stet
+import local/supervision { Backoff, Policy }
+
+const patient = Policy {
+  max_restarts: 10,
+  window: 5s,
+  backoff: Backoff { first_pause: 100ms, longest_pause: 10s, steady_time: 30s, longest_streak: 15 },
+}
+```
+
+Each child, worker or supervisor, has a *streak* of its own failures. It waits `first_pause` after the first, and twice as long after each further one, up to `longest_pause`. The streak is over when a run ends that had become ready, and was started at least `steady_time` before. So a connection that fails at once is tried again after 0.1, 0.3, 0.7, 1.5, 3.1, 6.3 and 12.7 s, and then every 10 s. After a minute's outage it's back at 62.7 s.
+
+`:wait` gives the end of a pause as its deadline, so your loop needn't change. Siblings that the strategy names are stopped at once, and wait for the pause. So do the later children of a one-for-one supervisor that isn't ready yet. A pause never holds up a stop, a kill or a shutdown.
+
+The limit still applies, and a restart counts from the failure, all through the pause, until one `window` after the new start.
+- **The first pauses are short, so leave room for them.** Here six restarts count at once. With the default limit of 3, the supervisor would give up after 0.7 s.
+- **Children share the limit.** Each that's pausing takes up one restart, however long its pause. If an outage fails 50 such connections under a one-for-one supervisor, it needs a limit of 50 × 6.
+- **Long pauses can keep a hopeless child under the limit for ever.** `longest_streak` (none by default) ends that: a failure that would go past it makes the supervisor give up, as at its limit. Here that's the 16th, after 92.7 s. If its parent restarts it, its children begin with no streaks, so give the parent a backoff too.
 
 ## What's proved
 These say what a tree never does. That it goes on to start or stop anything at all is only tested.
@@ -66,7 +90,8 @@ These say what a tree never does. That it goes on to start or stop anything at a
 Of the whole tree, however deeply it's nested:
 - **Stop order.** When a worker is asked to stop, no later worker of its supervisor is alive. Nor is any later worker below a supervisor that's stopping it as part of a restart, of giving up or of a shutdown. Each of those has exited or been killed. The one exception is a child that you removed, whose later siblings carry on.
 - **Deadlines.** A run is asked to stop just once, and its deadline is then exactly its `stop_timeout` away, and never moves. The same goes for `start_timeout`, until the worker is ready or has to stop. No worker is killed before its deadline, or while it's ready and hasn't been asked to stop. `:wait` never goes past a deadline, and once one has passed, `next` says nothing but `:kill` for as long as it applies.
-- **Failures.** If a worker that's meant to run exits in a way that deserves a restart or is too slow to start, or a supervisor that's meant to run ends, its supervisor grants it a restart if its limit allows one, and otherwise begins to stop. If that's the root, the tree is shutting down.
+- **Failures.** If a worker that's meant to run exits in a way that deserves a restart or is too slow to start, or a supervisor that's meant to run ends, its supervisor grants it a restart if its limit and its longest streak allow one, and otherwise begins to stop. If that's the root, the tree is shutting down.
+- **Pauses.** Under a backoff, such a restart adds one to the child's streak, and pauses it from the time of that call for the length that the streak calls for. `:wait` never goes past the end of a pause that's under way, and is never for a time that has passed.
 - **A fresh count.** A supervisor only begins a new life after it has stopped, when no worker below it is alive.
 - **Starts.** No worker is started while it's running, or below a supervisor that has to stop.
 - **Shutdown.** Once `is_shutting_down()` is true, as it is after `shut_down()`, it stays so, and the tree never says `:start` again. It only says `:done` after that, and with no worker alive.
@@ -74,9 +99,10 @@ Of the whole tree, however deeply it's nested:
 
 Of each supervisor by itself:
 - It asks one child at a time to stop, always the last of those that it has to stop. When it's stopping itself, no later child is alive, and it ends only after them all.
-- It starts its children first to last, each once those before it have been reported ready. A one-for-one supervisor that has become ready doesn't wait for that. It only becomes ready when all of its children are, apart from those that you removed.
+- It starts its children first to last, each once those before it have been reported ready. A one-for-one supervisor that has become ready doesn't wait for that, or for a child that's paused. It only becomes ready when all of its children are, apart from those that you removed.
 - A restart stops just the siblings that the strategy names.
-- A restart that's granted stays owed until it's counted, which is when its child starts. If the child leaves first, it's only dropped if no sibling had to stop for it, and is otherwise counted before any more children start. No window ever holds more of those than the limit. It gives up exactly when the restarts in the window, with those still to be made, have reached the limit. A new life has a fresh count.
+- A paused child doesn't start until `next` is given a time at which its pause is over, or the supervisor begins a new life. Under one-for-all, nor does any other. The end of a pause never moves, and no pause keeps the supervisor from asking a child to stop. Without a backoff, no child is paused.
+- A restart that's granted stays owed until it's counted, which is when its child starts. If the child leaves first, it's only dropped if no sibling had to stop for it, and is otherwise counted before any more children start. No window ever holds more of those than the limit. It gives up exactly when the restarts in the window, with those still to be made, have reached the limit, or the failure would take a streak past the longest. A new life has a fresh count, and no streaks or pauses.
 
 The claims are at the top of each function, and those about the whole tree are in [supervision.stet](supervision.stet). They're checked for the demo's types of worker and reason, or for Int. The tree only copies such values, and passes reasons to `is_failure`. Your program needn't prove them again, unless a claim of its own relies on them, which takes about half a minute.
 
@@ -85,8 +111,10 @@ The claims are at the top of each function, and those about the whole tree are i
 - Start order across supervisors, since nothing proves when one tells its parent that it's ready.
 - That nothing is stopped, counted against a limit or taken out of the tree without cause, and that removal takes out just what you name. So it's also only tested that no other child is excused from the stop order.
 - That the tree gives a supervisor the right time to date a restart by, and that no worker is brought back more often than its supervisor's limit allows, whatever ended its runs.
-- That an instruction carries the right worker's description, which failure `:done` reports, and the statuses.
+- That a streak is kept from one failure to the next, and that a run's start and readiness are recorded rightly, which decides whether it was steady.
+- That a pause is dropped just when a supervisor above it has to stop, and that `:wait` is no earlier than it need be.
+- That an instruction carries the right worker's description, which failure `:done` reports, the statuses, and what `worker_pause` and `supervisor_pause` say.
 
-Besides examples, random trees are run through random events and compared with a plain model. A watcher that knows only what a caller does also looks at each run for harm: to the start and stop order, to deadlines, to each supervisor's limit, and in escalation. Where a caller can't tell what happened inside one call, the watcher gives the tree the benefit of the doubt.
+Besides examples, random trees are run through random events and compared with a plain model. A watcher that knows only what a caller does also looks at each run for harm: to the start and stop order, to deadlines and pauses, to each supervisor's limit, and in escalation. Where a caller can't tell what happened inside one call, the watcher gives the tree the benefit of the doubt.
 
 A few lookups of the tree's own ids, and that a supervisor which ends unasked has a failure to report, are checked at run time. They would panic if the package had a bug.

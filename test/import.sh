@@ -12,7 +12,11 @@ stet new app tool empty
 cd app
 stet add "$package" local/supervision
 rm -f src/main.tests
-awk '/^```/ { is_example = ($0 == "```stet"); next } is_example' "$package/README.md" > src/main.stet
+example() {
+  awk -v wanted="$1" '/^```/ { is_example = ($0 == "```stet" && ++seen == wanted); next } is_example' \
+    "$package/README.md"
+}
+example 1 > src/main.stet
 
 stet prove > proved.txt 2>&1 || { cat proved.txt; exit 1; }
 if grep '^Proved' proved.txt; then
@@ -24,3 +28,8 @@ stet run src/main.stet > printed.txt
 printf 'start %s\n' logger bus lidar > expected.txt
 printf 'stop %s\n' lidar bus logger >> expected.txt
 diff expected.txt printed.txt
+
+# The second example is a policy, which tests/outage.tests tries out.
+example 2 > src/policy.stet
+grep -q Backoff src/policy.stet
+stet check src/policy.stet
