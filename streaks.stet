@@ -87,7 +87,6 @@ fn Backoff.pause_at(self, streak: Int) -> Duration {
     doublings += 1
   }
 
-  proof pauses_level_off(self, doublings + 1, streak)
   min(pause, @longest_pause)
 }
 
@@ -105,16 +104,4 @@ pub spec fn Streaks.length_after_run(self, child: Int, now: MonotonicTime) -> In
     and @backoff is some(backoff)
     and now - start >= backoff.steady_time
   if is_steady { 0 } else { streak.length }
-}
-
-// A pause that's 0s or the longest is the same at every later streak.
-proof fn pauses_level_off(backoff: Backoff, streak: Int, later: Int) {
-  require streak >= 1
-  decreases later
-  claim if later >= streak
-      and (backoff.pause_for(streak) == 0s or backoff.pause_for(streak) == backoff.longest_pause) {
-    backoff.pause_for(later) == backoff.pause_for(streak)
-  }
-
-  if later > streak { pauses_level_off(backoff, streak, later - 1) }
 }
