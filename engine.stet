@@ -332,6 +332,12 @@ fn Engine.decide(edit self, id: Int, now: MonotonicTime) -> Action? {
   prove every node: Int { @parent(node) == (old self).parent(node) }
   prove @has_alarms()
   prove @is_linked()
+  prove if action is :start(child) {
+    (old self).place(id, child) == :waiting
+      and (old self).parent_knows(child)
+      and @has_moved(id, child, :kept, old self)
+  }
+
   action
 }
 
