@@ -224,8 +224,7 @@ pub fn Tree.next(edit self, now: MonotonicTime) -> Instruction<Worker, Reason> {
 
   claim if result is :wait(some(time)) { now < time }
 
-  // Nor past the end of a pause. Each that's over has been ended, by the time that this call was
-  // given.
+  // Nor past the end of a pause.
   claim if result is :wait(until) {
     every parent: Int {
       every child: Int {
@@ -234,6 +233,7 @@ pub fn Tree.next(edit self, now: MonotonicTime) -> Instruction<Worker, Reason> {
     }
   }
 
+  // Whether a pause is over is judged by the caller's time.
   claim before Supervisor.end_pause(_, _, time) { time == now }
 
   @engine.next(now)
