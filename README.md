@@ -43,6 +43,7 @@ That starts logger, bus and lidar, and stops them in reverse. [demo/main.stet](d
 | `Tree.new(policy, is_failure)` | Makes a tree with just its `root()` supervisor. |
 | `add_worker(parent, worker, …)`, `add_supervisor(parent, policy)` | Adds a last child, before the tree starts or while it runs. It fails if the tree is shutting down or the parent has been removed. |
 | `remove_worker(id)`, `remove_supervisor(id)` | Stops a child gracefully and forgets it. Its siblings carry on. |
+| `restart_worker(id)` | Stops a worker gracefully and starts it afresh, with the same id and place, along with the siblings that the strategy names. It isn't a failure, so it uses none of the limit and begins no pause. It does nothing if the worker has left, has no run, is already due to stop, or has `restart: :no`. |
 | `next(now)` | Returns one instruction. Carry it out and ask again, until you get `:wait` or `:done`. Ask again after any report or change, and at the deadline. |
 | `started(run)`, `exited(run, reason, now)` | Reports on a run, which is one life of a worker. If a worker can't be started, report that it exited. |
 | `shut_down()` | Begins to stop everything. `:done` then says whether you shut the tree down, or which failure made its root give up first. |

@@ -111,6 +111,15 @@ fn Engine.remove_supervisor(edit self, supervisor: SupervisorId) {
   if is_idle { @discard(parent, id) } else { @dismiss(parent, id) }
 }
 
+fn Engine.restart_worker(edit self, worker: WorkerId) {
+  proved require @is_valid()
+
+  id = Int(worker)
+  leaf = @workers.get(id) else return
+  parent = leaf.parent
+  if leaf.restart != :no and @is_wanted(parent, id) { @wake(parent).request_restart(id) }
+}
+
 fn Engine.next(edit self, now: MonotonicTime) -> Instruction<Worker, Reason> {
   proved require @is_valid()
   claim @is_valid() and @keeps_deadlines(old self)

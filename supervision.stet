@@ -139,6 +139,11 @@ pub fn Tree.remove_supervisor(edit self, supervisor: SupervisorId) {
   @engine.remove_supervisor(supervisor)
 }
 
+// Stops a worker gracefully and starts it afresh, along with the siblings that its supervisor's
+// strategy names. That isn't a failure, so it uses none of the limit and begins no pause. It does
+// nothing if the worker has left, has no run, is already due to stop, or is set never to restart.
+pub fn Tree.restart_worker(edit self, worker: WorkerId) { @engine.restart_worker(worker) }
+
 // Returns the next thing to do. Carry it out before you ask again, and keep asking until you get
 // `:wait` or `:done`. Ask again after anything that you report or change, and at the deadline.
 pub fn Tree.next(edit self, now: MonotonicTime) -> Instruction<Worker, Reason> {

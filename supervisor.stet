@@ -257,6 +257,22 @@ pub fn Supervisor.dismiss(edit self, child: Int) {
   }
 
   @dismissed = proof_only(@dismissed.with_key(child))
+  @doom(child)
+}
+
+// Has a kept child stopped in its turn and started again, along with the siblings that the strategy
+// names. That isn't a failure, so it needs no grant.
+internal fn Supervisor.request_restart(edit self, child: Int) {
+  proved require @keeps(child)
+
+  match @strategy {
+    :one_for_one => @doom(child)
+    :one_for_all => move_from(edit @kept, edit @doomed, Int.min_value())
+    :rest_for_one => move_from(edit @kept, edit @doomed, child)
+  }
+}
+
+fn Supervisor.doom(edit self, child: Int) {
   if @kept.remove(child) is not none { _ = @doomed.put(child, ()) }
 }
 

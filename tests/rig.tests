@@ -89,6 +89,11 @@ pub fn Rig.exit(edit self, name: Str, exit: Exit = :clean) -> Text {
 
 pub fn Rig.crash(edit self, name: Str) -> Text { @exit(name, :crash) }
 
+pub fn Rig.restart(edit self, name: Str) -> Text {
+  @tree.restart_worker(@run(name).worker)
+  @settle()
+}
+
 pub fn Rig.shut_down(edit self) -> Text {
   @tree.shut_down()
   @settle()

@@ -1,0 +1,174 @@
+// Restarts that the caller asks for.
+
+import supervision { Backoff, Pause, Policy, Strategy }
+import ../helpers { at }
+import ./rig { Rig }
+
+const backoff = Backoff { first_pause: 100ms, longest_pause: 400ms, steady_time: 1s }
+
+// Returns a tree that started at 0s, and has run until 1s.
+fn running(names: [Str], policy: Policy = Policy {}) -> Rig {
+  var rig = Rig([], policy)
+  for name in names {
+    rig.tree.add_worker(rig.tree.root(), name, stop_timeout: 500ms)
+  }
+
+  _ = rig.settle()
+  _ = rig.wait(1s)
+  rig
+}
+
+test "a restarted worker has a new run, and keeps its id and its place" {
+  var rig = running(["a", "b", "c"])
+  first = rig.run("b")
+  rig.slow = ["b"]
+  expect rig.restart("b") == "stop b, until 1.5s"
+  _ = rig.wait_until(1020ms)
+  rig.slow = []
+  expect rig.exit("b", each(:clean, :crash)) == "start b"
+  expect rig.run("b").worker == first.worker and not rig.tree.is_current(first)
+  _ = rig.wait_until(2s)
+  expect rig.shut_down() == "stop c, stop b, stop a, done"
+}
+
+test "asking again moves no deadline, and the worker is killed and started just once" {
+  var rig = running(["a", "b", "c"])
+  rig.slow = ["b"]
+  _ = rig.restart("b")
+  _ = rig.wait_until(1200ms)
+  expect rig.restart("b") == "until 1.5s"
+  expect rig.wait_until(1500ms) == "kill b, start b"
+  expect rig.ready("b") == ""
+}
+
+fn after_restart(strategy: Strategy, name: Str) -> Text {
+  var rig = running(["a", "b", "c"], Policy { strategy, max_restarts: 0 })
+  rig.restart(name)
+}
+
+// The siblings that the strategy names are restarted too, and all stop last to first.
+test after_restart {
+  :one_for_all, "c"  => "stop c, stop b, stop a, start a, start b, start c"
+  :one_for_all, "b"  => "stop c, stop b, stop a, start a, start b, start c"
+  :rest_for_one, "c" => "stop c, start c"
+  :rest_for_one, "b" => "stop c, stop b, start b, start c"
+  :one_for_one, "b"  => "stop b, start b"
+}
+
+test "a worker waits for a sibling that's being stopped, and then has all of its time" {
+  var rig = running(["a", "b", "c"])
+  rig.slow = ["a", "b", "c"]
+  expect rig.restart("b") == "stop b, until 1.5s"
+  expect rig.restart("a") == "until 1.5s"
+  expect rig.restart("c") == "until 1.5s"
+  expect rig.wait_until(1500ms) == "kill b, stop c, start b, until 2s"
+  expect rig.exit("c") == "stop a, start c, until 2s"
+  expect rig.exit("a") == "start a"
+}
+
+test "it uses none of the limit, and works when the limit is used up" {
+  var rig = running(["a"], Policy { max_restarts: 1 })
+  for time in [1000ms, 1010ms, 1020ms] {
+    _ = rig.wait_until(time)
+    expect rig.restart("a") == "stop a, start a"
+  }
+
+  _ = rig.wait_until(1100ms)
+  expect rig.crash("a") == "start a"
+  _ = rig.wait_until(1150ms)
+  expect rig.restart("a") == "stop a, start a"
+  _ = rig.wait_until(1200ms)
+  expect rig.crash("a") == "gave up on a: crash"
+}
+
+test "it adds nothing to a streak, and begins no pause" {
+  var rig = running(["a"], Policy { backoff })
+  _ = rig.wait_until(2s)
+  _ = rig.crash("a")
+  expect rig.wait_until(2100ms) == "start a"
+  _ = rig.wait_until(2200ms)
+  expect rig.restart("a") == "stop a, start a"
+  _ = rig.wait_until(2300ms)
+  expect rig.crash("a") == "until 2.5s"
+  expect rig.pause("a") == Pause { streak: 2, ends_at: at(2500ms) }
+  expect rig.wait_until(2500ms) == "start a"
+}
+
+test "a steady run that's ended by a request still ends the streak" {
+  var rig = running(["a"], Policy { backoff })
+  _ = rig.crash("a")
+  _ = rig.wait(100ms)
+  _ = rig.wait(1s)
+  _ = rig.restart("a")
+  _ = rig.crash("a")
+  expect rig.pause("a")?.streak == 1
+}
+
+test "it cuts no pause short, and isn't remembered for a worker that's pausing" {
+  var rig = running(["a", "b", "c"], Policy { strategy: :rest_for_one, backoff })
+  expect rig.crash("b") == "stop c, until 1.1s"
+  expect rig.restart("b") == "until 1.1s"
+  expect rig.restart("a") == "stop a, start a, until 1.1s"
+  expect rig.wait_until(1100ms) == "start b, start c"
+}
+
+test "an on-failure worker comes back, one that never restarts goes on, and a removed one stays gone" {
+  var rig = Rig([])
+  a = rig.tree.add_worker(rig.tree.root(), "a", :on_failure)
+  b = rig.tree.add_worker(rig.tree.root(), "b", :no)
+  c = rig.tree.add_worker(rig.tree.root(), "c")
+  _ = rig.settle()
+  _ = rig.wait_until(500ms)
+  rig.tree.remove_worker(c)
+  expect rig.settle() == "stop c"
+  _ = rig.wait_until(1s)
+  for worker in [a, b, c] { rig.tree.restart_worker(worker) }
+  expect rig.settle() == "stop a, start a"
+  expect rig.tree.is_current(rig.run("b")) and rig.tree.worker_status(c) is none
+}
+
+test "a restart in a subtree goes no higher, and the subtree stays running" {
+  var rig = Rig(["a"], Policy { strategy: :one_for_all })
+  group = rig.tree.add_supervisor(rig.tree.root(), Policy {})
+  rig.tree.add_worker(group, "b", stop_timeout: 500ms)
+  _ = rig.settle()
+  _ = rig.wait_until(1s)
+  rig.slow = ["b"]
+  expect rig.restart("b") == "stop b, until 1.5s"
+  expect rig.tree.supervisor_status(group) == :running
+  expect rig.exit("b") == "start b"
+  expect rig.tree.supervisor_status(group) == :running
+  expect rig.ready("b") == ""
+  expect rig.tree.supervisor_status(group) == :running
+}
+
+test "a sibling subtree is restarted whole, and its workers are already due to stop" {
+  var rig = Rig(["a"], Policy { strategy: :rest_for_one })
+  group = rig.tree.add_supervisor(rig.tree.root(), Policy {})
+  for name in ["x", "y"] { rig.tree.add_worker(group, name) }
+  rig.tree.add_worker(rig.tree.root(), "b")
+  _ = rig.settle()
+  rig.slow = ["b"]
+  expect rig.restart("a") == "stop b, until 5s"
+  expect rig.restart("x") == "until 5s"
+  expect rig.exit("b") == "stop y, stop x, stop a, start a, start x, start y, start b"
+}
+
+test "a worker that's being restarted doesn't come back after a removal or a shutdown" {
+  var rig = running(["a", "b", "c"])
+  rig.slow = ["b"]
+  _ = rig.restart("b")
+  var other = copy rig
+  other.tree.remove_worker(other.run("b").worker)
+  expect other.exit("b") == ""
+
+  expect rig.shut_down() == "until 1.5s"
+  expect rig.restart("a") == "until 1.5s"
+  expect rig.exit("b") == "stop c, stop a, done"
+}
+
+test "a shutdown that comes before the worker has been asked stops it in its turn" {
+  var rig = running(["a", "b", "c"])
+  rig.tree.restart_worker(rig.run("b").worker)
+  expect rig.shut_down() == "stop c, stop b, stop a, done"
+}
