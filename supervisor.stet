@@ -59,6 +59,9 @@ pub type Supervisor {
   // The kept or doomed children that have been told to start, and aren't ready yet.
   starting: Children = SortedMap.new(),
 
+  // The doomed or stopping children that the caller has asked to restart, and hasn't removed since.
+  requested: Children = SortedMap.new(),
+
   // The children that are owed a restart for which siblings were stopped. Those siblings come back
   // even if the child leaves, so such a restart can't be taken back.
   disruptive: Set<Int> = Set(),
@@ -70,7 +73,7 @@ pub type Supervisor {
   pub readonly dismissed: ProofOnly<SpecSet<Int>> = proof_only(SpecSet<Int>()),
 }
   claim @waiting.is_valid() and @kept.is_valid() and @doomed.is_valid() and @starting.is_valid()
-  claim @departed.is_valid() and @paused.is_valid()
+  claim @departed.is_valid() and @paused.is_valid() and @requested.is_valid()
 
   // Each child is in just one of waiting, paused, kept, doomed and stopping.
   claim every child: Int { not @waiting.has(child) or not @is_alive(child) }
@@ -257,6 +260,7 @@ pub fn Supervisor.dismiss(edit self, child: Int) {
   }
 
   @dismissed = proof_only(@dismissed.with_key(child))
+  _ = @requested.remove(child)
   @doom(child)
 }
 
@@ -265,6 +269,7 @@ pub fn Supervisor.dismiss(edit self, child: Int) {
 internal fn Supervisor.request_restart(edit self, child: Int) {
   proved require @keeps(child)
 
+  _ = @requested.put(child, ())
   match @strategy {
     :one_for_one => @doom(child)
     :one_for_all => move_from(edit @kept, edit @doomed, Int.min_value())
@@ -391,6 +396,7 @@ fn Supervisor.unlist(edit self, child: Int) {
   _ = @kept.remove(child)
   _ = @doomed.remove(child)
   _ = @starting.remove(child)
+  _ = @requested.remove(child)
   if @stopping == child { @stopping = none }
 }
 
@@ -506,7 +512,7 @@ fn Supervisor.start_next(edit self, now: MonotonicTime) -> Action? {
   }
 
   if @status == :running or @is_group_stopping() { return none }
-  if not @starting.is_empty() or not @paused.is_empty() { return none }
+  if not @starting.is_empty() or not @paused.is_empty() or not @requested.is_empty() { return none }
   @status = :running
   :report_running
 }
@@ -515,6 +521,7 @@ fn Supervisor.start_next(edit self, now: MonotonicTime) -> Action? {
 fn Supervisor.must_wait(self, child: Int) -> Bool {
   follows_unready_sibling = @starting.first()?.key is some(sibling) and sibling < child
     or @paused.first()?.key is some(failed) and failed < child
+    or @requested.first()?.key is some(requested) and requested < child
   match @strategy {
     // Once these children have all started they're independent, and a slow one holds up no other.
     :one_for_one => follows_unready_sibling and @status == :starting

@@ -172,3 +172,52 @@ test "a shutdown that comes before the worker has been asked stops it in its tur
   rig.tree.restart_worker(rig.run("b").worker)
   expect rig.shut_down() == "stop c, stop b, stop a, done"
 }
+
+test "a worker that isn't ready is stopped too, and the next waits for its new run" {
+  var rig = Rig([])
+  rig.tree.add_worker(rig.tree.root(), "a", stop_timeout: 500ms, start_timeout: 2s)
+  rig.tree.add_worker(rig.tree.root(), "b")
+  rig.slow = ["a"]
+  expect rig.settle() == "start a, until 2s"
+  _ = rig.wait_until(100ms)
+  expect rig.restart("a") == "stop a, until 600ms"
+  expect rig.ready("a") == "until 600ms"
+  _ = rig.wait_until(150ms)
+  expect rig.exit("a") == "start a, until 2.15s"
+  _ = rig.wait_until(200ms)
+  expect rig.ready("a") == "start b"
+}
+
+// Returns a tree whose root has a supervisor of x and y, and then b. That supervisor isn't ready
+// yet, and x is slow to stop for a restart.
+fn restarting_before_ready() -> Rig {
+  var rig = Rig([])
+  group = rig.tree.add_supervisor(rig.tree.root(), Policy {})
+  for name in ["x", "y"] { rig.tree.add_worker(group, name) }
+  rig.tree.add_worker(rig.tree.root(), "b")
+  rig.slow = ["x", "y"]
+  _ = rig.settle()
+  expect rig.ready("x") == "start y"
+  expect rig.restart("x") == "stop x, until 5s"
+  expect rig.ready("y") == "until 5s"
+  rig
+}
+
+test "a supervisor doesn't become ready until a restarted worker's new run is" {
+  var rig = restarting_before_ready()
+  expect rig.exit("x") == "start x"
+  expect rig.ready("x") == "start b"
+}
+
+test "removing the worker frees those that waited for it" {
+  var rig = restarting_before_ready()
+  rig.tree.remove_worker(rig.run("x").worker)
+  expect rig.settle() == "start b, until 5s"
+}
+
+test "under a ready one-for-one supervisor, no sibling waits for a restart" {
+  var rig = running(["a", "b"])
+  rig.slow = ["a"]
+  _ = rig.restart("a")
+  expect rig.crash("b") == "start b, until 1.5s"
+}
