@@ -434,8 +434,10 @@ fn Engine.stays(self, id: Int, cause: Cause<Reason>) -> Bool {
     :always => true
     :no => false
     :on_failure => match cause {
-      // A clean exit doesn't mean that its work is finished if it was asked to stop.
-      :exited(reason) => @was_asked_to_stop(id) or @is_failure(reason)
+      // A clean exit doesn't mean that its work is finished if it was asked to stop, or if the
+      // caller wants it restarted.
+      :exited(reason) =>
+        @was_asked_to_stop(id) or @parent_of(id).is_requested(id) or @is_failure(reason)
       :timed_out => true
     }
   }

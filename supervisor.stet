@@ -195,6 +195,9 @@ pub fn Supervisor.has_doomed(self, child: Int) -> Bool { @doomed.has(child) }
 
 pub fn Supervisor.is_starting(self, child: Int) -> Bool { @starting.has(child) }
 
+// Says whether the caller has asked to restart a child, whose run hasn't ended yet.
+pub fn Supervisor.is_requested(self, child: Int) -> Bool { @requested.has(child) }
+
 // Returns a child's pause, from its failure until it starts again or the pause is dropped.
 pub fn Supervisor.pause(self, child: Int) -> Pause? { @streaks.pause(child) }
 

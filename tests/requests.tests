@@ -221,3 +221,27 @@ test "under a ready one-for-one supervisor, no sibling waits for a restart" {
   _ = rig.restart("a")
   expect rig.crash("b") == "start b, until 1.5s"
 }
+
+test "an on-failure worker comes back, just once, if it exits cleanly before its turn to stop" {
+  var rig = Rig([], Policy { strategy: :rest_for_one, max_restarts: 0 })
+  a = rig.tree.add_worker(rig.tree.root(), "a", :on_failure)
+  rig.tree.add_worker(rig.tree.root(), "b")
+  _ = rig.settle()
+  rig.slow = ["b"]
+  expect rig.restart("a") == "stop b, until 5s"
+  expect rig.exit("a") == "until 5s"
+  rig.slow = []
+  expect rig.exit("b") == "start a, start b"
+  expect rig.exit("a") == ""
+  expect rig.tree.worker_status(a) is none
+}
+
+test "its siblings stay or leave as they do when it fails" {
+  var rig = Rig(["a"], Policy { strategy: :one_for_all })
+  rig.tree.add_worker(rig.tree.root(), "finished", :on_failure)
+  rig.tree.add_worker(rig.tree.root(), "once", :no)
+  rig.tree.add_worker(rig.tree.root(), "asked", :on_failure)
+  _ = rig.settle()
+  rig.tree.restart_worker(rig.run("a").worker)
+  expect rig.exit("finished") == "stop asked, stop once, stop a, start a, start asked"
+}
