@@ -31,6 +31,7 @@ pub data Node {
   stop_timeout: Duration = forever,
   start_timeout: Duration = forever,
   run_number: Int = 0,
+  is_requested: Bool = false,
   since: MonotonicTime = MonotonicTime.distant_past(),
 }
 
@@ -69,6 +70,19 @@ fn Model.owed(self, parent: Int) -> List<Int> {
 
 fn Model.is_condemned(self, id: Int) -> Bool { @lineage(id).any(above => @nodes[above].must_stop) }
 
+fn Model.is_due_to_stop(self, id: Int) -> Bool {
+  @is_condemned(id) or @lineage(id).any(above => @nodes[above].status == :stopping)
+}
+
+// Returns the siblings that are restarted along with a node.
+fn Model.named_siblings(self, id: Int) -> List<Int> {
+  parent = @nodes[id].parent else return []
+  strategy = @nodes[parent].policy?.strategy
+  @children(parent).filter(sibling => {
+    strategy == :one_for_all or strategy == :rest_for_one and sibling > id
+  })
+}
+
 fn Model.run(self, id: Int) -> Run { Run { worker: WorkerId(id), number: @nodes[id].run_number } }
 
 pub fn Model.is_current(self, run: Run) -> Bool {
@@ -78,10 +92,7 @@ pub fn Model.is_current(self, run: Run) -> Bool {
 pub fn Model.pause(self, id: Int) -> Pause? {
   node = @nodes[id]
   ends_at = try node.pause_end
-  is_dropped =
-    @lineage(id).any(above => { @nodes[above].must_stop or @nodes[above].status == :stopping })
-
-  if node.is_gone or is_dropped or @nodes[try node.parent].status == :idle { return none }
+  if node.is_gone or @is_due_to_stop(id) or @nodes[try node.parent].status == :idle { return none }
   Pause { streak: node.streak, ends_at }
 }
 
@@ -103,6 +114,14 @@ pub fn Model.remove(edit self, id: Int) {
   if id == 0 { return @shut_down() }
   @nodes[id].is_removed = true
   if @nodes[id].status == :idle { @erase(id) } else { @condemn(id) }
+}
+
+pub fn Model.restart(edit self, id: Int) {
+  node = @nodes[id]
+  if node.is_gone or node.status == :idle or @is_due_to_stop(id) or node.restart == :no { return }
+  @nodes[id].is_requested = true
+  @condemn(id)
+  for sibling in @named_siblings(id) { @condemn(sibling) }
 }
 
 pub fn Model.started(edit self, run: Run) {
@@ -138,7 +157,8 @@ fn Model.stop_all(edit self, id: Int) {
 }
 
 fn Model.end_worker(edit self, id: Int, cause: Cause<Exit>, now: MonotonicTime) {
-  has_finished = cause == :exited(:clean) and not @was_asked(id)
+  has_finished = cause == :exited(:clean) and not @was_asked(id) and not @nodes[id].is_requested
+  @nodes[id].is_requested = false
   restart = @nodes[id].restart
   if restart == :no or restart == :on_failure and has_finished { @nodes[id].is_removed = true }
   @end(id, Failure { worker: id, cause }, now)
@@ -173,10 +193,7 @@ fn Model.end(edit self, id: Int, failure: Failure<Int, Exit>?, now: MonotonicTim
   }
 
   @nodes[id].is_owed_restart = true
-  siblings = @children(parent).filter(sibling => {
-    policy.strategy == :one_for_all or policy.strategy == :rest_for_one and sibling > id
-  })
-
+  siblings = @named_siblings(id)
   @nodes[id].has_stopped_siblings =
     siblings.any(sibling => @is_up(sibling) and not @nodes[sibling].must_stop)
   for sibling in siblings { @condemn(sibling) }
@@ -233,7 +250,11 @@ fn Model.move(self, id: Int, now: MonotonicTime) -> Move? {
   if @owed(id).first_where(child => @nodes[child].is_gone) is some(child) { return :count(child) }
 
   // A supervisor that gave up before it was ready is still what its parent is waiting for.
-  unready = children.filter(child => not @nodes[child].is_ready and @is_up(child))
+  unready = children.filter(child => {
+    node = @nodes[child]
+    not node.is_ready and @is_up(child) or node.is_requested and not node.is_removed
+  })
+
   pausing = children.filter(child => @is_pausing(child, now))
   child = children.first_where(
     child => @nodes[child].status == :idle and not pausing.has(child)

@@ -13,6 +13,7 @@ import ./watcher { Supervisor, Watcher, Worker }
 type World {
   rng: Rng,
   has_backoffs: Bool,
+  has_requests: Bool,
   tree: Tree<Int, Exit>,
   model: Model,
   watcher: Watcher,
@@ -43,12 +44,13 @@ fn random_policy(edit rng: Rng, limits: [Size], has_backoffs: Bool) -> Policy {
   Policy { ..policy, max_restarts: pick(edit rng, [policy.max_restarts, 20]), backoff }
 }
 
-fn World.new(seed: u64, has_backoffs: Bool) -> World {
+fn World.new(seed: u64, has_backoffs: Bool, has_requests: Bool) -> World {
   var rng = random.new(seed)
   policy = random_policy(edit rng, [1, 3, 8], has_backoffs)
   var world = World {
     rng,
     has_backoffs,
+    has_requests,
     tree: Tree<Int, Exit>.new(policy, is_crash),
     model: Model.new(policy),
     watcher: Watcher.new(policy),
@@ -97,6 +99,13 @@ fn World.remove(edit self, id: Int) {
   @watcher.see_statuses(@tree, @now)
 }
 
+fn World.restart(edit self, worker: WorkerId) {
+  @tree.restart_worker(worker)
+  @model.restart(Int(worker))
+  @watcher.restart(Int(worker))
+  @watcher.see_statuses(@tree, @now)
+}
+
 fn World.started(edit self, run: Run) {
   @tree.started(run)
   @model.started(run)
@@ -107,7 +116,7 @@ fn World.exited(edit self, run: Run) {
   exit = pick(edit @rng, [Exit.clean, :crash, :crash])
   @tree.exited(run, exit, @now)
   @model.exited(run, exit, @now)
-  @watcher.ended(run, :exited(exit), @now)
+  @watcher.ended(run, :exited(exit), @tree, @now)
   @watcher.see_statuses(@tree, @now)
 }
 
@@ -131,7 +140,7 @@ fn World.next(edit self) -> Instruction<Int, Exit> {
 fn World.step(edit self) {
   live_run = @rng.choice(@runs.filter(run => @model.is_current(run)))
   any_run = @rng.choice(@runs)
-  match @rng.below(210) {
+  match @rng.below(if @has_requests { 230 } else { 210 }) {
     0..=99 => match @next() {
       :start(run, _) => if @rng.below(3) > 0 { @started(run) }
       :stop(run, _) => if @rng.below(2) > 0 { @exited(run) }
@@ -149,7 +158,9 @@ fn World.step(edit self) {
     192..=197 => @add()
     198..=199 => @remove(@rng.below(@model.nodes.size))
     // A caller may well remove a child because it has just failed.
-    else => if @rng.choice(@watcher.failed.keys()) is some(id) { @remove(id) }
+    200..=209 => if @rng.choice(@watcher.failed.keys()) is some(id) { @remove(id) }
+    210..=224 => if live_run is some(run) { @restart(run.worker) }
+    else => if @rng.choice(@watcher.workers.keys()) is some(id) { @restart(WorkerId(id)) }
   }
 }
 
@@ -188,24 +199,34 @@ fn World.expect_same_statuses(self) {
   }
 }
 
+fn run_until_done(take world: World) {
+  shutdown_step = 50 + world.rng.below(250)
+  for step in 0..shutdown_step + 50 {
+    if step == shutdown_step { world.shut_down() }
+    world.step()
+    world.expect_same_statuses()
+  }
+
+  expect world.obey() is :done(_)
+}
+
 test "a tree agrees with the plain model and does no harm, and its shutdown ends" (seed: u64) {
   set_time_limit(120s)
   for round in 0..20 {
-    var world = World(seed +% u64(round), has_backoffs: round >= 10)
-    shutdown_step = 50 + world.rng.below(250)
-    for step in 0..shutdown_step + 50 {
-      if step == shutdown_step { world.shut_down() }
-      world.step()
-      world.expect_same_statuses()
-    }
+    run_until_done(World(seed +% u64(round), has_backoffs: round >= 10, has_requests: false))
+  }
+}
 
-    expect world.obey() is :done(_)
+test "so does one whose caller asks for restarts" (seed: u64) {
+  set_time_limit(120s)
+  for round in 0..20 {
+    run_until_done(World(seed +% u64(round), has_backoffs: round >= 10, has_requests: true))
   }
 }
 
 test "once the trouble is over, a tree that hasn't given up has every worker running" (seed: u64) {
   set_time_limit(120s)
-  var world = World(seed, has_backoffs: each(false, true))
+  var world = World(seed, has_backoffs: each(false, true), has_requests: each(false, true))
   for _ in 0..world.rng.below(200) { world.step() }
   last = world.obey()
   if world.tree.is_shutting_down() {
@@ -219,5 +240,6 @@ test "once the trouble is over, a tree that hasn't given up has every worker run
     status = world.tree.worker_status(WorkerId(id))
     expect status == if is_removed { none } else { some(Status.running) }
     expect (worker.run is not none) == (status is not none)
+    expect is_removed or not worker.is_sure_to_return
   }
 }

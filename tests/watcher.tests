@@ -17,7 +17,15 @@ pub data Worker {
   was_asked: Bool = false,
   deadline: MonotonicTime? = none,
 
-  // When its runs ended. These are certain to be from its supervisor's present life.
+  // Whether the caller has asked to restart it since its latest start, and whether ever.
+  is_requested: Bool = false,
+  was_ever_requested: Bool = false,
+
+  // Whether it's certain that it wasn't already due to stop, and so that the request was taken up.
+  is_sure_to_return: Bool = false,
+
+  // When its runs ended. These are certain to be from its supervisor's present life, and not to be
+  // for a restart that the caller asked for.
   ends: List<MonotonicTime> = [],
 }
 
@@ -71,19 +79,42 @@ pub fn Watcher.started(edit self, run: Run) {
   }
 }
 
-pub fn Watcher.ended(edit self, run: Run, cause: Cause<Exit>, now: MonotonicTime) {
+pub fn Watcher.restart(edit self, id: Int) {
+  worker = @workers[id]
+  if worker.run is none or worker.was_asked or worker.restart == :no { return }
+  is_sure_to_return = worker.is_sure_to_return or not @has_reason_to_stop(worker.path)
+  @workers[id] = Worker {
+    ..worker,
+    is_requested: true,
+    was_ever_requested: true,
+    is_sure_to_return,
+  }
+}
+
+pub fn Watcher.ended(
+  edit self,
+  run: Run,
+  cause: Cause<Exit>,
+  tree: Tree<Int, Exit>,
+  now: MonotonicTime,
+) {
   id = Int(run.worker)
   worker = @worker(run)
   if worker.run != run { return }
-  has_finished = worker.restart == :on_failure and cause == :exited(:clean) and not worker.was_asked
+  is_returning =
+    worker.is_sure_to_return or worker.is_requested and tree.worker_status(run.worker) is not none
+  has_finished = worker.restart == :on_failure
+    and cause == :exited(:clean)
+    and not worker.was_asked
+    and not is_returning
   if worker.restart == :no or has_finished { @removed.add(id) }
-  if not worker.was_asked and not @is_removed(worker.path) {
+  if not worker.was_asked and not worker.is_sure_to_return and not @is_removed(worker.path) {
     if not @has_reason_to_stop(worker.path) { @see_failure(worker.path, now) }
     @crashes.push(Crash { path: worker.path })
   }
 
   @workers[id] = Worker { ..worker, run: none, is_ready: false, was_asked: false, deadline: none }
-  @worker(run).ends.push(now)
+  if not @is_named_by_request(worker.path) { @worker(run).ends.push(now) }
 }
 
 // Looks at how the supervisors stand after a call.
@@ -192,7 +223,7 @@ pub fn Watcher.see(
   // A kill comes before whatever it leads to, and any other instruction after.
   if instruction is :kill(run, _) {
     expect @worker(run).run == run and @worker(run).deadline is some(time) and time <= now
-    @ended(run, :timed_out, now)
+    @ended(run, :timed_out, tree, now)
   }
 
   @see_statuses(tree, now)
@@ -238,7 +269,7 @@ fn Watcher.see_start(edit self, run: Run, now: MonotonicTime) {
   }
 
   edit worker = @worker(run)
-  worker.run = run
+  worker = Worker { ..worker, run, is_requested: false, is_sure_to_return: false }
   worker.deadline = deadline(now, worker.start_timeout)
 }
 
@@ -263,8 +294,8 @@ fn Watcher.expect_within_limit(self, id: Int, now: MonotonicTime) {
   expect recent <= supervisor.policy.max_restarts
 }
 
-// Whatever ended a worker's runs, it isn't brought back from more of them in one window than its
-// supervisor's limit.
+// Whatever ended a worker's runs, short of the caller's request, it isn't brought back from more of
+// them in one window than its supervisor's limit.
 fn Watcher.expect_not_restarted_too_often(self, worker: Worker) {
   latest = worker.ends.last() else return
   policy = @supervisor(worker.path[worker.path.size - 2]).policy
@@ -280,8 +311,9 @@ fn Watcher.expect_start_order(self, path: [Int]) {
     if is_independent and supervisor.status == :running { continue }
     for earlier in @children(parent).filter(child => child < path[depth]) {
       // Under one-for-one, a subtree that has begun to start carries on if an earlier child
-      // crashes.
-      is_excused = is_independent and depth < path.size - 1 and @has_crashed(parent, earlier)
+      // crashes or is restarted.
+      has_ended = @has_crashed(parent, earlier) or @workers.get(earlier)?.was_ever_requested == true
+      is_excused = is_independent and depth < path.size - 1 and has_ended
       expect @is_ready(earlier) or is_excused
     }
   }
@@ -292,13 +324,16 @@ fn Watcher.see_stop(edit self, run: Run, now: MonotonicTime) {
   path = @worker(run).path
   expect @has_reason_to_stop(path)
   parent = path[path.size - 2]
-  is_removed = @is_removed(path)
+  is_restarted_alone = @worker(run).is_requested
+    and @supervisor(parent).policy.strategy == :one_for_one
+    and @supervisor(parent).status != :stopping
+  is_excused = @is_removed(path) or is_restarted_alone
   for _, other in @workers {
     if other.run is none { continue }
     if other.path[other.path.size - 2] == parent { expect not other.was_asked }
 
     // No later worker of its own supervisor is alive, and in a shutdown, none in the whole tree.
-    if not is_removed and (other.path.has(parent) or @is_shutting_down) {
+    if not is_excused and (other.path.has(parent) or @is_shutting_down) {
       expect other.path <= path
     }
   }
@@ -315,6 +350,17 @@ fn Watcher.has_reason_to_stop(self, path: [Int]) -> Bool {
     or @is_removed(path)
     or path[..path.size - 1].any(above => @supervisor(above).status == :stopping)
     or @crashes.any(crash => crash.restarted_at is none and @is_restarted_with(path, crash.path))
+    or @is_named_by_request(path)
+}
+
+// Says whether a restart that the caller asked for, and that hasn't happened yet, takes in a child.
+// Unlike a crash, it never goes above the worker's own supervisor.
+fn Watcher.is_named_by_request(self, path: [Int]) -> Bool {
+  @workers.any((id, worker) => {
+    worker.is_requested
+      and path.has(worker.path[worker.path.size - 2])
+      and (path.has(id) or @is_restarted_with(path, worker.path))
+  })
 }
 
 // Says whether the strategy where two paths part would stop the first for a failure on the second.
@@ -357,7 +403,8 @@ pub fn Watcher.is_removed(self, path: [Int]) -> Bool { path.any(id => @removed.h
 
 // A supervisor that has given up may have been ready first.
 fn Watcher.is_ready(self, id: Int) -> Bool {
-  @workers.get(id)?.is_ready else (@supervisor(id).status is some(:running | :stopping))
+  if @workers.get(id) is some(worker) { return worker.is_ready and not worker.is_requested }
+  @supervisor(id).status is some(:running | :stopping)
 }
 
 // Says whether a child, or a worker below it, may have crashed in this life of its supervisor.
