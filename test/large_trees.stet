@@ -21,6 +21,11 @@ fn Server.exit(edit self, worker: Int, is_crash: Bool) {
   @tree.exited(@runs[worker] else panic("worker {worker} never started"), is_crash, @now)
 }
 
+fn Server.restart(edit self, worker: Int) {
+  run = @runs[worker] else panic("worker {worker} never started")
+  @tree.restart_worker(run.worker)
+}
+
 // Crashes the workers last to first, so that their pauses end against the start order.
 fn Server.crash_all(edit self, gap: Duration) {
   for worker in reverse 0..@runs.size {
@@ -113,6 +118,19 @@ fn main() {
 
   time_pauses(has_subtrees: false)
   time_pauses(has_subtrees: true)
+  for strategy in Strategy.all { time_requests(strategy) }
+}
+
+// Asks for every handler's restart at once. Each is stopped and started just once.
+fn time_requests(strategy: Strategy) {
+  n = handler_count
+  var pool = server(strategy)
+  for _ in 0..n { pool.add(pool.tree.root()) }
+  _ = pool.settle()
+  timed("ask to restart each, {strategy}", Tally { starts: n, stops: n, kills: n / 10 }, () => {
+    for worker in reverse 0..n { pool.restart(worker) }
+    pool.settle()
+  })
 }
 
 // Has every handler pause at once, either under the root or each under a supervisor of its own.
