@@ -106,5 +106,14 @@ pub spec fn Budget.has_room(self, now: MonotonicTime) -> Bool {
   @history.count(time => latest - time < @window) + @owed.size < @max_restarts
 }
 
+// Whether it has as much room as it had earlier, at any time, since the same restarts count.
+pub spec fn Budget.has_same_room(self, earlier: Budget) -> Bool {
+  @history == earlier.history
+    and @owed.size == earlier.owed.size
+    and @clock == earlier.clock
+    and @max_restarts == earlier.max_restarts
+    and @window == earlier.window
+}
+
 // The time that a restart is counted at.
 pub spec fn Budget.date(self, now: MonotonicTime) -> MonotonicTime { max(@clock, now) }

@@ -113,6 +113,7 @@ fn Engine.remove_supervisor(edit self, supervisor: SupervisorId) {
 
 fn Engine.restart_worker(edit self, worker: WorkerId) {
   proved require @is_valid()
+  claim @is_valid() and @leaves_workers_alone(old self)
 
   id = Int(worker)
   leaf = @workers.get(id) else return
@@ -136,6 +137,7 @@ fn Engine.next(edit self, now: MonotonicTime) -> Instruction<Worker, Reason> {
     @has_answered(Int(run.worker), now, old self)
   }
 
+  claim if result is :kill(run, _) { @excuses_end(Int(run.worker), old self) }
   claim every worker: WorkerId {
     if (old self).is_meant_to_run(Int(worker)) and @is_meant_to_run(Int(worker)) {
       @runs.current(worker) is none or @runs.deadline(worker) == (old @runs).deadline(worker)
@@ -394,6 +396,7 @@ fn Engine.kill(edit self, run: Run, now: MonotonicTime) -> Instruction<Worker, R
   claim @is_valid() and @keeps_deadlines(old self) and @runs.differs_only_in(run.worker, old @runs)
   claim @runs.current(run.worker) is none
   claim result is :kill(killed, _) and killed == run
+  claim @excuses_end(Int(run.worker), old self)
   claim if (old self).has_failed(Int(run.worker), :timed_out) {
     @has_answered(Int(run.worker), now, old self)
   }
@@ -408,6 +411,7 @@ fn Engine.end_run(edit self, run: Run, take cause: Cause<Reason>, now: Monotonic
   proved require @is_valid() and @is_current(run)
   claim @is_valid() and @follows(old self) and @runs.current(run.worker) is none
   claim @keeps_deadlines(old self) and @runs.differs_only_in(run.worker, old @runs)
+  claim @excuses_end(Int(run.worker), old self)
 
   claim if (old self).has_failed(Int(run.worker), cause) {
     @has_answered(Int(run.worker), now, old self)
@@ -630,12 +634,17 @@ fn Engine.fail_child(
 fn Engine.discard(edit self, parent: Int, child: Int) {
   proved require @is_valid_except(child) and not @is_alive(child) and @parent(child) == parent
   claim @is_valid() and @leaves_workers_alone(old self)
+  claim if (old self).place(parent, child) is :kept | :doomed | :stopping {
+    @spares_supervisors(old self)
+  }
 
   @wake(parent).forget(child)
+  spec forgotten = self
   var ids: List<Int> = [child]
   while ids.pop() is some(id) {
     invariant @is_valid() and @leaves_workers_alone(old self)
     invariant every left in ids { @is_loose(left) }
+    invariant @only_loses_supervisors(forgotten)
 
     ids.append(@erase(id))
   }
@@ -645,6 +654,7 @@ fn Engine.discard(edit self, parent: Int, child: Int) {
 fn Engine.erase(edit self, id: Int) -> List<Int> {
   proved require @is_valid() and @is_loose(id)
   claim @is_valid() and @leaves_workers_alone(old self)
+  claim @only_loses_supervisors(old self)
   claim every child in result { @is_loose(child) }
   claim every other: Int {
     if (old self).is_loose(other) { @is_loose(other) }

@@ -85,7 +85,7 @@ proof fn later_workers_have_ended<Worker: Copy + Owned, Reason: Copy + Owned>(
 
   life_is_inherited(engine, id)
   prove every own: Int {
-    if engine.is_within(id, own) and engine.must_stop(own) and not engine.is_removed(own) {
+    if engine.is_within(id, own) and engine.must_stop(own) and not engine.stops_alone(own) {
       engine.is_last_alive(own)
     }
   } by {

@@ -111,6 +111,13 @@ spec fn Engine.leaves_workers_alone(self, earlier: Engine<Worker, Reason>) -> Bo
     }
 }
 
+// Whether each supervisor that's left is just as it was.
+spec fn Engine.only_loses_supervisors(self, earlier: Engine<Worker, Reason>) -> Bool {
+  every id, branch in @supervisors {
+    earlier.supervisors.get(id) is some(was) and identical(branch, was)
+  }
+}
+
 // Whether the only change is that deadlines which no longer apply have been dropped.
 spec fn Engine.has_only_lifted_deadlines(self, earlier: Engine<Worker, Reason>) -> Bool {
   identical(self, Engine { ..earlier, runs: @runs }) and every worker: WorkerId {

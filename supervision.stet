@@ -79,6 +79,9 @@ pub type Tree<Worker: Copy + Owned, Reason: Copy + Owned> { engine: Engine<Worke
     every run: Run { @is_current(run) == (old self).is_current(run) }
   }
 
+  // No restart is taken to have been asked for unless it was.
+  claim every pub method except [restart_worker] { Supervisor.request_restart never called }
+
   // Nothing changes a worker's timeouts, or moves the deadline of one that has been asked to stop.
   claim every pub method { @engine.keeps_deadlines(old @engine) }
   claim every pub method except [next, started] {
@@ -142,7 +145,18 @@ pub fn Tree.remove_supervisor(edit self, supervisor: SupervisorId) {
 // Stops a worker gracefully and starts it afresh, along with the siblings that its supervisor's
 // strategy names. That isn't a failure, so it uses none of the limit and begins no pause. It does
 // nothing if the worker has left, has no run, is already due to stop, or is set never to restart.
-pub fn Tree.restart_worker(edit self, worker: WorkerId) { @engine.restart_worker(worker) }
+pub fn Tree.restart_worker(edit self, worker: WorkerId) {
+  claim if (old @engine).may_request(Int(worker)) {
+    @engine.has_requested(Int(worker), old @engine)
+  } else {
+    identical(self, old self)
+  }
+
+  claim @engine.spares_supervisors(old @engine)
+    and identical(@engine.workers, (old @engine).workers)
+
+  @engine.restart_worker(worker)
+}
 
 // Returns the next thing to do. Carry it out before you ask again, and keep asking until you get
 // `:wait` or `:done`. Ask again after anything that you report or change, and at the deadline.
@@ -220,6 +234,9 @@ pub fn Tree.next(edit self, now: MonotonicTime) -> Instruction<Worker, Reason> {
     @engine.has_answered(Int(run.worker), now, old @engine)
   }
 
+  // Killing one that was due to stop isn't, and one that the caller asked to restart stays.
+  claim if result is :kill(run, _) { @engine.excuses_end(Int(run.worker), old @engine) }
+
   // The caller isn't told to wait past a deadline, or for one that has passed.
   claim if result is :wait(until) {
     every worker: WorkerId {
@@ -273,6 +290,9 @@ pub fn Tree.exited(edit self, run: Run, take reason: Reason, now: MonotonicTime)
       and (old @engine).has_failed(Int(run.worker), :exited(reason)) {
     @engine.has_answered(Int(run.worker), now, old @engine)
   }
+
+  // The exit of one that was due to stop isn't, and one that the caller asked to restart stays.
+  claim if (old self).is_current(run) { @engine.excuses_end(Int(run.worker), old @engine) }
 
   @engine.exited(run, reason, now)
 }
@@ -361,11 +381,19 @@ spec fn is_deadline(deadline: MonotonicTime?, now: MonotonicTime, timeout: Timeo
 }
 
 // Whether a worker's turn to stop has come. Take the worker itself, or any supervisor above it that
-// has to stop: nothing after that one is alive, unless it's stopping because it was removed.
+// has to stop: nothing after that one is alive, unless it was removed, or is a worker that the
+// caller restarts under one-for-one.
 spec fn Engine.is_in_turn(self, worker: Int) -> Bool {
   every id: Int {
-    if @is_within(worker, id) and @must_stop(id) and not @is_removed(id) { @is_last_alive(id) }
+    if @is_within(worker, id) and @must_stop(id) and not @stops_alone(id) { @is_last_alive(id) }
   }
+}
+
+spec fn Engine.stops_alone(self, id: Int) -> Bool {
+  @is_removed(id)
+    or @parent(id) is some(parent)
+      and @supervisors.get(parent) is some(branch)
+      and branch.supervisor.restarts_alone(id)
 }
 
 // Whether no later sibling of a node is a live worker, or has one anywhere below it.
@@ -427,6 +455,44 @@ spec fn Engine.has_answered(
     and earlier.supervisors.get(parent) is some(was)
     and @supervisors.get(parent) is some(branch)
     and branch.supervisor.has_answered(child, now, was.supervisor)
+}
+
+// Whether a request to restart this worker is taken up.
+spec fn Engine.may_request(self, id: Int) -> Bool {
+  @workers.get(id) is some(leaf) and leaf.restart != :no and @is_meant_to_run(id)
+}
+
+// Whether a worker's supervisor has taken up a request to restart it, and no other has changed.
+spec fn Engine.has_requested(self, id: Int, earlier: Engine<Worker, Reason>) -> Bool {
+  every above, was in earlier.supervisors {
+    @supervisors.get(above) is some(branch)
+      and if earlier.parent(id) == above {
+        branch.supervisor.has_requested(id, was.supervisor)
+      } else {
+        identical(branch, was)
+      }
+  }
+}
+
+// Whether nothing has been held against any supervisor.
+spec fn Engine.spares_supervisors(self, earlier: Engine<Worker, Reason>) -> Bool {
+  every id, branch in @supervisors {
+    earlier.supervisors.get(id) is some(was) and branch.supervisor.is_spared(was.supervisor)
+  }
+}
+
+// Whether the end of a worker's run was no failure if it was due to stop, and has left it waiting
+// in its place if the caller had asked to restart it.
+spec fn Engine.excuses_end(self, id: Int, earlier: Engine<Worker, Reason>) -> Bool {
+  leaf = earlier.workers.get(id) else return false
+  is_returning = not leaf.is_removed
+    and leaf.restart != :no
+    and earlier.supervisors.get(leaf.parent) is some(was)
+    and was.supervisor.is_requested(id)
+  (earlier.is_meant_to_run(id) or @spares_supervisors(earlier))
+    and if is_returning {
+      identical(@workers, earlier.workers) and @place(leaf.parent, id) == :waiting
+    }
 }
 
 spec fn Engine.has_policy(self, id: Int, policy: Policy) -> Bool {

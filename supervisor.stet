@@ -86,26 +86,41 @@ pub type Supervisor {
     not @starting.has(child) or @kept.has(child) or @doomed.has(child)
   }
 
+  claim every child: Int {
+    not @requested.has(child) or @doomed.has(child) or @stopping == child
+  }
   claim every child: Int { @status != :stopping or not @kept.has(child) }
   claim every child: Int { @status != :idle or not @is_alive(child) }
 
-  // No later child is alive while one is being stopped, unless that one was dismissed. The other
+  // No later child is alive while one is being stopped, unless that one is stopped alone. The other
   // two claims are what keeps that so.
-  claim if @stopping is some(child) and not @dismissed.has(child) {
+  claim if @stopping is some(child) and not @stops_alone(child) {
     every later: Int { later <= child or not @is_alive(later) }
   }
   claim every child: Int {
-    if @doomed.has(child) and not @dismissed.has(child) {
+    if @doomed.has(child) and not @stops_alone(child) {
       every later: Int { later <= child or not @kept.has(later) }
     }
   }
   claim if @strategy == :one_for_one and @status != :stopping {
     every child: Int {
-      not @is_alive(child) or @kept.has(child) or @dismissed.has(child)
+      not @is_alive(child) or @kept.has(child) or @stops_alone(child)
     }
   }
 
   claim every pub method except [dismiss] { identical(@dismissed, old @dismissed) }
+
+  // Only the caller asks for a restart, and the request lasts until the run ends or is dismissed.
+  claim every pub method except [request_restart] {
+    every child: Int { not @is_requested(child) or (old self).is_requested(child) }
+  }
+  claim every pub method {
+    every child: Int {
+      if (old self).is_requested(child) and @is_alive(child) {
+        @is_requested(child) or @dismissed.has(child)
+      }
+    }
+  }
 
   // A child isn't ready until it's reported to be.
   claim every pub method except [child_started] {
@@ -264,24 +279,29 @@ pub fn Supervisor.dismiss(edit self, child: Int) {
 
   @dismissed = proof_only(@dismissed.with_key(child))
   _ = @requested.remove(child)
-  @doom(child)
+  if @kept.remove(child) is not none { _ = @doomed.put(child, ()) }
 }
 
 // Has a kept child stopped in its turn and started again, along with the siblings that the strategy
 // names. That isn't a failure, so it needs no grant.
 internal fn Supervisor.request_restart(edit self, child: Int) {
   proved require @keeps(child)
+  claim @has_requested(child, old self) and @stopping == old @stopping
+  claim identical(self, Supervisor {
+    ..old self,
+    kept: @kept,
+    doomed: @doomed,
+    requested: @requested,
+  })
 
   _ = @requested.put(child, ())
+  _ = @kept.remove(child)
+  _ = @doomed.put(child, ())
   match @strategy {
-    :one_for_one => @doom(child)
+    :one_for_one => {}
     :one_for_all => move_from(edit @kept, edit @doomed, Int.min_value())
     :rest_for_one => move_from(edit @kept, edit @doomed, child)
   }
-}
-
-fn Supervisor.doom(edit self, child: Int) {
-  if @kept.remove(child) is not none { _ = @doomed.put(child, ()) }
 }
 
 pub fn Supervisor.child_started(edit self, child: Int) {
@@ -300,6 +320,7 @@ internal fn Supervisor.child_ended(edit self, child: Int, now: MonotonicTime) {
   claim @has_moved(child, :waiting, old self)
   claim old @stopping == child or @stopping == old @stopping
   claim @streaks.length(child) == (old @streaks).length_after_run(child, now)
+  claim @is_spared(old self)
 
   @streaks.end_run(child, now)
   @unlist(child)
@@ -386,6 +407,7 @@ pub fn Supervisor.end_pause(edit self, child: Int, now: MonotonicTime) {
 pub fn Supervisor.forget(edit self, child: Int) {
   claim @has_moved(child, :absent, old self)
   claim old @stopping == child or @stopping == old @stopping
+  claim if (old self).is_alive(child) { @is_spared(old self) }
 
   @unlist(child)
   if @disruptive.has(child) { _ = @departed.put(child, ()) } else { @budget.cancel(child) }
@@ -435,7 +457,7 @@ pub fn Supervisor.next(edit self, now: MonotonicTime) -> Action? {
     @is_starting(child) and every earlier: Int {
       if earlier < child {
         (@place(earlier) != :waiting or is_independent and @is_paused(earlier))
-          and (not @is_starting(earlier) or is_independent)
+          and (not @is_starting(earlier) and not @is_requested(earlier) or is_independent)
       }
     }
   }
@@ -573,6 +595,37 @@ fn move_from(edit source: Children, edit target: Children, first: Int) {
 
 pub spec fn Supervisor.is_alive(self, child: Int) -> Bool {
   @kept.has(child) or @doomed.has(child) or @stopping == child
+}
+
+// Whether a child may be stopped while later ones carry on.
+spec fn Supervisor.stops_alone(self, child: Int) -> Bool {
+  @dismissed.has(child) or @restarts_alone(child)
+}
+
+// Whether the caller has asked to restart a child, and no sibling is restarted with it.
+pub spec fn Supervisor.restarts_alone(self, child: Int) -> Bool {
+  @strategy == :one_for_one and @requested.has(child)
+}
+
+// Whether a request has been noted for this child alone, and the only children to have moved are
+// it and the kept siblings that the strategy names, which are all doomed.
+pub spec fn Supervisor.has_requested(self, child: Int, earlier: Supervisor) -> Bool {
+  every other: Int {
+    is_named =
+      other == child or @strategy == :one_for_all or @strategy == :rest_for_one and other > child
+    was = earlier.place(other)
+    @place(other) == (if is_named and was == :kept { :doomed } else { was })
+      and @requested.has(other) == (other == child or earlier.requested.has(other))
+  }
+}
+
+// Whether nothing has been held against the supervisor: it hasn't given up, it has just as much
+// room under its limit, no streak is longer and no pause has begun.
+pub spec fn Supervisor.is_spared(self, earlier: Supervisor) -> Bool {
+  @status == earlier.status and @budget.has_same_room(earlier.budget) and every child: Int {
+    @streaks.length(child) <= earlier.streaks.length(child)
+      and (not @is_paused(child) or earlier.is_paused(child))
+  }
 }
 
 // Whether each child that was owed a restart still is, unless that has been counted, or the child
