@@ -262,8 +262,15 @@ fn Engine.next_on_agenda(edit self, now: MonotonicTime) -> Int? {
   while @alarms.earliest() is some(alarm) and alarm.time <= now {
     invariant @is_valid() and @follows(old self) and @leaves_workers_alone(old self)
 
+    spec before = self
     @wake(alarm.parent).end_pause(alarm.child, now)
     @alarms.cancel(alarm.child)
+
+    // The search for is_valid is slow without these.
+    prove every id: Int { @parent(id) == before.parent(id) }
+    prove every id: Int { @is_alive(id) == before.is_alive(id) }
+    prove @has_alarms()
+    prove @is_linked()
   }
 
   @agenda.pop_first()
@@ -349,6 +356,12 @@ fn Engine.decide(edit self, id: Int, now: MonotonicTime) -> Action? {
       and @has_moved(id, child, :kept, old self)
   }
 
+  prove if action is :stop(child) {
+    (old self).place(id, child) == :doomed
+      and (old self).parent_knows(child)
+      and @has_moved(id, child, :stopping, old self)
+  }
+
   action
 }
 
@@ -428,6 +441,11 @@ fn Engine.end_run(edit self, run: Run, take cause: Cause<Reason>, now: Monotonic
     @fail_child(parent, id, Failure { worker: @leaf(id).description, cause }, now)
   } else {
     @wake(parent).child_ended(id, now)
+
+    // The search for is_valid is slow without these.
+    prove every node: Int { @parent(node) == (old self).parent(node) }
+    prove @has_alarms()
+    prove @is_linked()
   }
 }
 
