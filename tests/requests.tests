@@ -154,6 +154,17 @@ test "a sibling subtree is restarted whole, and its workers are already due to s
   expect rig.exit("b") == "stop y, stop x, stop a, start a, start x, start y, start b"
 }
 
+test "a request isn't remembered for a worker whose supervisor awaits its turn to stop" {
+  var rig = Rig([])
+  group = rig.tree.add_supervisor(rig.tree.root(), Policy {})
+  x = rig.tree.add_worker(group, "x", :on_failure)
+  _ = rig.settle()
+  rig.tree.shut_down()
+  rig.tree.restart_worker(x)
+  expect rig.exit("x") == "done"
+  expect rig.tree.worker_status(x) is none
+}
+
 test "a worker that's being restarted doesn't come back after a removal or a shutdown" {
   var rig = running(["a", "b", "c"])
   rig.slow = ["b"]
