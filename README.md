@@ -91,11 +91,12 @@ The limit still applies, and a restart counts from the failure, all through the 
 These say what a tree never does. That it goes on to start or stop anything at all is only tested.
 
 Of the whole tree, however deeply it's nested:
-- **Stop order.** When a worker is asked to stop, no later worker of its supervisor is alive. Nor is any later worker below a supervisor that's stopping it as part of a restart, of giving up or of a shutdown. Each of those has exited or been killed. The two exceptions are a child that you removed and a worker that you restart under one-for-one, whose later siblings carry on.
+- **Stop order.** When a worker is asked to stop, no later worker of its supervisor is alive. If it's stopped because of a restart, a giving up or a shutdown higher in the tree, no later worker below that higher supervisor is alive either. The two exceptions are a child that you removed and a worker that you restart under one-for-one, whose later siblings carry on.
 - **Deadlines.** A run is asked to stop just once, and its deadline is then exactly its `stop_timeout` away, and never moves. The same goes for `start_timeout`, until the worker is ready or has to stop. No worker is killed before its deadline, or while it's ready and hasn't been asked to stop. `:wait` never goes past a deadline, and once one has passed, `next` says nothing but `:kill` for as long as it applies.
 - **Failures.** If a worker that's meant to run exits in a way that deserves a restart or is too slow to start, or a supervisor that's meant to run ends, its supervisor grants it a restart if its limit and its longest streak allow one, and otherwise begins to stop. If that's the root, the tree is shutting down.
 - **Pauses.** Under a backoff, such a restart adds one to the child's streak, and pauses it from the time of that call for the length that the streak calls for. `:wait` never goes past the end of a pause that's under way, and is never for a time that has passed.
-- **Restarts that you ask for.** The request marks just the worker and the siblings that the strategy names to be stopped, or changes nothing at all in the cases listed above. Neither it, nor the exit or kill of any worker that's due to stop, makes a supervisor give up, changes the room under a limit, adds to a streak or begins a pause. When the worker's run ends, for whatever reason, it waits to start with the same id, description and place, unless you've removed it.
+- **Restarts that you ask for.** `restart_worker` makes just the worker, and the siblings that the strategy names, due to stop. A request that's ignored changes nothing. However the worker's run then ends, it keeps its id and place, unless you've removed it.
+- **A stop isn't a failure.** When you ask for a restart, or a worker that's due to stop exits or is killed, that call makes no supervisor give up, uses none of a limit, adds to no streak and begins no pause. That says nothing of later calls. If your request delays a sibling that had failed, that sibling's restart counts for longer, so a later failure can find the limit used up.
 - **A fresh count.** A supervisor only begins a new life after it has stopped, when no worker below it is alive.
 - **Starts.** No worker is started while it's running, or below a supervisor that has to stop.
 - **Shutdown.** Once `is_shutting_down()` is true, as it is after `shut_down()`, it stays so, and the tree never says `:start` again. It only says `:done` after that, and with no worker alive.
@@ -103,22 +104,26 @@ Of the whole tree, however deeply it's nested:
 
 Of each supervisor by itself:
 - It asks one child at a time to stop, always the last of those that it has to stop. When it's stopping itself, no later child is alive, and it ends only after them all.
-- It starts its children first to last, each once those before it have been reported ready and aren't being restarted at your request. A one-for-one supervisor that has become ready doesn't wait for that, or for a child that's paused. It only becomes ready when all of its children are, apart from those that you removed.
+- It starts its children first to last, each once those before it have been reported ready and aren't being restarted at your request. A one-for-one supervisor that has become ready doesn't wait for that, or for a child that's paused.
+- It only becomes ready when all of its children are, apart from those that you removed.
 - A restart stops just the siblings that the strategy names.
 - A paused child doesn't start until `next` is given a time at which its pause is over, or the supervisor begins a new life. Under one-for-all, nor does any other. The end of a pause never moves, and no pause keeps the supervisor from asking a child to stop. Without a backoff, no child is paused.
-- Only a failure earns a restart that counts against the limit. One that's granted stays owed until it's counted, which is when its child starts. If the child leaves first, it's only dropped if no sibling had to stop for it, and is otherwise counted before any more children start. No window ever holds more of those than the limit. It gives up exactly when the restarts in the window, with those still to be made, have reached the limit, or the failure would take a streak past the longest. A new life has a fresh count, and no streaks or pauses.
+- It never makes more restarts in one window than its limit. Only a restart after a failure counts, and it's dated when the failed child starts again. If that child leaves first, but siblings had to stop for it, it's still counted, before any more children start.
+- A failure makes it give up exactly when the restarts in the window, with those still to be made, have reached the limit, or the failure would take a streak past the longest. A new life has a fresh count, and no streaks or pauses.
 
-The claims are at the top of each function, and those about the whole tree are in [supervision.stet](supervision.stet). They're checked for the demo's types of worker and reason, or for Int. The tree only copies such values, and passes reasons to `is_failure`. Your program needn't prove them again, unless a claim of its own relies on them, which takes about half a minute.
+The claims are at the top of each function, and those about the whole tree are in [supervision.stet](supervision.stet). They're checked for the demo's types of worker and reason, or for Int. The tree only copies such values, and passes reasons to `is_failure`. Your program needn't prove them again, unless a claim of its own relies on them. At present that takes about two minutes and can fail inside this package, which stops your release (bug 2 in [REVIEWS.md](REVIEWS.md)).
 
 ## What's only tested
 - That a tree makes progress: it doesn't say `:wait` when it has something to start or stop, and every call and every shutdown comes to an end.
 - Start order across supervisors, since nothing proves when one tells its parent that it's ready.
+- That children which are restarted together have all stopped before the first of them starts again.
 - That nothing else is stopped, counted against a limit or taken out of the tree without cause, and that removal takes out just what you name. So it's also only tested that no other child is excused from the stop order as if it had been removed.
 - That a worker which you restart does start again, and that a subtree which is stopped along with it isn't counted as having failed.
 - That the tree gives a supervisor the right time to date a restart by, and that no worker is brought back more often than its supervisor's limit allows, whatever ended its runs, short of your asking.
 - That a streak is kept from one failure to the next, and that a run's start and readiness are recorded rightly, which decides whether it was steady.
 - That a pause is dropped just when a supervisor above it has to stop, and that `:wait` is no earlier than it need be.
-- That an instruction carries the right worker's description, which failure `:done` reports, the statuses, and what `worker_pause` and `supervisor_pause` say.
+- That a worker keeps its description through a restart, and that each instruction carries the right one.
+- Which failure `:done` reports, the statuses, and what `worker_pause` and `supervisor_pause` say.
 
 Besides examples, random trees are run through random events and compared with a plain model. A watcher that knows only what a caller does also looks at each run for harm: to the start and stop order, to deadlines and pauses, to each supervisor's limit, and in escalation. Where a caller can't tell what happened inside one call, the watcher gives the tree the benefit of the doubt.
 
