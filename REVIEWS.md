@@ -42,3 +42,36 @@ NOTES.md allows each of these. I saw each happen, and each could hurt a user.
 - **A sibling that never exits blocks a restart, even under one-for-one.** I remove b, which has a stop timeout of `forever` and hangs. Then I restart a, which hangs while starting. a is never asked to stop, and is no longer killed at its start timeout either.
 - **A shutdown can have two workers stopping at once,** though SPEC.md says that each ends before the next is asked. The root holds a subtree with x, and then b. I restart x, which is slow, and shut down. b is asked while x is still stopping, and x is killed while b is alive.
 - **A sibling can come back more often than the limit.** Rest-for-one has a and b, and a limit of 1 in 5000. a fails at 1000, is ready again at 7000, and fails at once. b starts twice at 7000.
+
+## 2027-01-07, at 1ae52b5
+The code hasn't changed since the review above, so its bugs are still open. I left requests mostly alone, and tried these through callers that aren't committed:
+- 100,000 random nested trees, each played again with one change that shouldn't matter: extra calls of `next`, stale reports, a clock 300 years later, children added and removed at once, another order of adding, a supervisor above the root, a sibling subtree that keeps crashing, pauses of 0s for no backoff, and a copy of the tree that's shut down. Every worker was started, stopped and killed at the same times as before.
+- 1,000,000 subtrees that start, give up, pause, come back and are removed (under 2 s each). Memory was 14 MB after adding, failing and removing 10,000 subtrees, and the same after 3,000,000.
+- Backoffs at two levels, and a pool that's restarted while handlers keep coming.
+- Programs that import the package, with and without claims and `must only panic explicitly`.
+- The demo as a program of its own, with a driver that panics, ignores its cancel, hangs in its cleanup or spins.
+
+I found no wrong instruction. The one bug is a much wider case of bug 2 above.
+
+### Bugs
+**4. A program that uses a tree can't be released if it has a claim of its own, even one that has nothing to do with the tree.**
+- Input: make README.md's first example a program, as test/import.sh does. Add this function, and put `Console.print("{larger(1, 2)}")` before the loop.
+  ```stet
+  fn larger(a: Int, b: Int) -> Int {
+    claim result >= a
+
+    if a < b { b } else { a }
+  }
+  ```
+- Right answer: it's proved and released in seconds. README.md says "Your program needn't prove them again, unless a claim of its own relies on them", and this one doesn't. The program passes without the `claim` line, and so does that function in a program with no tree.
+- What it did: `stet prove`, `stet prove --thorough` and `stet release` all failed with "the claim at deps/local.supervision/supervisor.stet:700 isn't proved". A first try takes about three minutes. `stet prove deps` passes, and the release still fails after it.
+- It also failed with the function in a module of its own, with the function added to the demo, and with a claim about a counter in a record that holds a tree. So a fix for bug 2 should be tried on this too: even if the proof went through, this program shouldn't have to wait for it.
+
+### For the owner to decide
+NOTES.md, README.md or the demo's comments allow each of these. I saw each happen, and each could hurt a user.
+- **A busy pool may never recover from a restart, and then its later siblings never start.** A rest-for-one root holds db, a one-for-one pool, and metrics. I add a handler to the pool every 100 ms, and each takes 200 ms to be ready. All 36,000 of an hour's handlers start. But if db fails once, the pool's new life starts them one at a time, and falls ever further behind. After an hour about 18,000 were waiting, the pool was still `:starting`, and metrics had never come back. Should children that are added after a life began hold up its readiness?
+- **Giving the parent a backoff too, as README.md advises, may not end a hopeless child.** The root and a subtree both have README.md's `patient` policy. If the subtree's worker fails before it's ready, the tree gives up after 26 minutes. If it becomes ready and fails 1 ms later, each life of the subtree counts as steady, since it spent 92.7 s pausing. After a day and 14,894 starts, the subtree's streak had never passed 1.
+- **Time spent stopping also counts as steady.** The root has a steady time of 1 s, a longest streak of 2 and a high limit. Its subtree has a limit of 0, and x and y. x fails as soon as both are ready. If y exits when asked, the tree gives up at the third failure. If y has to be killed after 5 s, every pause is the first pause, and the streak never grows.
+- **A `:no` worker that never becomes ready lets those that depend on it start.** Rest-for-one has a migration (`restart: :no`, with a start timeout), and then a server. The tree says `kill migrate, start server`, and ends as a plain shutdown. There's no way to say "run this once, and give up if it fails".
+- **A new tree takes a late report from an old one as its own.** A tree with a is shut down, a is killed, and I build the same tree again. The old run's exit then arrives. Both runs have the same number, so the tree says `start a` while the new a is alive. The demo sends such a late report after every kill, so a program that rebuilds its tree after `:done` could meet this.
+- **The demo can't kill a driver that's stuck in a loop with no wait.** With such a planner it printed `start planner` and then nothing, until I ended it after 25 s. There was no restart of the lidar, no kill and no shutdown. Also, Ctrl-C or SIGTERM ends the demo without stopping its drivers. README.md offers it as the program to start from.
