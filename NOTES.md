@@ -16,6 +16,7 @@
 10. A restart that I ask for never makes a supervisor give up, and leaves as much room under its limit as there was before.
 11. A worker that I restart keeps its id, its description and its place in the start order.
 12. A restart that I ask for stops only that worker and the siblings that the strategy names, with all that's below them.
+13. A program that uses a tree can prove claims of its own, and be released.
 
 ## Other rules
 - The start order is the order in which children were added. A restart doesn't change it, and so doesn't change the stop order.

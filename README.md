@@ -111,7 +111,14 @@ Of each supervisor by itself:
 - It never makes more restarts in one window than its limit. Only a restart after a failure counts, and it's dated when the failed child starts again. If that child leaves first, but siblings had to stop for it, it's still counted, before any more children start.
 - A failure makes it give up exactly when the restarts in the window, with those still to be made, have reached the limit, or the failure would take a streak past the longest. A new life has a fresh count, and no streaks or pauses.
 
-The claims are at the top of each function, and those about the whole tree are in [supervision.stet](supervision.stet). They're checked for the demo's types of worker and reason, or for Int. The tree only copies such values, and passes reasons to `is_failure`. Your program needn't prove them again, unless a claim of its own relies on them. At present that takes about two minutes and can fail inside this package, which stops your release (bug 2 in [REVIEWS.md](REVIEWS.md)).
+The claims are at the top of each function, and those about the whole tree are in [supervision.stet](supervision.stet). Here they're checked for the demo's types of worker and reason, or for Int. The tree only copies such values, and passes reasons to `is_failure`.
+
+### If your program has claims
+They can rely on the tree's. But once a program has any claim, even one that has nothing to do with the tree, Stet proves most of the package's again, for your types. **That takes about two minutes on four cores,** the first time that you prove or release on a machine, and again when the package or those types change. Otherwise the result comes from Stet's cache, in seconds. A program with no claims doesn't wait.
+
+The package can't spare you that without giving up its claims about every tree, which Stet proves whether you rely on them or not. While you work, `stet prove NAME` proves just one function of yours, with no such wait.
+
+[slow/own_claims.sh](slow/own_claims.sh) proves and releases three such programs. Run it after changing the package's code or claims, since a proof can pass here and fail in an importer.
 
 ## What's only tested
 - That a tree makes progress: it doesn't say `:wait` when it has something to start or stop, and every call and every shutdown comes to an end.

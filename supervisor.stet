@@ -651,9 +651,9 @@ pub spec fn Supervisor.pause_end(self, child: Int) -> MonotonicTime? {
   opaque
 
   claim result is none
-    or @is_paused(child) and @place(child) == :waiting and @pause(child) is not none
+    or fits(child) and @is_paused(child) and @place(child) == :waiting and @pause(child) is not none
 
-  if child < Int.min_value() or child > Int.max_value() { return none }
+  if not fits(child) { return none }
   if @paused.has(child) { @pause(child)?.ends_at } else { none }
 }
 
@@ -697,19 +697,23 @@ pub type Place = absent | waiting | kept | doomed | stopping
 pub spec fn Supervisor.place(self, child: Int) -> Place {
   opaque
 
-  claim (result is :kept | :doomed | :stopping) == @is_alive(child)
-  claim (result == :kept) == @keeps(child) and (result == :doomed) == @has_doomed(child)
+  claim (result is :kept | :doomed | :stopping) == (fits(child) and @is_alive(child))
+  claim (result == :kept) == (fits(child) and @keeps(child))
+  claim (result == :doomed) == (fits(child) and @has_doomed(child))
   claim (result == :stopping) == (@stopping == child)
   claim @status != :idle or result is :absent | :waiting
   claim @status != :stopping or result != :kept
 
-  // A proof's numbers have no limit, but a child's fits in an Int.
-  if child < Int.min_value() or child > Int.max_value() { return :absent }
+  if not fits(child) { return :absent }
   if @stopping == child { return :stopping }
   if @doomed.has(child) { return :doomed }
   if @kept.has(child) { return :kept }
   if @waiting.has(child) or @paused.has(child) { :waiting } else { :absent }
 }
+
+// A proof's numbers have no limit, but a child's fits in an Int. A spec function's own claim has to
+// test that before it passes one to code. Otherwise it's proved here, but not in an importer.
+spec fn fits(child: Int) -> Bool { Int.min_value() <= child <= Int.max_value() }
 
 pub spec fn Place.is_same_or_doomed(self, later: Place) -> Bool {
   later == self or self == :kept and later == :doomed

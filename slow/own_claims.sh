@@ -14,7 +14,7 @@ release() {
   cat > main.txt
   stet new "$1" tool empty > /dev/null
   cd "$1"
-  stet add "$package" local/supervision > /dev/null
+  stet add "$package" local/supervision > /dev/null 2>&1
   rm -f src/main.tests
   mv ../main.txt src/main.stet
   for command in prove release; do
