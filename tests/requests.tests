@@ -256,3 +256,19 @@ test "its siblings stay or leave as they do when it fails" {
   rig.tree.restart_worker(rig.run("a").worker)
   expect rig.exit("finished") == "stop asked, stop once, stop a, start a, start asked"
 }
+
+test "a report that it's ready changes nothing while a worker awaits its turn to be restarted" {
+  var rig = running(["a", "b"], Policy { backoff })
+  rig.slow = ["a", "b"]
+  _ = rig.crash("a")
+  expect rig.wait_until(1100ms) == "start a"
+  _ = rig.wait_until(2200ms)
+  expect rig.restart("b") == "stop b, until 2.7s"
+  _ = rig.restart("a")
+  _ = rig.ready("a")
+  expect rig.tree.worker_status(rig.run("a").worker) == :starting
+  rig.slow = []
+  expect rig.exit("b") == "stop a, start a, start b"
+  _ = rig.crash("a")
+  expect rig.pause("a") == Pause { streak: 2, ends_at: at(2400ms) }
+}
