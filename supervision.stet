@@ -265,6 +265,9 @@ pub fn Tree.next(edit self, now: MonotonicTime) -> Instruction<Worker, Reason> {
 pub fn Tree.started(edit self, run: Run) {
   claim if not (old self).is_current(run) { identical(self, old self) }
 
+  // It's too late once the caller has asked to restart the worker.
+  claim if (old @engine).is_outdated(run.worker) { identical(self, old self) }
+
   // A worker that's ready has no deadline, and so isn't killed, until it's asked to stop.
   claim if @is_current(run) and not @engine.is_asked(run.worker) {
     @engine.runs.deadline(run.worker) is none
@@ -360,6 +363,13 @@ spec fn Engine.keeps_deadlines(self, earlier: Engine<Worker, Reason>) -> Bool {
 // Whether a worker has been asked to stop, and hasn't exited or been killed.
 spec fn Engine.is_asked(self, worker: WorkerId) -> Bool {
   @workers.get(Int(worker)) is some(leaf) and @place(leaf.parent, Int(worker)) == :stopping
+}
+
+// Whether the caller has asked to restart a worker, whose run hasn't ended yet.
+spec fn Engine.is_outdated(self, worker: WorkerId) -> Bool {
+  @workers.get(Int(worker)) is some(leaf)
+    and @supervisors.get(leaf.parent) is some(branch)
+    and branch.supervisor.is_requested(Int(worker))
 }
 
 // The deadline that applies to a worker. One that's waiting for its turn to stop has none.

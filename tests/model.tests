@@ -126,7 +126,7 @@ pub fn Model.restart(edit self, id: Int) {
 
 pub fn Model.started(edit self, run: Run) {
   id = Int(run.worker)
-  if @is_current(run) and @nodes[id].status == :starting {
+  if @is_current(run) and @nodes[id].status == :starting and not @nodes[id].is_requested {
     @nodes[id] = Node { ..@nodes[id], status: :running, is_ready: true }
   }
 }

@@ -75,7 +75,8 @@ pub fn Watcher.new(policy: Policy) -> Watcher {
 pub fn Watcher.started(edit self, run: Run) {
   edit worker = @worker(run)
   if worker.run == run and not worker.was_asked {
-    worker = Worker { ..worker, is_ready: true, deadline: none }
+    is_ready = worker.is_ready or not worker.is_sure_to_return
+    worker = Worker { ..worker, is_ready, deadline: none }
   }
 }
 
@@ -117,8 +118,13 @@ pub fn Watcher.ended(
   if not @is_named_by_request(worker.path) { @worker(run).ends.push(now) }
 }
 
-// Looks at how the supervisors stand after a call.
+// Looks at how the workers and supervisors stand after a call.
 pub fn Watcher.see_statuses(edit self, tree: Tree<Int, Exit>, now: MonotonicTime) {
+  // A worker is only running if it was reported ready before the caller asked to restart it.
+  for id, worker in @workers {
+    if tree.worker_status(WorkerId(id)) == :running { expect worker.is_ready }
+  }
+
   before = copy self
   for id, edit supervisor in @supervisors {
     supervisor.status = tree.supervisor_status(SupervisorId(id))
