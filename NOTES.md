@@ -54,6 +54,6 @@
 - It comes back whatever its exit reason, even if it's an `:on_failure` worker that exits cleanly before it has been asked. Removing it or shutting down still ends it for good.
 - The request does nothing, and isn't remembered, if the worker has left, has no run, is set never to restart, or is already due to stop. It's due to stop if it, or a supervisor above it, is stopping or awaits its turn to.
 - It isn't a failure, so it adds nothing to a streak and begins no pause. A steady run still ends a streak, and a sibling's pause stays as it is. A failure of the new run is like any other.
-- From the request on, the worker isn't ready. So a one-for-one supervisor that isn't ready yet starts no later child, and doesn't become ready, until the new run is ready or the worker is removed.
+- From the request on, the worker isn't ready, and a report that its old run is ready changes nothing, even if I've removed it since. So a one-for-one supervisor that isn't ready yet starts no later child, and doesn't become ready, until the new run is ready or the worker is removed.
 - A sibling supervisor that's restarted with it begins a new life, with a fresh count. If that sibling was in the middle of giving up, its end no longer counts as a failure.
 - If it holds up the start of a sibling that had failed, that sibling's restart still counts until one window after it does start.

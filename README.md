@@ -95,7 +95,7 @@ Of the whole tree, however deeply it's nested:
 - **Deadlines.** A run is asked to stop just once, and its deadline is then exactly its `stop_timeout` away, and never moves. The same goes for `start_timeout`, until the worker is ready or has to stop. No worker is killed before its deadline, or while it's ready and hasn't been asked to stop. `:wait` never goes past a deadline, and once one has passed, `next` says nothing but `:kill` for as long as it applies.
 - **Failures.** If a worker that's meant to run exits in a way that deserves a restart or is too slow to start, or a supervisor that's meant to run ends, its supervisor grants it a restart if its limit and its longest streak allow one, and otherwise begins to stop. If that's the root, the tree is shutting down.
 - **Pauses.** Under a backoff, such a restart adds one to the child's streak, and pauses it from the time of that call for the length that the streak calls for. `:wait` never goes past the end of a pause that's under way, and is never for a time that has passed.
-- **Restarts that you ask for.** `restart_worker` makes just the worker, and the siblings that the strategy names, due to stop. A request that's ignored changes nothing. However the worker's run then ends, it keeps its id and place, unless you've removed it.
+- **Restarts that you ask for.** `restart_worker` makes just the worker, and the siblings that the strategy names, due to stop. A request that's ignored changes nothing. After one that's taken up, so does a report that the old run is ready. However the worker's run then ends, it keeps its id and place, unless you've removed it.
 - **A stop isn't a failure.** When you ask for a restart, or a worker that's due to stop exits or is killed, that call makes no supervisor give up, uses none of a limit, adds to no streak and begins no pause. That says nothing of later calls. If your request delays a sibling that had failed, that sibling's restart counts for longer, so a later failure can find the limit used up.
 - **A fresh count.** A supervisor only begins a new life after it has stopped, when no worker below it is alive.
 - **Starts.** No worker is started while it's running, or below a supervisor that has to stop.

@@ -183,7 +183,7 @@ fn Engine.started(edit self, run: Run) {
 
   if not @is_current(run) { return }
   id = Int(run.worker)
-  if not @parent_of(id).is_starting(id) { return }
+  if not @parent_of(id).is_starting(id) or @parent_of(id).is_outdated(id) { return }
   @runs.set_deadline(run.worker, none)
   @child_started(@leaf(id).parent, id)
 }

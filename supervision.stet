@@ -261,7 +261,8 @@ pub fn Tree.next(edit self, now: MonotonicTime) -> Instruction<Worker, Reason> {
   @engine.next(now)
 }
 
-// Reports that a worker is ready for use, so that the one after it can start.
+// Reports that a worker is ready for use, so that the one after it can start. It does nothing once
+// the worker has been asked to stop, or you have asked to restart it.
 pub fn Tree.started(edit self, run: Run) {
   claim if not (old self).is_current(run) { identical(self, old self) }
 
@@ -269,7 +270,9 @@ pub fn Tree.started(edit self, run: Run) {
   claim if (old @engine).is_outdated(run.worker) { identical(self, old self) }
 
   // A worker that's ready has no deadline, and so isn't killed, until it's asked to stop.
-  claim if @is_current(run) and not @engine.is_asked(run.worker) {
+  claim if @is_current(run)
+      and not @engine.is_asked(run.worker)
+      and not @engine.is_outdated(run.worker) {
     @engine.runs.deadline(run.worker) is none
   }
 
@@ -369,7 +372,7 @@ spec fn Engine.is_asked(self, worker: WorkerId) -> Bool {
 spec fn Engine.is_outdated(self, worker: WorkerId) -> Bool {
   @workers.get(Int(worker)) is some(leaf)
     and @supervisors.get(leaf.parent) is some(branch)
-    and branch.supervisor.is_requested(Int(worker))
+    and branch.supervisor.is_outdated(Int(worker))
 }
 
 // The deadline that applies to a worker. One that's waiting for its turn to stop has none.

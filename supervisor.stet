@@ -62,6 +62,9 @@ pub type Supervisor {
   // The doomed or stopping children that the caller has asked to restart, and hasn't removed since.
   requested: Children = SortedMap.new(),
 
+  // The same, with those that it has removed since. Their runs can no longer become ready.
+  outdated: Set<Int> = Set(),
+
   // The children that are owed a restart for which siblings were stopped. Those siblings come back
   // even if the child leaves, so such a restart can't be taken back.
   disruptive: Set<Int> = Set(),
@@ -86,8 +89,9 @@ pub type Supervisor {
     not @starting.has(child) or @kept.has(child) or @doomed.has(child)
   }
 
+  claim every child: Int { not @requested.has(child) or @outdated.has(child) }
   claim every child: Int {
-    not @requested.has(child) or @doomed.has(child) or @stopping == child
+    not @outdated.has(child) or @doomed.has(child) or @stopping == child
   }
   claim every child: Int { @status != :stopping or not @kept.has(child) }
   claim every child: Int { @status != :idle or not @is_alive(child) }
@@ -112,13 +116,21 @@ pub type Supervisor {
 
   // Only the caller asks for a restart, and the request lasts until the run ends or is dismissed.
   claim every pub method except [request_restart] {
-    every child: Int { not @is_requested(child) or (old self).is_requested(child) }
+    every child: Int {
+      (not @is_requested(child) or (old self).is_requested(child))
+        and (not @is_outdated(child) or (old self).is_outdated(child))
+    }
   }
   claim every pub method {
     every child: Int {
       if (old self).is_requested(child) and @is_alive(child) {
         @is_requested(child) or @dismissed.has(child)
       }
+    }
+  }
+  claim every pub method {
+    every child: Int {
+      if (old self).is_outdated(child) and @is_alive(child) { @is_outdated(child) }
     }
   }
 
@@ -213,6 +225,9 @@ pub fn Supervisor.is_starting(self, child: Int) -> Bool { @starting.has(child) }
 // Says whether the caller has asked to restart a child, whose run hasn't ended yet.
 pub fn Supervisor.is_requested(self, child: Int) -> Bool { @requested.has(child) }
 
+// Says the same, even if the child has been removed since.
+pub fn Supervisor.is_outdated(self, child: Int) -> Bool { @outdated.has(child) }
+
 // Returns a child's pause, from its failure until it starts again or the pause is dropped.
 pub fn Supervisor.pause(self, child: Int) -> Pause? { @streaks.pause(child) }
 
@@ -292,9 +307,11 @@ internal fn Supervisor.request_restart(edit self, child: Int) {
     kept: @kept,
     doomed: @doomed,
     requested: @requested,
+    outdated: @outdated,
   })
 
   _ = @requested.put(child, ())
+  @outdated.add(child)
   _ = @kept.remove(child)
   _ = @doomed.put(child, ())
   match @strategy {
@@ -422,6 +439,7 @@ fn Supervisor.unlist(edit self, child: Int) {
   _ = @doomed.remove(child)
   _ = @starting.remove(child)
   _ = @requested.remove(child)
+  @outdated.swap_remove(child)
   if @stopping == child { @stopping = none }
 }
 
@@ -616,6 +634,7 @@ pub spec fn Supervisor.has_requested(self, child: Int, earlier: Supervisor) -> B
     was = earlier.place(other)
     @place(other) == (if is_named and was == :kept { :doomed } else { was })
       and @requested.has(other) == (other == child or earlier.requested.has(other))
+      and @outdated.has(other) == (other == child or earlier.outdated.has(other))
   }
 }
 

@@ -272,3 +272,14 @@ test "a report that it's ready changes nothing while a worker awaits its turn to
   _ = rig.crash("a")
   expect rig.pause("a") == Pause { streak: 2, ends_at: at(2400ms) }
 }
+
+test "nor does it count if the worker has been removed since" {
+  var rig = running(["a", "b"])
+  rig.slow = ["a", "b"]
+  _ = rig.crash("a")
+  _ = rig.restart("b")
+  _ = rig.restart("a")
+  rig.tree.remove_worker(rig.run("a").worker)
+  _ = rig.ready("a")
+  expect rig.tree.worker_status(rig.run("a").worker) == :starting
+}
