@@ -2,21 +2,9 @@
 
 import supervision { Backoff, Pause, Policy, Strategy }
 import ../helpers { at }
-import ./rig { Rig }
+import ./rig { Rig, running }
 
 const backoff = Backoff { first_pause: 100ms, longest_pause: 400ms, steady_time: 1s }
-
-// Returns a tree that started at 0s, and has run until 1s.
-fn running(names: [Str], policy: Policy = Policy {}) -> Rig {
-  var rig = Rig([], policy)
-  for name in names {
-    rig.tree.add_worker(rig.tree.root(), name, stop_timeout: 500ms)
-  }
-
-  _ = rig.settle()
-  _ = rig.wait(1s)
-  rig
-}
 
 test "a restarted worker has a new run, and keeps its id and its place" {
   var rig = running(["a", "b", "c"])
@@ -279,7 +267,7 @@ test "nor does it count if the worker has been removed since" {
   _ = rig.crash("a")
   _ = rig.restart("b")
   _ = rig.restart("a")
-  rig.tree.remove_worker(rig.run("a").worker)
+  _ = rig.remove(["a"])
   _ = rig.ready("a")
   expect rig.tree.worker_status(rig.run("a").worker) == :starting
 }

@@ -28,6 +28,18 @@ pub fn Rig.new(names: [Str], policy: Policy = Policy {}) -> Rig {
   Rig { tree }
 }
 
+// Returns a tree that started at 0s, and has run until 1s.
+pub fn running(names: [Str], policy: Policy = Policy {}) -> Rig {
+  var rig = Rig([], policy)
+  for name in names {
+    rig.tree.add_worker(rig.tree.root(), name, stop_timeout: 500ms)
+  }
+
+  _ = rig.settle()
+  _ = rig.wait(1s)
+  rig
+}
+
 // Follows instructions until there are none, and lists them. A deadline is given as elapsed time.
 pub fn Rig.settle(edit self) -> Text {
   var log = List<Text>()
@@ -91,6 +103,12 @@ pub fn Rig.crash(edit self, name: Str) -> Text { @exit(name, :crash) }
 
 pub fn Rig.restart(edit self, name: Str) -> Text {
   @tree.restart_worker(@run(name).worker)
+  @settle()
+}
+
+// Removes these workers together, without asking what to do in between.
+pub fn Rig.remove(edit self, names: [Str]) -> Text {
+  for name in names { @tree.remove_worker(@run(name).worker) }
   @settle()
 }
 
