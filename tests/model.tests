@@ -16,6 +16,9 @@ pub data Node {
   is_owed_restart: Bool = false,
   has_stopped_siblings: Bool = false,
   streak: Int = 0,
+
+  // How often the caller had asked what to do when this node first had to stop.
+  condemned_in: Int = 0,
   started_at: MonotonicTime = MonotonicTime.distant_past(),
 
   // This is kept until the node starts again or its supervisor does, even if it has been dropped.
@@ -35,7 +38,12 @@ pub data Node {
   since: MonotonicTime = MonotonicTime.distant_past(),
 }
 
-pub data Model { nodes: List<Node>, run_count: Int = 0, outcome: Outcome<Int, Exit>? = none }
+pub data Model {
+  nodes: List<Node>,
+  run_count: Int = 0,
+  next_count: Int = 0,
+  outcome: Outcome<Int, Exit>? = none,
+}
 
 pub fn Model.new(policy: Policy) -> Model {
   Model { nodes: [Node { parent: none, policy, status: :starting }] }
@@ -48,7 +56,7 @@ pub fn Model.lineage(self, id: Int) -> List<Int> {
   ids
 }
 
-fn Model.children(self, parent: Int) -> List<Int> {
+pub fn Model.children(self, parent: Int) -> List<Int> {
   var ids = List<Int>()
   for id, node in @nodes {
     if node.parent == parent and not node.is_gone { ids.push(id) }
@@ -141,6 +149,7 @@ fn Model.erase(edit self, id: Int) {
 }
 
 fn Model.condemn(edit self, id: Int) {
+  if not @nodes[id].must_stop { @nodes[id].condemned_in = @next_count }
   if @nodes[id].status is :starting | :running { @nodes[id].must_stop = true }
 
   // A supervisor that has given up still has to be asked, before its parent moves on.
@@ -211,6 +220,7 @@ fn Model.deadline(self, id: Int) -> (MonotonicTime, Int)? {
 }
 
 pub fn Model.next(edit self, now: MonotonicTime) -> Instruction<Int, Exit> {
+  @next_count += 1
   ids = List.filled_by(@nodes.size, id => Int(id))
   if ids.filter_map(id => @deadline(id)).min() is some((time, id)) and time <= now {
     @end_worker(id, :timed_out, now)
@@ -237,9 +247,12 @@ fn Model.move(self, id: Int, now: MonotonicTime) -> Move? {
 
   children = @children(id)
   is_waiting = children.any(child => @was_asked(child))
-  if not is_waiting and children.last_where(child => @nodes[child].must_stop) is some(child) {
-    return :stop(child)
+  var due = children.filter(child => @nodes[child].must_stop).reversed()
+  if policy.strategy == :one_for_one and status != :stopping {
+    due.sort_by(child => @nodes[child].condemned_in)
   }
+
+  if not is_waiting and due.first() is some(child) { return :stop(child) }
 
   if status == :stopping {
     return if is_waiting { none } else { :finish(id) }

@@ -66,15 +66,15 @@ fn World.add(edit self) {
     if node.policy is not none { supervisors.push(id) }
   }
 
-  parent = pick(edit @rng, supervisors)
+  @add_to(pick(edit @rng, supervisors))
+}
+
+fn World.add_to(edit self, parent: Int) {
   id = @model.nodes.size
   if not @model.can_add_to(parent) {
     expect @tree.add_worker(SupervisorId(parent), id) fails _
   } else if @rng.below(3) == 0 {
-    policy = random_policy(edit @rng, [0, 1, 2], @has_backoffs)
-    expect @tree.add_supervisor(SupervisorId(parent), policy) == SupervisorId(id)
-    @model.nodes.push(Node { parent, policy })
-    @watcher.supervisors[id] = Supervisor { path: @model.lineage(id).reversed(), policy }
+    _ = @add_supervisor(parent, random_policy(edit @rng, [0, 1, 2], @has_backoffs))
   } else {
     restart = pick(edit @rng, [Restart.always, :always, :always, :on_failure, :no])
     stop_timeout = pick(edit @rng, [0s, 1s, 2s, 4s, 1m, 24h, forever])
@@ -87,6 +87,14 @@ fn World.add(edit self) {
   }
 }
 
+fn World.add_supervisor(edit self, parent: Int, policy: Policy) -> Int {
+  id = @model.nodes.size
+  expect @tree.add_supervisor(SupervisorId(parent), policy) == SupervisorId(id)
+  @model.nodes.push(Node { parent, policy })
+  @watcher.supervisors[id] = Supervisor { path: @model.lineage(id).reversed(), policy }
+  id
+}
+
 fn World.remove(edit self, id: Int) {
   if @model.nodes[id].policy is none {
     @tree.remove_worker(WorkerId(id))
@@ -95,7 +103,7 @@ fn World.remove(edit self, id: Int) {
   }
 
   @model.remove(id)
-  if id == 0 { @watcher.is_shutting_down = true } else { @watcher.removed.add(id) }
+  @watcher.remove(id)
   @watcher.see_statuses(@tree, @now)
 }
 
@@ -241,5 +249,25 @@ test "once the trouble is over, a tree that hasn't given up has every worker run
     expect status == if is_removed { none } else { some(Status.running) }
     expect (worker.run is not none) == (status is not none)
     expect is_removed or not worker.is_sure_to_return
+  }
+}
+
+// Children rarely queue up in the trees above. Here they're added and asked about all the time.
+test "a busy pool agrees with the model and does no harm" (seed: u64) {
+  set_time_limit(120s)
+  var world = World(seed, has_backoffs: each(false, true), has_requests: true)
+  pool = world.add_supervisor(0, Policy { max_restarts: 2 })
+  for _ in 0..200 {
+    children = world.model.children(pool)
+    match world.rng.below(12) {
+      0..=1 => if children.size < 8 { world.add_to(pool) }
+      2 => if world.rng.choice(children) is some(id) { world.remove(id) }
+      3 => if world.rng.choice(children) is some(id) and world.watcher.workers.has(id) {
+        world.restart(WorkerId(id))
+      }
+      else => world.step()
+    }
+
+    world.expect_same_statuses()
   }
 }

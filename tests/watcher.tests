@@ -63,6 +63,11 @@ pub data Watcher {
   // When each of those failed.
   failed_at: Map<Int, MonotonicTime> = Map(),
 
+  // How often the caller has asked what to do, and how often it had when it first asked to remove
+  // each child, or to restart its present run.
+  next_count: Int = 0,
+  asked_about_in: Map<Int, Int> = Map(),
+
   // Whether the root reached its limit before any shutdown.
   has_given_up: Bool = false,
 }
@@ -80,9 +85,15 @@ pub fn Watcher.started(edit self, run: Run) {
   }
 }
 
+pub fn Watcher.remove(edit self, id: Int) {
+  if id == 0 { @is_shutting_down = true } else { @removed.add(id) }
+  _ = @asked_about_in.get_or_insert(id, @next_count)
+}
+
 pub fn Watcher.restart(edit self, id: Int) {
   worker = @workers[id]
   if worker.run is none or worker.was_asked or worker.restart == :no { return }
+  _ = @asked_about_in.get_or_insert(id, @next_count)
   is_sure_to_return = worker.is_sure_to_return or not @has_reason_to_stop(worker.path)
   @workers[id] = Worker {
     ..worker,
@@ -102,6 +113,7 @@ pub fn Watcher.ended(
   id = Int(run.worker)
   worker = @worker(run)
   if worker.run != run { return }
+  _ = @asked_about_in.swap_remove(id)
   is_returning =
     worker.is_sure_to_return or worker.is_requested and tree.worker_status(run.worker) is not none
   has_finished = worker.restart == :on_failure
@@ -226,6 +238,8 @@ pub fn Watcher.see(
   tree: Tree<Int, Exit>,
   now: MonotonicTime,
 ) {
+  @next_count += 1
+
   // A kill comes before whatever it leads to, and any other instruction after.
   if instruction is :kill(run, _) {
     expect @worker(run).run == run and @worker(run).deadline is some(time) and time <= now
@@ -344,9 +358,26 @@ fn Watcher.see_stop(edit self, run: Run, now: MonotonicTime) {
     }
   }
 
+  @expect_overtakes_none(Int(run.worker), parent)
   edit worker = @worker(run)
   worker.was_asked = true
   worker.deadline = deadline(now, worker.stop_timeout)
+}
+
+// Under a one-for-one supervisor that isn't stopping, no sibling that the caller asked about before
+// a worker is still up when that worker is asked to stop.
+fn Watcher.expect_overtakes_none(self, id: Int, parent: Int) {
+  supervisor = @supervisor(parent)
+  if supervisor.policy.strategy != :one_for_one or supervisor.status == :stopping { return }
+  for other, count in @asked_about_in {
+    (path, is_up) = if @workers.get(other) is some(worker) {
+      (worker.path, worker.run is not none)
+    } else {
+      (@supervisor(other).path, @supervisor(other).status is not none)
+    }
+
+    if is_up and path == supervisor.path + [other] { expect count >= @asked_about_in[id] }
+  }
 }
 
 // Says whether there's anything that could make a child's supervisor stop it. A crash could do that
