@@ -4,7 +4,7 @@
 - A worker that I ask to restart is to be asked to stop "straight away", but rule 1 stops workers last to first and one at a time. Where the two clash, rule 1 is kept: the worker waits for the later siblings that are restarted with it, and for any sibling that's already being stopped. So restarting b of a, b and c under one-for-all stops c, b and a. Is that wanted?
 
 ## Rules that must always hold
-1. My workers are stopped last to first, and none is asked until the one before has exited or been killed. Later siblings only carry on past a child that I remove, or a worker that I restart under one-for-one.
+1. My workers are stopped last to first, and none is asked until the one before has exited or been killed. Later siblings only carry on past a child that I remove, or a worker that I restart under one-for-one. A one-for-one supervisor that isn't stopping takes those as rule 14 says.
 2. A worker that's asked to stop gets all of its time, and is killed when that's up.
 3. A supervisor never restarts after failures more often than its limit allows. It stops its children and fails upward instead, and has a fresh count if it's restarted.
 4. A late or repeated report about an earlier run changes nothing.
@@ -17,6 +17,7 @@
 11. A worker that I restart keeps its id, its description and its place in the start order.
 12. A restart that I ask for stops only that worker and the siblings that the strategy names, with all that's below them.
 13. A program that uses a tree can prove claims of its own, and be released.
+14. Under a one-for-one supervisor that isn't stopping, a child that I remove or restart never loses its turn to stop to a sibling that I only asked about later, after asking what to do.
 
 ## Other rules
 - The start order is the order in which children were added. A restart doesn't change it, and so doesn't change the stop order.
@@ -35,6 +36,7 @@
 - A supervisor has no deadline of its own. It takes as long to stop as its children do.
 - A timeout runs from the `next` call that gave the instruction. One of `forever` (about 31 years) or more sets no deadline. With a stop timeout of 0s, the worker is asked and then killed at once.
 - A report that arrives after a deadline, but before `next` has said `:kill`, is accepted.
+- Under one-for-one, children that I remove or restart take their turns to stop in the order that I asked. Those that I ask about together, with no call of `next` in between, go last to first. Any call parts them, whatever it answers. Asking about the same child again doesn't move it, even to remove one that I had asked to restart. Once the supervisor itself has to stop, all that it hasn't yet asked go last to first.
 - A supervisor stops its removed children one at a time, like any others. A shutdown lets a removal that's under way finish before that supervisor's later children are asked. Removing the root shuts the tree down.
 - For a supervisor's count, a time that's earlier than one it has already counted is taken as that later time.
 

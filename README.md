@@ -59,7 +59,9 @@ A worker has:
 - `restart`. `:always` (the default) restarts it after any exit, `:on_failure` after those that `is_failure` picks, and `:no` never. A worker that isn't restarted leaves the tree for good, and its exit doesn't affect its siblings. `:no` suits a connection handler that can't be run again.
 - `stop_timeout` (5s) and `start_timeout` (`forever`). It's killed if it takes longer to exit, or to become ready.
 
-A worker that you restart is stopped in its turn, since a supervisor always stops its children last to first and one at a time. So it waits for any later siblings that are restarted with it, and for a sibling that's already being stopped. Otherwise it's asked straight away. A `:no` sibling that's stopped along with it doesn't come back, just as after a failure.
+A child that you remove or restart is stopped in its turn, since a supervisor stops one child at a time. So it waits for a sibling that's already being stopped, and for any whose turns come first:
+- Under one-for-one, children take their turns in the order that you asked. Those that you ask about together, with no `next` in between, go last to first. Asking about a child again doesn't move it.
+- Under the other strategies, and once the supervisor itself has to stop, they go last to first. That includes the siblings that are restarted with a worker. A `:no` sibling doesn't come back, just as after a failure.
 
 A `:kill` ends the run, and the next instruction may start the same worker again, so finish the kill first. Ids and runs only mean something to the tree that made them.
 
@@ -103,7 +105,7 @@ Of the whole tree, however deeply it's nested:
 - **Reports.** A run only ends when it's reported to have exited or is killed. It's never current again, and a report about a run that isn't current changes nothing.
 
 Of each supervisor by itself:
-- It asks one child at a time to stop, always the last of those that it has to stop. When it's stopping itself, no later child is alive, and it ends only after them all.
+- It asks one child at a time to stop. Under one-for-one, until it's stopping itself, that's the one that you asked to remove or restart earliest, or the last of those that you asked about with no `next` in between. So no later request overtakes it. Otherwise it's the last of those that it has to stop. When it's stopping itself, no later child is alive, and it ends only after them all.
 - It starts its children first to last, each once those before it have been reported ready and aren't being restarted at your request. A one-for-one supervisor that has become ready doesn't wait for that, or for a child that's paused.
 - It only becomes ready when all of its children are, apart from those that you removed.
 - A restart stops just the siblings that the strategy names.

@@ -86,7 +86,7 @@ fn Engine.add_supervisor(edit self, parent: SupervisorId, policy: Policy) -> Sup
   SupervisorId(id)
 }
 
-fn Engine.remove_worker(edit self, worker: WorkerId) {
+fn Engine.remove_worker(edit self, worker: WorkerId, round: Round) {
   proved require @is_valid()
   claim @is_valid() and @keeps_deadlines(old self)
 
@@ -95,10 +95,10 @@ fn Engine.remove_worker(edit self, worker: WorkerId) {
   leaf.is_removed = true
   parent = leaf.parent
   prove @keeps_deadlines(old self)
-  if @runs.current(worker) is none { @discard(parent, id) } else { @dismiss(parent, id) }
+  if @runs.current(worker) is none { @discard(parent, id) } else { @dismiss(parent, id, round) }
 }
 
-fn Engine.remove_supervisor(edit self, supervisor: SupervisorId) {
+fn Engine.remove_supervisor(edit self, supervisor: SupervisorId, round: Round) {
   proved require @is_valid()
   claim @is_valid() and @keeps_deadlines(old self)
 
@@ -108,17 +108,17 @@ fn Engine.remove_supervisor(edit self, supervisor: SupervisorId) {
   branch.is_removed = true
   is_idle = branch.supervisor.status == :idle
   prove @is_valid() and @leaves_workers_alone(old self)
-  if is_idle { @discard(parent, id) } else { @dismiss(parent, id) }
+  if is_idle { @discard(parent, id) } else { @dismiss(parent, id, round) }
 }
 
-fn Engine.restart_worker(edit self, worker: WorkerId) {
+fn Engine.restart_worker(edit self, worker: WorkerId, round: Round) {
   proved require @is_valid()
   claim @is_valid() and @leaves_workers_alone(old self)
 
   id = Int(worker)
   leaf = @workers.get(id) else return
   parent = leaf.parent
-  if leaf.restart != :no and @is_wanted(parent, id) { @wake(parent).request_restart(id) }
+  if leaf.restart != :no and @is_wanted(parent, id) { @wake(parent).request_restart(id, round) }
 }
 
 fn Engine.next(edit self, now: MonotonicTime) -> Instruction<Worker, Reason> {
@@ -559,11 +559,11 @@ fn Engine.next_deadline(edit self) -> Deadline? {
 
 fn Engine.was_asked_to_stop(self, worker: Int) -> Bool { @parent_of(worker).stopping == worker }
 
-fn Engine.dismiss(edit self, parent: Int, child: Int) {
+fn Engine.dismiss(edit self, parent: Int, child: Int, round: Round) {
   proved require @is_valid() and @is_removed(child)
   claim @is_valid() and @leaves_workers_alone(old self)
 
-  @wake(parent).dismiss(child)
+  @wake(parent).dismiss(child, round)
 }
 
 fn Engine.child_started(edit self, parent: Int, child: Int) {

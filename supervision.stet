@@ -15,6 +15,7 @@ import ./budget
 import ./runs { Deadline, Runs }
 import ./streaks
 import ./supervisor { Action, Place, Supervisor }
+import ./turns { Round }
 
 pub type Run = runs.Run
 pub type WorkerId = runs.WorkerId
@@ -67,7 +68,10 @@ AddError is Shown {
 
 // Worker is your description of a worker, and Reason is why one exited. An id or a Run is only for
 // the tree that it came from.
-pub type Tree<Worker: Copy + Owned, Reason: Copy + Owned> { engine: Engine<Worker, Reason> }
+pub type Tree<Worker: Copy + Owned, Reason: Copy + Owned> {
+  engine: Engine<Worker, Reason>,
+  round: Round = 0,
+}
   // Each supervisor knows just which of its children are alive. shape.stet has the details.
   claim @engine.is_valid()
 
@@ -81,6 +85,15 @@ pub type Tree<Worker: Copy + Owned, Reason: Copy + Owned> { engine: Engine<Worke
 
   // No restart is taken to have been asked for unless it was.
   claim every pub method except [restart_worker] { Supervisor.request_restart never called }
+
+  // A removal or a restart takes its turn by how often `next` has been called before it.
+  claim every pub method except [next] { @round == old @round }
+  claim every pub method {
+    before Supervisor.dismiss(_, _, round) { round == old @round }
+  }
+  claim every pub method {
+    before Supervisor.request_restart(_, _, round) { round == old @round }
+  }
 
   // Nothing changes a worker's timeouts, or moves the deadline of one that has been asked to stop.
   claim every pub method { @engine.keeps_deadlines(old @engine) }
@@ -134,12 +147,13 @@ pub fn Tree.add_supervisor(edit self, parent: SupervisorId, policy: Policy) -> S
 }
 
 // Stops a worker gracefully, and takes it out of the tree. That isn't a failure, so the other
-// workers carry on. It does nothing if the worker has already left.
-pub fn Tree.remove_worker(edit self, worker: WorkerId) { @engine.remove_worker(worker) }
+// workers carry on. It does nothing if the worker has already left. Under one-for-one, removals and
+// restarts take their turns in the order asked, or last to first with no `next` in between.
+pub fn Tree.remove_worker(edit self, worker: WorkerId) { @engine.remove_worker(worker, @round) }
 
 // Does the same for a supervisor and all that's below it. Removing the root shuts the tree down.
 pub fn Tree.remove_supervisor(edit self, supervisor: SupervisorId) {
-  @engine.remove_supervisor(supervisor)
+  @engine.remove_supervisor(supervisor, @round)
 }
 
 // Stops a worker gracefully and starts it afresh, along with the siblings that its supervisor's
@@ -155,7 +169,7 @@ pub fn Tree.restart_worker(edit self, worker: WorkerId) {
   claim @engine.spares_supervisors(old @engine)
     and identical(@engine.workers, (old @engine).workers)
 
-  @engine.restart_worker(worker)
+  @engine.restart_worker(worker, @round)
 }
 
 // Returns the next thing to do. Carry it out before you ask again, and keep asking until you get
@@ -258,6 +272,9 @@ pub fn Tree.next(edit self, now: MonotonicTime) -> Instruction<Worker, Reason> {
   // Whether a pause is over is judged by the caller's time.
   claim before Supervisor.end_pause(_, _, time) { time == now }
 
+  claim @round == old @round + 1
+
+  @round += 1
   @engine.next(now)
 }
 

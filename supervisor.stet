@@ -9,6 +9,7 @@
 import sorted { SortedMap }
 import ./budget { Budget, Window }
 import ./streaks { Backoff, Pause, Streaks }
+import ./turns { Round, Turns }
 
 // Which children are restarted when one fails: just that one, all of them, or that one and those
 // that start after it.
@@ -52,6 +53,10 @@ pub type Supervisor {
 
   // The children that are alive, and will be asked to stop when their turn comes.
   doomed: Children = SortedMap.new(),
+
+  // The order in which they go, under a one-for-one supervisor that isn't stopping. Otherwise this
+  // is empty, and they go last to first.
+  turns: Turns = Turns.new(),
 
   // The child that has been asked to stop, and hasn't ended yet.
   pub readonly stopping: Int? = none,
@@ -109,6 +114,18 @@ pub type Supervisor {
   claim if @strategy == :one_for_one and @status != :stopping {
     every child: Int {
       not @is_alive(child) or @kept.has(child) or @stops_alone(child)
+    }
+  }
+
+  // A child keeps its turn until it's asked to stop or ends, or the supervisor itself stops.
+  claim every child: Int {
+    (@turns.round(child) is not none) == (@takes_turns() and @doomed.has(child))
+  }
+  claim every pub method {
+    every child: Int {
+      if (old @turns).round(child) is some(round) and @takes_turns() and @has_doomed(child) {
+        @turns.round(child) == round
+      }
     }
   }
 
@@ -214,6 +231,9 @@ pub fn Supervisor.new(policy: Policy) -> Supervisor {
   }
 }
 
+// Says whether children stop in the order that the caller asked about them.
+fn Supervisor.takes_turns(self) -> Bool { @strategy == :one_for_one and @status != :stopping }
+
 // Says whether a child is alive, with no plan to stop it.
 pub fn Supervisor.keeps(self, child: Int) -> Bool { @kept.has(child) }
 
@@ -269,6 +289,7 @@ internal fn Supervisor.stop(edit self) {
 
   move_from(edit @kept, edit @doomed, Int.min_value())
   @status = :stopping
+  @turns = Turns.new()
   @drop_pauses()
 }
 
@@ -281,7 +302,7 @@ pub fn Supervisor.drop_pauses(edit self) {
 }
 
 // Has one child stopped in its turn, unless that's already in hand.
-pub fn Supervisor.dismiss(edit self, child: Int) {
+pub fn Supervisor.dismiss(edit self, child: Int, round: Round) {
   claim @has_moved(
     child,
     if (old self).keeps(child) { :doomed } else { (old self).place(child) },
@@ -292,20 +313,26 @@ pub fn Supervisor.dismiss(edit self, child: Int) {
     @dismissed.has(other) == (other == child or (old @dismissed).has(other))
   }
 
+  claim if (old self).keeps(child) and @takes_turns() { @turns.round(child) == round }
+
   @dismissed = proof_only(@dismissed.with_key(child))
   _ = @requested.remove(child)
-  if @kept.remove(child) is not none { _ = @doomed.put(child, ()) }
+  if @kept.remove(child) is none { return }
+  _ = @doomed.put(child, ())
+  if @takes_turns() { @turns.add(child, round) }
 }
 
 // Has a kept child stopped in its turn and started again, along with the siblings that the strategy
 // names. That isn't a failure, so it needs no grant.
-internal fn Supervisor.request_restart(edit self, child: Int) {
+internal fn Supervisor.request_restart(edit self, child: Int, round: Round) {
   proved require @keeps(child)
   claim @has_requested(child, old self) and @stopping == old @stopping
+  claim if @takes_turns() { @turns.round(child) == round }
   claim identical(self, Supervisor {
     ..old self,
     kept: @kept,
     doomed: @doomed,
+    turns: @turns,
     requested: @requested,
     outdated: @outdated,
   })
@@ -315,7 +342,7 @@ internal fn Supervisor.request_restart(edit self, child: Int) {
   _ = @kept.remove(child)
   _ = @doomed.put(child, ())
   match @strategy {
-    :one_for_one => {}
+    :one_for_one => @turns.add(child, round)
     :one_for_all => move_from(edit @kept, edit @doomed, Int.min_value())
     :rest_for_one => move_from(edit @kept, edit @doomed, child)
   }
@@ -437,6 +464,7 @@ pub fn Supervisor.forget(edit self, child: Int) {
 fn Supervisor.unlist(edit self, child: Int) {
   _ = @kept.remove(child)
   _ = @doomed.remove(child)
+  @turns.remove(child)
   _ = @starting.remove(child)
   _ = @requested.remove(child)
   @outdated.swap_remove(child)
@@ -447,12 +475,16 @@ fn Supervisor.unlist(edit self, child: Int) {
 pub fn Supervisor.next(edit self, now: MonotonicTime) -> Action? {
   claim @has_done(result, old self)
 
-  // Children are asked to stop one at a time, last to first, whenever there's one to ask.
+  // Children are asked to stop one at a time, whenever there's one to ask. They go last to first,
+  // except that under a one-for-one supervisor that isn't stopping, none overtakes a sibling that
+  // the caller asked about in an earlier round.
   claim if old @stopping is not none { @stopping == old @stopping and result is not some(:stop(_)) }
   claim if old @stopping is none and not old @doomed.is_empty() { result is some(:stop(_)) }
   claim if result is some(:stop(child)) {
     @stopping == child and (old self).has_doomed(child) and every other: Int {
-      if @has_doomed(other) { other < child }
+      if @has_doomed(other) {
+        if @takes_turns() { (old @turns).is_ahead(child, other) } else { other < child }
+      }
     }
   }
 
@@ -516,10 +548,12 @@ pub fn Supervisor.next(edit self, now: MonotonicTime) -> Action? {
     every child: Int { not @departed.has(child) }
   }
 
-  if @stopping is none and @doomed.pop_last() is some(last) {
-    @stopping = last.key
-    _ = @starting.remove(last.key)
-    return :stop(last.key)
+  if @stopping is none and (@turns.first() else @doomed.last()?.key) is some(child) {
+    @stopping = child
+    _ = @doomed.remove(child)
+    @turns.remove(child)
+    _ = @starting.remove(child)
+    return :stop(child)
   }
 
   match @status {

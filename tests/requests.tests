@@ -49,9 +49,9 @@ test "a worker waits for a sibling that's being stopped, and then has all of its
   expect rig.restart("b") == "stop b, until 1.5s"
   expect rig.restart("a") == "until 1.5s"
   expect rig.restart("c") == "until 1.5s"
-  expect rig.wait_until(1500ms) == "kill b, stop c, start b, until 2s"
-  expect rig.exit("c") == "stop a, start c, until 2s"
-  expect rig.exit("a") == "start a"
+  expect rig.wait_until(1500ms) == "kill b, stop a, start b, until 2s"
+  expect rig.exit("a") == "stop c, start a, until 2s"
+  expect rig.exit("c") == "start c"
 }
 
 test "it uses none of the limit, and works when the limit is used up" {
