@@ -1,0 +1,118 @@
+// Children that are added while their supervisor isn't ready yet.
+
+import supervision { Policy, Run, Strategy, SupervisorId }
+import ../helpers { at }
+import ./rig { Rig }
+
+// Returns a tree of db, an empty pool and metrics, in which db will be slow to become ready again.
+fn server(strategy: Strategy) -> (Rig, SupervisorId) {
+  var rig = Rig(["db"], Policy { strategy: :rest_for_one })
+  pool = rig.tree.add_supervisor(rig.tree.root(), Policy { strategy })
+  rig.tree.add_worker(rig.tree.root(), "metrics")
+  _ = rig.settle()
+  rig.slow = ["db"]
+  (rig, pool)
+}
+
+fn add_slow(edit rig: Rig, parent: SupervisorId, name: Str) -> Text {
+  rig.slow.push(name)
+  rig.tree.add_worker(parent, name)
+  rig.settle()
+}
+
+// Returns a server at 1.9s. Its pool began a new life with h1 and h2, and was then given h3 and h4.
+fn recovering(strategy: Strategy) -> (Rig, SupervisorId) {
+  var (rig, pool) = server(strategy)
+  _ = rig.wait_until(1s)
+  expect rig.crash("db") == "stop metrics, start db"
+  for (name, time) in [("h1", 1100ms), ("h2", 1200ms)] {
+    _ = rig.wait_until(time)
+    expect add_slow(edit rig, pool, name) == ""
+  }
+
+  _ = rig.wait_until(1500ms)
+  expect rig.ready("db") == "start h1"
+  for (name, time) in [("h3", 1600ms), ("h4", 1650ms)] {
+    _ = rig.wait_until(time)
+    expect add_slow(edit rig, pool, name) == ""
+  }
+
+  _ = rig.wait_until(1700ms)
+  expect rig.ready("h1") == "start h2"
+  _ = rig.wait_until(1900ms)
+  (rig, pool)
+}
+
+test "a one-for-one pool is ready once the children that its life began with are" {
+  var (rig, pool) = recovering(:one_for_one)
+  expect rig.ready("h2") == "start metrics, start h3, start h4"
+  expect rig.tree.supervisor_status(pool) == :running
+}
+
+test "or once they have left" {
+  var (rig, _) = recovering(:one_for_one)
+  expect rig.remove(["h2"]) == "stop h2, start metrics, start h3, start h4, until 6.9s"
+}
+
+test "under the other strategies it waits for them all" {
+  var (rig, _) = recovering(each(Strategy.rest_for_one, :one_for_all))
+  expect rig.ready("h2") == "start h3"
+  _ = rig.wait_until(2100ms)
+  expect rig.ready("h3") == "start h4"
+  _ = rig.wait_until(2300ms)
+  expect rig.ready("h4") == "start metrics"
+}
+
+test "in its next life they count like any others, even if they never started" {
+  var (rig, _) = recovering(:one_for_one)
+  rig.slow = ["h3", "h4"]
+  expect rig.crash("db") == "stop h2, stop h1, start db, start h1, start h2, start h3"
+  expect rig.ready("h3") == "start h4"
+  expect rig.ready("h4") == "start metrics"
+}
+
+test "the root's life begins when it's first asked what to do" {
+  var rig = Rig(["a", "b"])
+  rig.slow = ["a", "b"]
+  expect rig.settle() == "start a"
+  for name in ["c", "d"] { expect add_slow(edit rig, rig.tree.root(), name) == "" }
+  expect rig.ready("a") == "start b"
+  expect rig.ready("b") == "start c, start d"
+  expect rig.tree.supervisor_status(rig.tree.root()) == :running
+}
+
+test "a pool that's given handlers faster than they become ready recovers from a restart" {
+  set_time_limit(120s)
+  var (rig, pool) = server(:one_for_one)
+  var becoming_ready = Deque<(Duration, Run)>()
+  var handler_starts = 0
+  var metrics_starts = List<Duration>()
+  for tick in 1..=72_000 {
+    now = 50ms * tick
+    if tick % 2 == 0 { rig.tree.add_worker(pool, "handler", :no) }
+    if now == 1050ms { rig.tree.exited(rig.run("db"), :crash, at(now)) }
+    while becoming_ready.first() is some((time, run)) and time <= now {
+      rig.tree.started(run)
+      becoming_ready.pop_front()
+    }
+
+    loop {
+      match rig.tree.next(at(now)) {
+        :start(run, "db") => becoming_ready.push_back((now + 500ms, run))
+        :start(run, "handler") => {
+          handler_starts += 1
+          becoming_ready.push_back((now + 200ms, run))
+        }
+        :start(run, _) => {
+          metrics_starts.push(now)
+          rig.tree.started(run)
+        }
+        :stop(run, _) => rig.tree.exited(run, :clean, at(now))
+        else => break
+      }
+    }
+  }
+
+  expect handler_starts == 36_000
+  expect metrics_starts == [2550ms]
+}
