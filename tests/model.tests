@@ -17,6 +17,9 @@ pub data Node {
   has_stopped_siblings: Bool = false,
   streak: Int = 0,
 
+  // Whether it was added after its supervisor's latest life began.
+  is_newcomer: Bool = false,
+
   // How often the caller had asked what to do when this node first had to stop.
   condemned_in: Int = 0,
   started_at: MonotonicTime = MonotonicTime.distant_past(),
@@ -110,6 +113,10 @@ fn Model.is_pausing(self, id: Int, now: MonotonicTime) -> Bool {
 
 pub fn Model.can_add_to(self, parent: Int) -> Bool {
   @outcome is none and not @lineage(parent).any(id => @nodes[id].is_removed)
+}
+
+pub fn Model.add(edit self, node: Node) {
+  @nodes.push(Node { ..node, is_newcomer: @next_count > 0 })
 }
 
 pub fn Model.shut_down(edit self) {
@@ -245,7 +252,8 @@ fn Model.move(self, id: Int, now: MonotonicTime) -> Move? {
   status = @nodes[id].status
   if status == :idle or @is_condemned(id) { return none }
 
-  children = @children(id)
+  ignores_newcomers = policy.strategy == :one_for_one and status == :starting
+  children = @children(id).filter(child => not (ignores_newcomers and @nodes[child].is_newcomer))
   is_waiting = children.any(child => @was_asked(child))
   var due = children.filter(child => @nodes[child].must_stop).reversed()
   if policy.strategy == :one_for_one and status != :stopping {
@@ -306,7 +314,7 @@ fn Model.make(edit self, move: Move, now: MonotonicTime) -> Instruction<Int, Exi
       @count_restart(id, now)
       for child in @owed(id) { @nodes[child].is_owed_restart = false }
       for child in @children(id) {
-        @nodes[child] = Node { ..@nodes[child], streak: 0, pause_end: none }
+        @nodes[child] = Node { ..@nodes[child], streak: 0, pause_end: none, is_newcomer: false }
       }
 
       @nodes[id] = Node {

@@ -81,17 +81,19 @@ fn World.add_to(edit self, parent: Int) {
     start_timeout = pick(edit @rng, [0s, 2s, 2s, 4s, 4s, 1h, forever, forever])
     added = @tree.add_worker(SupervisorId(parent), id, restart, stop_timeout, start_timeout)
     expect added == WorkerId(id)
-    @model.nodes.push(Node { parent, restart, stop_timeout, start_timeout })
+    @model.add(Node { parent, restart, stop_timeout, start_timeout })
     path = @model.lineage(id).reversed()
     @watcher.workers[id] = Worker { path, restart, stop_timeout, start_timeout }
+    @watcher.see_added(id, parent)
   }
 }
 
 fn World.add_supervisor(edit self, parent: Int, policy: Policy) -> Int {
   id = @model.nodes.size
   expect @tree.add_supervisor(SupervisorId(parent), policy) == SupervisorId(id)
-  @model.nodes.push(Node { parent, policy })
+  @model.add(Node { parent, policy })
   @watcher.supervisors[id] = Supervisor { path: @model.lineage(id).reversed(), policy }
+  @watcher.see_added(id, parent)
   id
 }
 

@@ -41,6 +41,11 @@ pub data Supervisor {
 
   // When it has restarted a child that had failed. These are certain to be from its present life.
   restarts: List<MonotonicTime> = [],
+
+  // Under one-for-one, the children that were added while it was starting, until it's seen not to
+  // be. The second set has those that are certain to be from its present life.
+  newcomers: Set<Int> = Set(),
+  sure_newcomers: Set<Int> = Set(),
 }
 
 // A worker's end that nobody asked for, and that deserves a restart.
@@ -75,6 +80,15 @@ pub data Watcher {
 pub fn Watcher.new(policy: Policy) -> Watcher {
   root = Supervisor { path: [0], policy, status: :starting }
   Watcher { supervisors: Map.of_pairs([(0, root)]) }
+}
+
+pub fn Watcher.see_added(edit self, id: Int, parent: Int) {
+  if @next_count == 0 { return }
+  edit supervisor = @supervisor(parent)
+  if supervisor.policy.strategy == :one_for_one and supervisor.status == :starting {
+    supervisor.newcomers.add(id)
+    supervisor.sure_newcomers.add(id)
+  }
 }
 
 pub fn Watcher.started(edit self, run: Run) {
@@ -146,8 +160,14 @@ pub fn Watcher.see_statuses(edit self, tree: Tree<Int, Exit>, now: MonotonicTime
 
   // What was counted may be from an earlier life, so forget it before judging the limit.
   for id, _ in before.supervisors {
+    if @supervisor(id).status != :starting {
+      @supervisor(id).newcomers = Set()
+      @supervisor(id).sure_newcomers = Set()
+    }
+
     if before.may_begin_new_life(id) {
       @supervisor(id).restarts.clear()
+      @supervisor(id).sure_newcomers = Set()
       for child in @children(id) {
         _ = @failed.swap_remove(child)
         if edit @workers.get(child) is some(worker) { worker.ends.clear() }
@@ -187,10 +207,10 @@ fn Watcher.see_status(edit self, id: Int, before: Watcher, now: MonotonicTime) {
     @supervisor(id).first_crash = @crashes.size
   }
 
-  // A supervisor is only ready once its children are. But if one below it was stopping, that may
-  // have failed upward later in the same call.
+  // A supervisor is only ready once its children are, apart from newcomers. But if one below it was
+  // stopping, that may have failed upward later in the same call.
   if status == :running and not before.is_stopping_within(id) {
-    expect @children(id).all(child => @is_ready(child))
+    expect @children(id).all(child => @is_ready(child) or @supervisor(id).newcomers.has(child))
   }
 }
 
@@ -263,8 +283,32 @@ fn Watcher.see_wait(self, until: MonotonicTime?, tree: Tree<Int, Exit>, now: Mon
     expect until is some(time) and now < time <= deadline
   }
 
+  for id, supervisor in @supervisors {
+    if supervisor.status == :starting and not @has_reason_to_stop(supervisor.path) {
+      expect @has_reason_to_be_unready(id, tree)
+    }
+  }
+
   // A shutdown only waits for a worker that it has asked to stop.
   if @is_shutting_down { expect not asked.is_empty() and until == deadlines.min() }
+}
+
+// Says whether a supervisor has a child that may not be ready, other than a newcomer.
+fn Watcher.has_reason_to_be_unready(self, parent: Int, tree: Tree<Int, Exit>) -> Bool {
+  supervisor = @supervisor(parent)
+  unready_workers = @workers.filter_map((id, worker) => {
+    status = tree.worker_status(WorkerId(id))
+    if status is none or status == :running and not worker.is_requested { none } else { worker.path }
+  })
+
+  unready_subtrees = @supervisors.filter_map((_, subtree) => {
+    if subtree.status is none | some(:running) { none } else { subtree.path }
+  })
+
+  (unready_workers + unready_subtrees).any(path => {
+    child = path[path.size - 1]
+    path == supervisor.path + [child] and not supervisor.sure_newcomers.has(child)
+  })
 }
 
 // Returns the ends of all the pauses that the tree tells of.
@@ -280,6 +324,7 @@ fn Watcher.see_start(edit self, run: Run, now: MonotonicTime) {
 
   path = @worker(run).path
   expect path[..path.size - 1].all(above => @supervisor(above).status is some(:starting | :running))
+  expect path[1..].all(id => not @supervisors.any((_, above) => above.sure_newcomers.has(id)))
   @expect_has_paused(path, now)
   @see_restart(path, now)
   @expect_within_limit(path[path.size - 2], now)
