@@ -18,12 +18,15 @@
 12. A restart that I ask for stops only that worker and the siblings that the strategy names, with all that's below them.
 13. A program that uses a tree can prove claims of its own, and be released.
 14. Under a one-for-one supervisor that isn't stopping, a child that I remove or restart never loses its turn to stop to a sibling that I only asked about later, after asking what to do.
+15. Children added during a one-for-one supervisor's life never delay its becoming ready.
 
 ## Other rules
 - The start order is the order in which children were added. A restart doesn't change it, and so doesn't change the stop order.
 - A kill ends the run. The next worker is asked without waiting for a report.
 - "One at a time" holds for each supervisor. If a subtree has asked a worker to stop for a restart of its own, a shutdown doesn't wait for that before it asks a later worker. The subtree asks no more until its turn.
-- Children start first to last, each once those before it are ready. A supervisor becomes ready when all of its children are, and so not while one is being stopped for a restart.
+- Children start first to last, each once those before it are ready. A supervisor becomes ready when its children are, and so not while one is being stopped for a restart. Under one-for-all and rest-for-one, that's all of them, whenever they were added.
+- A one-for-one supervisor becomes ready once the children that it had when its life began are ready, or have left. Children added since then wait until it's ready. In its next life they count like any others, even if they never started.
+- The root's life begins when I first ask what to do, and a subtree's when its parent starts it.
 - A subtree stays ready once it has been. Its parent goes on starting later children while the subtree's own children pause or restart, or are stopped after it gives up.
 - After a one-for-one supervisor has become ready, its children are restarted and added without waiting for each other.
 - A restart counts from the failure, through any pause or wait for a sibling, until exactly one window after the failed child's new start. Its siblings' starts aren't dated. So if the failed child takes longer than a window to be ready, those after it may come back once more in a window than the limit.

@@ -59,6 +59,8 @@ A worker has:
 - `restart`. `:always` (the default) restarts it after any exit, `:on_failure` after those that `is_failure` picks, and `:no` never. A worker that isn't restarted leaves the tree for good, and its exit doesn't affect its siblings. `:no` suits a connection handler that can't be run again.
 - `stop_timeout` (5s) and `start_timeout` (`forever`). It's killed if it takes longer to exit, or to become ready.
 
+Children start first to last, each once those before it are ready, and then their supervisor is ready too. A one-for-one supervisor only waits for the children that it had when its life began, which for the root is at the first `next`. Those added since wait until it's ready, and then start without waiting for each other. So a busy pool recovers from a restart, however fast its handlers come.
+
 A child that you remove or restart is stopped in its turn, since a supervisor stops one child at a time. So it waits for a sibling that's already being stopped, and for any whose turns come first:
 - Under one-for-one, children take their turns in the order that you asked. Those that you ask about together, with no `next` in between, go last to first. Asking about a child again doesn't move it.
 - Under the other strategies, and once the supervisor itself has to stop, they go last to first. That includes the siblings that are restarted with a worker. A `:no` sibling doesn't come back, just as after a failure.
@@ -107,7 +109,7 @@ Of the whole tree, however deeply it's nested:
 Of each supervisor by itself:
 - It asks one child at a time to stop. Under one-for-one, until it's stopping itself, that's the one that you asked to remove or restart earliest, or the last of those that you asked about with no `next` in between. So no later request overtakes it. Otherwise it's the last of those that it has to stop. When it's stopping itself, no later child is alive, and it ends only after them all.
 - It starts its children first to last, each once those before it have been reported ready and aren't being restarted at your request. A one-for-one supervisor that has become ready doesn't wait for that, or for a child that's paused.
-- It only becomes ready when all of its children are, apart from those that you removed.
+- It only becomes ready when all of its children are, apart from those that you removed. Under one-for-one, that also leaves out those added since its life began. They don't start until it's ready, and it becomes ready at its next step once all the others are ready or have left.
 - A restart stops just the siblings that the strategy names.
 - A paused child doesn't start until `next` is given a time at which its pause is over, or the supervisor begins a new life. Under one-for-all, nor does any other. The end of a pause never moves, and no pause keeps the supervisor from asking a child to stop. Without a backoff, no child is paused.
 - It never makes more restarts in one window than its limit. Only a restart after a failure counts, and it's dated when the failed child starts again. If that child leaves first, but siblings had to stop for it, it's still counted, before any more children start.

@@ -60,11 +60,12 @@ fn Engine.add_worker(
   restart: Restart,
   stop_timeout: Timeout,
   start_timeout: Timeout,
+  round: Round,
 ) -> WorkerId fails AddError {
   proved require @is_valid()
   claim @is_valid()
 
-  id = @add_child(Int(parent))
+  id = @add_child(Int(parent), round)
   @workers[id] = Leaf {
     parent: Int(parent),
     description: worker,
@@ -76,12 +77,16 @@ fn Engine.add_worker(
   WorkerId(id)
 }
 
-fn Engine.add_supervisor(edit self, parent: SupervisorId, policy: Policy) -> SupervisorId
-    fails AddError {
+fn Engine.add_supervisor(
+  edit self,
+  parent: SupervisorId,
+  policy: Policy,
+  round: Round,
+) -> SupervisorId fails AddError {
   proved require @is_valid()
   claim @is_valid()
 
-  id = @add_child(Int(parent))
+  id = @add_child(Int(parent), round)
   @supervisors[id] = Branch { parent: Int(parent), supervisor: Supervisor.new(policy) }
   SupervisorId(id)
 }
@@ -240,13 +245,13 @@ fn Engine.pause(self, parent: Int, child: Int) -> Pause? {
   if @is_on_hold(parent) { none } else { pause }
 }
 
-fn Engine.add_child(edit self, parent: Int) -> Int fails AddError {
+fn Engine.add_child(edit self, parent: Int, round: Round) -> Int fails AddError {
   proved require @is_valid()
 
   if @is_shutting_down() { fail :shutting_down }
   if not @supervisors.has(parent) or @is_leaving(parent) { fail :no_such_supervisor }
   @last_id += 1
-  @wake(parent).add(@last_id)
+  @wake(parent).add(@last_id, round)
   @last_id
 }
 

@@ -86,8 +86,12 @@ pub type Tree<Worker: Copy + Owned, Reason: Copy + Owned> {
   // No restart is taken to have been asked for unless it was.
   claim every pub method except [restart_worker] { Supervisor.request_restart never called }
 
-  // A removal or a restart takes its turn by how often `next` has been called before it.
+  // A supervisor is told truly how often `next` was called before a child was added, removed or
+  // restarted.
   claim every pub method except [next] { @round == old @round }
+  claim every pub method {
+    before Supervisor.add(_, _, round) { round == old @round }
+  }
   claim every pub method {
     before Supervisor.dismiss(_, _, round) { round == old @round }
   }
@@ -107,7 +111,7 @@ pub type Tree<Worker: Copy + Owned, Reason: Copy + Owned> {
 // Makes a tree that has just its root supervisor. Nothing starts until you call `next`.
 // is_failure says which exits deserve a restart, for workers that restart `:on_failure`.
 pub fn Tree.new(policy: Policy, take is_failure: fn(Reason) -> Bool) -> Tree<Worker, Reason> {
-  claim result.engine.has_policy(root_id, policy)
+  claim result.engine.has_policy(root_id, policy) and result.round == 0
 
   Tree { engine: Engine<Worker, Reason>.new(policy, is_failure) }
 }
@@ -133,17 +137,18 @@ pub fn Tree.add_worker(
       and leaf.start_timeout == start_timeout
   }
 
-  @engine.add_worker(parent, worker, restart, stop_timeout, start_timeout)
+  @engine.add_worker(parent, worker, restart, stop_timeout, start_timeout, @round)
 }
 
-// Adds a supervisor as another's last child. It's ready once all of its own children are.
+// Adds a supervisor as another's last child. It's ready once its own children are. Under
+// one-for-one that leaves out those added since its life began, which wait until it's ready.
 pub fn Tree.add_supervisor(edit self, parent: SupervisorId, policy: Policy) -> SupervisorId
     fails AddError {
   claim if succeeds {
     @engine.has_policy(Int(result), policy) and @engine.parent(Int(result)) == Int(parent)
   }
 
-  @engine.add_supervisor(parent, policy)
+  @engine.add_supervisor(parent, policy, @round)
 }
 
 // Stops a worker gracefully, and takes it out of the tree. That isn't a failure, so the other
@@ -340,8 +345,8 @@ pub fn Tree.worker_status(self, worker: WorkerId) -> Status? {
   @engine.worker_status(worker)
 }
 
-// Returns none once the supervisor has left the tree. It's `:running` from when all of its children
-// have started until it begins to stop, even while it restarts some of them.
+// Returns none once the supervisor has left the tree. It's `:running` from when it becomes ready
+// until it begins to stop, even while it restarts some of its children.
 pub fn Tree.supervisor_status(self, supervisor: SupervisorId) -> Status? {
   @engine.supervisor_status(supervisor)
 }

@@ -41,6 +41,9 @@ pub type Supervisor {
   streaks: Streaks,
   pub readonly status: Status = :idle,
 
+  // The first child to be added since the latest life began. It and all later ones are newcomers.
+  first_newcomer: Int? = none,
+
   // The children that aren't alive, and will be started when their turn comes.
   waiting: Children = SortedMap.new(),
 
@@ -116,6 +119,12 @@ pub type Supervisor {
       not @is_alive(child) or @kept.has(child) or @stops_alone(child)
     }
   }
+
+  // A newcomer doesn't start until a one-for-one supervisor is ready.
+  claim every child: Int {
+    if @defers(child) { not @is_alive(child) and not @paused.has(child) }
+  }
+  claim every pub method except [add, start] { @first_newcomer == old @first_newcomer }
 
   // A child keeps its turn until it's asked to stop or ends, or the supervisor itself stops.
   claim every child: Int {
@@ -234,6 +243,16 @@ pub fn Supervisor.new(policy: Policy) -> Supervisor {
 // Says whether children stop in the order that the caller asked about them.
 fn Supervisor.takes_turns(self) -> Bool { @strategy == :one_for_one and @status != :stopping }
 
+// Says whether a child was added after the latest life began.
+fn Supervisor.is_newcomer(self, child: Int) -> Bool {
+  @first_newcomer is some(first) and child >= first
+}
+
+// Says whether a child waits for the supervisor to become ready, and not the other way around.
+fn Supervisor.defers(self, child: Int) -> Bool {
+  @strategy == :one_for_one and @status == :starting and @is_newcomer(child)
+}
+
 // Says whether a child is alive, with no plan to stop it.
 pub fn Supervisor.keeps(self, child: Int) -> Bool { @kept.has(child) }
 
@@ -258,10 +277,17 @@ pub fn Supervisor.waiting_children(self) -> List<Int> {
   @waiting.keys() + @paused.keys()
 }
 
-internal fn Supervisor.add(edit self, child: Int) {
-  proved require @place(child) == :absent
+// Adds a last child. It's a newcomer until the next life, unless this is round 0. The root has been
+// started by then, but its life only begins when the caller first asks what to do.
+internal fn Supervisor.add(edit self, child: Int, round: Round) {
+  proved require every other: Int { other < child or @place(other) == :absent }
   claim @has_moved(child, :waiting, old self)
+  claim if round > 0 { @is_newcomer(child) } else { @first_newcomer == old @first_newcomer }
+  claim every other: Int {
+    if other < child { @is_newcomer(other) == (old self).is_newcomer(other) }
+  }
 
+  if round > 0 and not @is_newcomer(child) { @first_newcomer = child }
   _ = @waiting.put(child, ())
 }
 
@@ -272,8 +298,10 @@ internal fn Supervisor.start(edit self) {
   claim @status == :starting and @has_same_places(old self)
   claim @budget.history.size == 0 and @budget.owed.size == 0
   claim every child: Int { not @is_paused(child) and @streaks.length(child) == 0 }
+  claim @first_newcomer is none
 
   @status = :starting
+  @first_newcomer = none
   @budget = Budget.new(@budget.max_restarts, @budget.window)
   @disruptive = Set()
   @departed = SortedMap.new()
@@ -368,7 +396,7 @@ internal fn Supervisor.child_ended(edit self, child: Int, now: MonotonicTime) {
 
   @streaks.end_run(child, now)
   @unlist(child)
-  @add(child)
+  _ = @waiting.put(child, ())
 }
 
 // Notes that a kept child has ended and should be restarted. If the limit or the longest streak
@@ -519,11 +547,21 @@ pub fn Supervisor.next(edit self, now: MonotonicTime) -> Action? {
     }
   }
 
-  // It's only ready when every child is, apart from those that are leaving.
+  // It's only ready when every child is, apart from those that are leaving and a one-for-one
+  // supervisor's newcomers.
   claim if result is some(:report_running) {
     every child: Int {
-      @place(child) == :absent or @dismissed.has(child) or @keeps(child) and not @is_starting(child)
+      @is_ready_or_gone(child) or @dismissed.has(child) or (old self).defers(child)
     }
+  }
+
+  // Newcomers never delay that.
+  spec has_only_newcomers_left = every child: Int {
+    (old self).is_ready_or_gone(child) or (old self).is_newcomer(child)
+  }
+
+  claim if @strategy == :one_for_one and old @status == :starting and has_only_newcomers_left {
+    result is some(:report_running)
   }
 
   // One that's stopping starts nothing, and a restart that was granted is counted when it happens.
@@ -577,7 +615,7 @@ fn Supervisor.start_next(edit self, now: MonotonicTime) -> Action? {
     return :skip(child)
   }
 
-  if @waiting.first()?.key is some(child) {
+  if @waiting.first()?.key is some(child) and not @defers(child) {
     if @must_wait(child) { return none }
     _ = @waiting.remove(child)
     _ = @kept.put(child, ())
@@ -647,6 +685,11 @@ fn move_from(edit source: Children, edit target: Children, first: Int) {
 
 pub spec fn Supervisor.is_alive(self, child: Int) -> Bool {
   @kept.has(child) or @doomed.has(child) or @stopping == child
+}
+
+// Whether a child is ready and may stay so, or has left.
+spec fn Supervisor.is_ready_or_gone(self, child: Int) -> Bool {
+  @place(child) == :absent or @keeps(child) and not @is_starting(child)
 }
 
 // Whether a child may be stopped while later ones carry on.

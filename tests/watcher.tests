@@ -298,7 +298,11 @@ fn Watcher.has_reason_to_be_unready(self, parent: Int, tree: Tree<Int, Exit>) ->
   supervisor = @supervisor(parent)
   unready_workers = @workers.filter_map((id, worker) => {
     status = tree.worker_status(WorkerId(id))
-    if status is none or status == :running and not worker.is_requested { none } else { worker.path }
+    if status is none or status == :running and not worker.is_requested {
+      none
+    } else {
+      worker.path
+    }
   })
 
   unready_subtrees = @supervisors.filter_map((_, subtree) => {
