@@ -133,6 +133,12 @@ fn Engine.next(edit self, now: MonotonicTime) -> Instruction<Worker, Reason> {
     @is_current(run) and not @is_held(Int(run.worker))
   }
 
+  claim if result is :kill(run, _) { @runs.is_over(run) }
+  claim every run: Run {
+    @is_current(run) == (old self).is_current(run)
+      or result is :start(named, _) | :kill(named, _) and named == run
+  }
+
   claim if result is :start(run, _) { not @is_asked(run.worker) }
   claim if result is :stop(run, _) { not (old self).is_asked(run.worker) }
   claim if result is :done(_) { @status(root_id) == :idle }

@@ -277,6 +277,7 @@ pub fn Tree.next(edit self, now: MonotonicTime) -> Instruction<Worker, Reason> {
   // Whether a pause is over is judged by the caller's time.
   claim before Supervisor.end_pause(_, _, time) { time == now }
 
+  // Whatever the caller adds, removes or restarts from now on is in a later round.
   claim @round == old @round + 1
 
   @round += 1

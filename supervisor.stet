@@ -121,8 +121,10 @@ pub type Supervisor {
   }
 
   // A newcomer doesn't start until a one-for-one supervisor is ready.
-  claim every child: Int {
-    if @defers(child) { not @is_alive(child) and not @paused.has(child) }
+  claim if @strategy == :one_for_one and @status == :starting {
+    every child: Int {
+      not @is_newcomer(child) or not @is_alive(child) and not @paused.has(child)
+    }
   }
   claim every pub method except [add, start] { @first_newcomer == old @first_newcomer }
 
@@ -343,11 +345,10 @@ pub fn Supervisor.dismiss(edit self, child: Int, round: Round) {
 
   claim if (old self).keeps(child) and @takes_turns() { @turns.round(child) == round }
 
+  if @keeps(child) and @takes_turns() { @turns.add(child, round) }
   @dismissed = proof_only(@dismissed.with_key(child))
   _ = @requested.remove(child)
-  if @kept.remove(child) is none { return }
-  _ = @doomed.put(child, ())
-  if @takes_turns() { @turns.add(child, round) }
+  if @kept.remove(child) is not none { _ = @doomed.put(child, ()) }
 }
 
 // Has a kept child stopped in its turn and started again, along with the siblings that the strategy
@@ -511,7 +512,11 @@ pub fn Supervisor.next(edit self, now: MonotonicTime) -> Action? {
   claim if result is some(:stop(child)) {
     @stopping == child and (old self).has_doomed(child) and every other: Int {
       if @has_doomed(other) {
-        if @takes_turns() { (old @turns).is_ahead(child, other) } else { other < child }
+        if @strategy == :one_for_one and @status != :stopping {
+          (old @turns).is_ahead(child, other)
+        } else {
+          other < child
+        }
       }
     }
   }
@@ -551,7 +556,9 @@ pub fn Supervisor.next(edit self, now: MonotonicTime) -> Action? {
   // supervisor's newcomers.
   claim if result is some(:report_running) {
     every child: Int {
-      @is_ready_or_gone(child) or @dismissed.has(child) or (old self).defers(child)
+      @is_ready_or_gone(child)
+        or @dismissed.has(child)
+        or @strategy == :one_for_one and @is_newcomer(child)
     }
   }
 
@@ -627,6 +634,11 @@ fn Supervisor.start_next(edit self, now: MonotonicTime) -> Action? {
   }
 
   if @status == :running or @is_group_stopping() { return none }
+
+  // The prover needs to be shown a child in each list that isn't empty.
+  prove @starting.is_empty() or @starting.first() is some(entry) and @starting.has(entry.key)
+  prove @paused.is_empty() or @paused.first() is some(entry) and @paused.has(entry.key)
+  prove @requested.is_empty() or @requested.first() is some(entry) and @requested.has(entry.key)
   if not @starting.is_empty() or not @paused.is_empty() or not @requested.is_empty() { return none }
   @status = :running
   :report_running
