@@ -4,7 +4,7 @@ import supervision { Backoff, Policy }
 import ../helpers { at }
 import ./rig { Rig }
 
-const patient = Policy {
+pub const patient = Policy {
   max_restarts: 10,
   window: 5s,
   backoff: Backoff { first_pause: 100ms, longest_pause: 10s, steady_time: 30s, longest_streak: 15 },
