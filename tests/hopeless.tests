@@ -1,30 +1,63 @@
 // Checks README.md's advice on ending a child that always fails, below another supervisor.
 
-import supervision { Backoff, Policy, Run, Tree }
+import random
+import supervision { Backoff, Policy, Run, Strategy, Tree }
 import ../helpers { at }
 import ./outage { patient }
 import ./rig { Exit, is_crash }
 
 const above_patient = patient
 
-// Runs a subtree's worker that becomes ready and fails a while later, every time. Returns how often
-// it was started and when the tree gave up, or none if it's still going after a day.
-fn ending(root: Policy, subtree: Policy, life: Duration) -> (Int, Duration)? {
+// A subtree's worker, x, fails this long after each start. Its siblings are healthy, but slow.
+data Trouble {
+  life: Duration,
+  becomes_ready: Bool = true,
+  siblings_before: Int = 0,
+  siblings_after: Int = 0,
+
+  // How long a sibling takes to become ready, and then to be killed.
+  sibling_delay: Duration = 0s,
+}
+
+data Report { time: MonotonicTime, run: Run, is_exit: Bool }
+
+// Returns how often x was started and when the tree gave up, or none if it outlasts 1,000 starts.
+fn ending(root: Policy, subtree: Policy, trouble: Trouble) -> (Int, Duration)? {
   var tree = Tree<Text, Exit>.new(root, is_crash)
-  tree.add_worker(tree.add_supervisor(tree.root(), subtree), "x")
-  var now = at(0s), starts = 0
-  while now < at(24h) {
+  group = tree.add_supervisor(tree.root(), subtree)
+  for n in -trouble.siblings_before..=trouble.siblings_after {
+    tree.add_worker(
+      group,
+      if n == 0 { "x" } else { "sibling" },
+      stop_timeout: trouble.sibling_delay,
+    )
+  }
+
+  var now = at(0s), starts = 0, reports = List<Report>()
+  while starts < 1000 {
     match tree.next(now) {
-      :start(run, _) => {
+      :start(run, "x") => {
         starts += 1
-        tree.started(run)
-        _ = tree.next(now)
-        now += life
-        tree.exited(run, :crash, now)
+        if trouble.becomes_ready { tree.started(run) }
+        reports.push(Report { time: now + trouble.life, run, is_exit: true })
       }
-      :wait(some(time)) => now = time
-      :done(:gave_up(_)) => return (starts, now - at(0s))
-      else => panic("x is only ever started")
+      :start(run, _) =>
+        reports.push(Report { time: now + trouble.sibling_delay, run, is_exit: false })
+      :stop(_, _) | :kill(_, _) => {}
+      :wait(deadline) => {
+        next_report = reports.map(report => report.time).min()
+        now = [deadline, next_report].filter_map(time => time).min() else panic("x always fails")
+        for report in reports.filter(report => report.time <= now) {
+          if report.is_exit {
+            tree.exited(report.run, :crash, now)
+          } else {
+            tree.started(report.run)
+          }
+        }
+
+        reports.retain(report => report.time > now)
+      }
+      :done(_) => return (starts, now - at(0s))
     }
   }
 
@@ -33,9 +66,43 @@ fn ending(root: Policy, subtree: Policy, life: Duration) -> (Int, Duration)? {
 
 test "a parent with a steady time of two minutes ends a worker that fails at once" {
   backoff = Backoff { ..(patient.backoff else panic("it has one")), steady_time: 2m }
-  expect ending(Policy { ..patient, backoff }, patient, 1ms) == (256, 1_576_156ms)
+  expect ending(Policy { ..patient, backoff }, patient, Trouble { life: 1ms }) == (256, 1_576_156ms)
 }
 
-test "so does one that follows the advice" {
-  expect ending(above_patient, patient, 1ms) is some((256, _))
+test "so does the parent's policy in README.md, however long the worker and its siblings take" {
+  trouble = Trouble {
+    life: each(1ms, 5s, 30s - 1us),
+    becomes_ready: each(true, false),
+    siblings_before: each(0, 5),
+    sibling_delay: 5s,
+  }
+
+  subtree = Policy { ..patient, strategy: each(Strategy.all) }
+  expect ending(above_patient, subtree, trouble) is some((256, _))
+}
+
+// Returns the parent's backoff that README.md advises.
+fn advised(backoff: Backoff, _trouble: Trouble) -> Backoff { backoff }
+
+test "the advice ends a hopeless child under any backoff" (seed: u64) {
+  var rng = random.new(seed)
+  runs = 1 + rng.below(6)
+  backoff = Backoff {
+    first_pause: 100ms * rng.below(20),
+    longest_pause: 1s * rng.below(20),
+    steady_time: 1s * (1 + rng.below(10)),
+    longest_streak: Size.of(runs - 1),
+  }
+
+  trouble = Trouble {
+    life: each(0s, backoff.steady_time / 2, backoff.steady_time - 1us),
+    becomes_ready: rng.below(4) > 0,
+    siblings_before: rng.below(3),
+    siblings_after: rng.below(3),
+    sibling_delay: 1s * rng.below(10),
+  }
+
+  subtree = Policy { strategy: each(Strategy.all), max_restarts: 100, backoff }
+  root = Policy { max_restarts: 100, backoff: advised(backoff, trouble) }
+  expect ending(root, subtree, trouble)?.0 == runs * runs
 }
