@@ -45,7 +45,7 @@
 
 ## Rules of a backoff
 - Each child, worker or supervisor, has a streak, which begins at 0. Each failure of its own that earns a restart adds one. Being stopped for a sibling adds nothing.
-- When a run ends, for whatever cause, the streak first goes back to 0 if that run had become ready and was started at least the steady time before. A supervisor's life is its run. A worker that's asked to stop before it's ready doesn't become ready, whatever is reported afterward.
+- When a run ends, for whatever cause, the streak first goes back to 0 if that run had become ready and was started at least the steady time before. A supervisor's life is its run, and its time spent pausing or stopping counts toward a steady one. A worker that's asked to stop before it's ready doesn't become ready, whatever is reported afterward.
 - At a streak of 1 the child waits the first pause, and each further failure doubles that. No pause exceeds the longest, not even the first. A pause may be 0s, and one of `forever` or more still has an end and a deadline.
 - A pause runs from the time reported with the exit, or that of the call which kills a slow starter or finds that a subtree has finished giving up. The child may start exactly when it ends. Once `next` has found a pause to be over, an earlier time doesn't bring it back.
 - Siblings that the strategy names are stopped at once. Under one-for-all, no child starts until the pause is over. Under rest-for-one, and under a one-for-one supervisor that isn't ready yet, the later children wait. Under a ready one-for-one supervisor, no other child waits. A sibling's failure leaves a pause as it is.

@@ -89,7 +89,29 @@ Each child, worker or supervisor, has a *streak* of its own failures. It waits `
 The limit still applies, and a restart counts from the failure, all through the pause, until one `window` after the new start.
 - **The first pauses are short, so leave room for them.** Here six restarts count at once. With the default limit of 3, the supervisor would give up after 0.7 s.
 - **Children share the limit.** Each that's pausing takes up one restart, however long its pause. If an outage fails 50 such connections under a one-for-one supervisor, it needs a limit of 50 × 6.
-- **Long pauses can keep a hopeless child under the limit for ever.** `longest_streak` (none by default) ends that: a failure that would go past it makes the supervisor give up, as at its limit. Here that's the 16th, after 92.7 s. If its parent restarts it, its children begin with no streaks, so give the parent a backoff too.
+- **Long pauses can keep a hopeless child under the limit for ever.** `longest_streak` (none by default) ends that: a failure that would go past it makes the supervisor give up, as at its limit. Here that's the 16th, after 92.7 s.
+
+### Ending a hopeless child in a subtree
+A supervisor that gives up is restarted by its parent, and its children then begin with no streaks. So the parent needs a `longest_streak` too, and **a `steady_time` that's longer than the subtree can take to give up.** A supervisor's time spent pausing or stopping counts toward a steady life. If its parent had `patient` too, a subtree that had become ready would be steady after those 92.7 s of pauses, and would be restarted for ever.
+
+The child has one run more than the subtree's `longest_streak`. For each of those, allow:
+- the subtree's `steady_time`, or the child's `start_timeout` if that's longer. If the child has none, allow the longest that it can go without becoming ready.
+- the subtree's `longest_pause`.
+- the time that it takes to start and to stop the child's siblings.
+
+For `patient` that's 16 × 40 s, or under 11 minutes, plus what slow starts and siblings add. An hour leaves about three minutes a run for those, so give this to the parent:
+
+```stet
+import local/supervision { Backoff, Policy }
+
+const above_patient = Policy {
+  max_restarts: 10,
+  window: 5s,
+  backoff: Backoff { first_pause: 100ms, longest_pause: 10s, steady_time: 1h, longest_streak: 15 },
+}
+```
+
+If that's the root, a worker that fails at once ends the tree after 256 starts, in about 26 minutes. Otherwise each supervisor further up needs the same again, worked out from the one below it. A `steady_time` of `forever` is always long enough, but then failures add up however far apart they are.
 
 ## What's proved
 These say what a tree never does. That it goes on to start or stop anything at all is only tested.

@@ -1,6 +1,6 @@
 #!/bin/sh
-# Runs the README's example in a program of its own. That program mustn't have to prove the package's
-# claims again, as it would if a `pub` function had a `proved require`.
+# Runs the README's example in a program of its own. It has no claims, so it mustn't have to prove
+# the package's again, as it would if a `pub` function had a `proved require`.
 set -eu
 
 package=$PWD
@@ -29,7 +29,12 @@ printf 'start %s\n' logger bus lidar > expected.txt
 printf 'stop %s\n' lidar bus logger >> expected.txt
 diff expected.txt printed.txt
 
-# The second example is a policy, which tests/outage.tests tries out.
-example 2 > src/policy.stet
-grep -q Backoff src/policy.stet
-stet check src/policy.stet
+# The other examples are policies. Each has to be the one that its tests try out.
+check_policy() {
+  example "$1" > src/policy.stet
+  stet check src/policy.stet
+  grep -v '^import' src/policy.stet | grep . > advised.txt
+  sed -n 's/^pub //; /^const .*patient/,/^}/p' "$package/tests/$2.tests" | diff advised.txt -
+}
+check_policy 2 outage
+check_policy 3 hopeless

@@ -6,7 +6,11 @@ import ../helpers { at }
 import ./outage { patient }
 import ./rig { Exit, is_crash }
 
-const above_patient = patient
+const above_patient = Policy {
+  max_restarts: 10,
+  window: 5s,
+  backoff: Backoff { first_pause: 100ms, longest_pause: 10s, steady_time: 1h, longest_streak: 15 },
+}
 
 // A subtree's worker, x, fails this long after each start. Its siblings are healthy, but slow.
 data Trouble {
@@ -82,7 +86,12 @@ test "so does the parent's policy in README.md, however long the worker and its 
 }
 
 // Returns the parent's backoff that README.md advises.
-fn advised(backoff: Backoff, _trouble: Trouble) -> Backoff { backoff }
+fn advised(backoff: Backoff, trouble: Trouble) -> Backoff {
+  streak = backoff.longest_streak else panic("only a longest streak ends a hopeless child")
+  for_siblings = trouble.sibling_delay * 2 * (trouble.siblings_before + trouble.siblings_after)
+  for_each_run = backoff.steady_time + backoff.longest_pause + for_siblings
+  Backoff { ..backoff, steady_time: for_each_run * (streak + 1) }
+}
 
 test "the advice ends a hopeless child under any backoff" (seed: u64) {
   var rng = random.new(seed)
