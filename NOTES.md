@@ -1,7 +1,7 @@
 # Notes
 
 ## Open questions
-- A worker that I ask to restart is to be asked to stop "straight away", but rule 1 stops workers last to first and one at a time. Where the two clash, rule 1 is kept: the worker waits for the later siblings that are restarted with it, and for any sibling that's already being stopped. So restarting b of a, b and c under one-for-all stops c, b and a. Is that wanted?
+None.
 
 ## Rules that must always hold
 1. My workers are stopped last to first, and none is asked until the one before has exited or been killed. Later siblings only carry on past a child that I remove, or a worker that I restart under one-for-one. A one-for-one supervisor that isn't stopping takes those as rule 14 says.
@@ -13,7 +13,7 @@
 7. A failed child never starts before its pause is over, unless its supervisor has begun a new life.
 8. I'm never told to wait past the end of a pause that's still ahead, or for a time that has passed.
 9. A pause never delays a stop, a kill or a shutdown, and never lets a supervisor exceed its limit.
-10. A restart that I ask for never makes a supervisor give up, and leaves as much room under its limit as there was before.
+10. A restart that I ask for never makes a supervisor give up, and leaves as much room under its limit as there was before. But where it delays a failed sibling's start, the limit wins: that restart counts until one window after it's really made, so a later failure can find the limit used up.
 11. A worker that I restart keeps its id, its description and its place in the start order.
 12. A restart that I ask for stops only that worker and the siblings that the strategy names, with all that's below them.
 13. A program that uses a tree can prove claims of its own, and be released.
@@ -55,10 +55,10 @@
 - From a child's failure until it starts again or its pause is dropped, I can ask for its streak and when its pause ends, which may be in the past. Otherwise, or without a backoff, the answer is none.
 
 ## Rules of a restart that I ask for
+- The worker is stopped in its turn. It waits for a sibling that's already being stopped, for the later siblings that are restarted with it, and for any others whose turns come first. So restarting b of a, b and c under one-for-all stops c, b and a.
 - The worker is asked to stop with its usual timeout, even if it isn't ready. It starts as a new run once it has exited or been killed. The siblings that the strategy names are treated as they are when it fails.
 - It comes back whatever its exit reason, even if it's an `:on_failure` worker that exits cleanly before it has been asked. Removing it or shutting down still ends it for good.
 - The request does nothing, and isn't remembered, if the worker has left, has no run, is set never to restart, or is already due to stop. It's due to stop if it, or a supervisor above it, is stopping or awaits its turn to.
 - It isn't a failure, so it adds nothing to a streak and begins no pause. A steady run still ends a streak, and a sibling's pause stays as it is. A failure of the new run is like any other.
 - From the request on, the worker isn't ready, and a report that its old run is ready changes nothing, even if I've removed it since. So a one-for-one supervisor that isn't ready yet starts no later child, and doesn't become ready, until the new run is ready or the worker is removed.
 - A sibling supervisor that's restarted with it begins a new life, with a fresh count. If that sibling was in the middle of giving up, its end no longer counts as a failure.
-- If it holds up the start of a sibling that had failed, that sibling's restart still counts until one window after it does start.

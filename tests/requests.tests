@@ -271,3 +271,22 @@ test "nor does it count if the worker has been removed since" {
   _ = rig.ready("a")
   expect rig.tree.worker_status(rig.run("a").worker) == :starting
 }
+
+test "if it delays a failed sibling's start, that restart counts until one window after it's made" {
+  var rig = running(["a", "b", "c"], Policy { strategy: :rest_for_one, max_restarts: 1 })
+  rig.slow = ["a", "c"]
+  expect rig.crash("b") == "stop c, until 1.5s"
+  _ = rig.wait_until(1050ms)
+  _ = rig.restart("a")
+  _ = rig.wait_until(1100ms)
+  expect rig.exit("c") == "stop a, until 1.6s"
+  _ = rig.wait_until(1500ms)
+  rig.slow = []
+  expect rig.exit("a") == "start a, start b, start c"
+
+  var later = copy rig
+  _ = rig.wait_until(6500ms - 1us)
+  expect rig.crash("b") == "stop c, stop a, gave up on b: crash"
+  _ = later.wait_until(6500ms)
+  expect later.crash("b") == "stop c, start b, start c"
+}
