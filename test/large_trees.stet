@@ -119,6 +119,43 @@ fn main() {
   time_pauses(has_subtrees: false)
   time_pauses(has_subtrees: true)
   for strategy in Strategy.all { time_requests(strategy) }
+  time_turns()
+  time_newcomers()
+}
+
+// Asks for each handler's restart in a round of its own, while the first is slow to stop.
+fn time_turns() {
+  n = handler_count
+  var pool = server(:one_for_one)
+  for _ in 0..n { pool.add(pool.tree.root()) }
+  _ = pool.settle()
+  pool.restart(0)
+  if pool.tree.next(pool.now) is not :stop(_, 0) { panic("the first handler wasn't asked") }
+  timed("queue a restart of each", Tally { starts: n, stops: n - 1, kills: n / 10 }, () => {
+    for worker in 1..n {
+      pool.restart(worker)
+      if pool.tree.next(pool.now) is not :wait(_) { panic("worker {worker} didn't wait its turn") }
+    }
+
+    pool.settle()
+  })
+}
+
+// Adds handlers while the pool waits for its first worker to be ready.
+fn time_newcomers() {
+  n = handler_count
+  var pool = server(:one_for_one)
+  pool.add(pool.tree.root())
+  :start(first, _) = pool.tree.next(pool.now) else panic("the first worker didn't start")
+  timed("add {n} handlers before the pool is ready", Tally { starts: n }, () => {
+    for _ in 0..n {
+      pool.add(pool.tree.root())
+      if pool.tree.next(pool.now) is not :wait(_) { panic("a newcomer didn't wait") }
+    }
+
+    pool.tree.started(first)
+    pool.settle()
+  })
 }
 
 // Asks for every handler's restart at once. Each is stopped and started just once.
