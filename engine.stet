@@ -523,8 +523,15 @@ fn Engine.next_pause_end(edit self) -> MonotonicTime? {
 
     proof holds_only_shrink(old self, self, alarm.parent)
     if @pause(alarm.parent, alarm.child) is not none { return alarm.time }
+    spec before = self
     if @is_on_hold(alarm.parent) { @branch(alarm.parent).supervisor.drop_pauses() }
     @alarms.cancel(alarm.child)
+
+    // The search for is_valid is slow without these.
+    prove every id: Int { @parent(id) == before.parent(id) }
+    prove every id: Int { @is_alive(id) == before.is_alive(id) }
+    prove @has_alarms()
+    prove @is_linked()
   }
 
   none

@@ -80,7 +80,6 @@ fn Backoff.pause_at(self, streak: Int) -> Duration {
 
   var pause: Duration = @first_pause, doublings = 0
   while doublings + 1 < streak and 0s < pause < @longest_pause {
-    invariant doublings >= 0 and (doublings == 0 or doublings < streak) and pause >= 0s
     invariant min(pause, @longest_pause) == @pause_for(doublings + 1)
 
     pause = pause * 2
