@@ -121,7 +121,7 @@ Of the whole tree, however deeply it's nested:
 - **Deadlines.** A run is asked to stop just once, and its deadline is then exactly its `stop_timeout` away, and never moves. The same goes for `start_timeout`, until the worker is ready or has to stop. No worker is killed before its deadline, or while it's ready and hasn't been asked to stop. `:wait` never goes past a deadline, and once one has passed, `next` says nothing but `:kill` for as long as it applies.
 - **Failures.** If a worker that's meant to run exits in a way that deserves a restart or is too slow to start, or a supervisor that's meant to run ends, its supervisor grants it a restart if its limit and its longest streak allow one, and otherwise begins to stop. If that's the root, the tree is shutting down.
 - **Pauses.** Under a backoff, such a restart adds one to the child's streak, and pauses it from the time of that call for the length that the streak calls for. `:wait` never goes past the end of a pause that's under way, and is never for a time that has passed.
-- **Restarts that you ask for.** `restart_worker` makes just the worker, and the siblings that the strategy names, due to stop. A request that's ignored changes nothing. After one that's taken up, so does a report that the old run is ready. However the worker's run then ends, it keeps its id and place, unless you've removed it.
+- **Restarts that you ask for.** `restart_worker` makes just the worker, and the siblings that the strategy names, due to stop. A request that's ignored changes nothing. Once one is taken up, a report that the old run is ready changes nothing either. However the worker's run then ends, it keeps its id and place, unless you've removed it.
 - **A stop isn't a failure.** When you ask for a restart, or a worker that's due to stop exits or is killed, that call makes no supervisor give up, uses none of a limit, adds to no streak and begins no pause. That says nothing of later calls. If your request delays a sibling that had failed, that sibling's restart counts for longer, so a later failure can find the limit used up.
 - **A fresh count.** A supervisor only begins a new life after it has stopped, when no worker below it is alive.
 - **Starts.** No worker is started while it's running, or below a supervisor that has to stop.
@@ -131,7 +131,7 @@ Of the whole tree, however deeply it's nested:
 Of each supervisor by itself:
 - It asks one child at a time to stop. Under one-for-one, until it's stopping itself, that's the one that you asked to remove or restart earliest, or the last of those that you asked about with no `next` in between. So no later request overtakes it. Otherwise it's the last of those that it has to stop. When it's stopping itself, no later child is alive, and it ends only after them all.
 - It starts its children first to last, each once those before it have been reported ready and aren't being restarted at your request. A one-for-one supervisor that has become ready doesn't wait for that, or for a child that's paused.
-- It only becomes ready when all of its children are, apart from those that you removed. Under one-for-one, that also leaves out those added since its life began. They don't start until it's ready, and it becomes ready at its next step once all the others are ready or have left.
+- It only becomes ready when all of its children are, apart from those that you removed. Under one-for-one, that also leaves out those added since its life began. They don't start until it's ready, and never delay that: once the others are ready or have left, the next thing that it does is to become ready.
 - A restart stops just the siblings that the strategy names.
 - A paused child doesn't start until `next` is given a time at which its pause is over, or the supervisor begins a new life. Under one-for-all, nor does any other. The end of a pause never moves, and no pause keeps the supervisor from asking a child to stop. Without a backoff, no child is paused.
 - It never makes more restarts in one window than its limit. Only a restart after a failure counts, and it's dated when the failed child starts again. If that child leaves first, but siblings had to stop for it, it's still counted, before any more children start.
@@ -140,14 +140,14 @@ Of each supervisor by itself:
 The claims are at the top of each function, and those about the whole tree are in [supervision.stet](supervision.stet). Here they're checked for the demo's types of worker and reason, or for Int. The tree only copies such values, and passes reasons to `is_failure`.
 
 ### If your program has claims
-They can rely on the tree's. But once a program has any claim, even one that has nothing to do with the tree, Stet proves most of the package's again, for your types. **That takes about two minutes on four cores,** the first time that you prove or release on a machine, and again when the package or those types change. Otherwise the result comes from Stet's cache, in seconds. A program with no claims doesn't wait.
+They can rely on the tree's. But once a program has any claim, even one that has nothing to do with the tree, Stet proves most of the package's again, for your types. **That takes about a minute on four cores,** or nearly four minutes of processor time. You wait the first time that you prove or release on a machine, and again when the package or those types change. Otherwise the result comes from Stet's cache, in seconds. A program with no claims doesn't wait.
 
 The package can't spare you that without giving up its claims about every tree, which Stet proves whether you rely on them or not. While you work, `stet prove NAME` proves just one function of yours, with no such wait.
 
 [slow/own_claims.sh](slow/own_claims.sh) proves and releases three such programs. Run it after changing the package's code or claims, since a proof can pass here and fail in an importer.
 
 ## What's only tested
-- That a tree makes progress: it doesn't say `:wait` when it has something to start or stop, and every call and every shutdown comes to an end.
+- That a tree makes progress: it doesn't say `:wait` when it has something to start or stop, or a supervisor could become ready, and every call and every shutdown comes to an end.
 - Start order across supervisors, since nothing proves when one tells its parent that it's ready.
 - That children which are restarted together have all stopped before the first of them starts again.
 - That nothing else is stopped, counted against a limit or taken out of the tree without cause, and that removal takes out just what you name. So it's also only tested that no other child is excused from the stop order as if it had been removed.
@@ -156,8 +156,9 @@ The package can't spare you that without giving up its claims about every tree, 
 - That a streak is kept from one failure to the next, and that a run's start and readiness are recorded rightly, which decides whether it was steady.
 - That a pause is dropped just when a supervisor above it has to stop, and that `:wait` is no earlier than it need be.
 - That a worker keeps its description through a restart, and that each instruction carries the right one.
+- That the advice above ends a hopeless child.
 - Which failure `:done` reports, the statuses, and what `worker_pause` and `supervisor_pause` say.
 
-Besides examples, random trees are run through random events and compared with a plain model. A watcher that knows only what a caller does also looks at each run for harm: to the start and stop order, to deadlines and pauses, to each supervisor's limit, and in escalation. Where a caller can't tell what happened inside one call, the watcher gives the tree the benefit of the doubt.
+Besides examples, random trees are run through random events and compared with a plain model. A watcher that knows only what a caller does also looks at each run for harm: to the start and stop order, to turns and readiness, to deadlines and pauses, to each supervisor's limit, and in escalation. Where a caller can't tell what happened inside one call, the watcher gives the tree the benefit of the doubt.
 
 A few lookups of the tree's own ids, and that a supervisor which ends unasked has a failure to report, are checked at run time. They would panic if the package had a bug.

@@ -1,4 +1,5 @@
 # Reviews
+Bugs 1 to 4 below have been fixed since. The owner has settled the questions about a request that leads to a give-up, a busy pool and steady lives, and the rest stay as built. NOTES.md has today's rules.
 
 ## 2027-01-06, at af6dcab
 I tried the package through callers that aren't committed:

@@ -1,7 +1,7 @@
 #!/bin/sh
 # Proves and releases programs that use a tree and have claims of their own. Each has to prove the
-# package's claims again, with none of the proofs that are saved here, so this takes some minutes.
-# Run it from the package's top.
+# package's claims again, with none of the proofs that are saved here, so this takes about two
+# minutes. Run it from the package's top.
 set -eu
 
 package=$PWD
