@@ -47,3 +47,17 @@ test "a long window remembers a restart for all of its length" {
   _ = rig.wait(window - 1us)
   expect rig.crash("a") == "gave up on a: crash"
 }
+
+test "a report that comes after a deadline, but before the kill, is accepted" {
+  var rig = Rig([])
+  a = rig.tree.add_worker(rig.tree.root(), "a", stop_timeout: 500ms, start_timeout: 1s)
+  rig.slow = ["a"]
+  expect rig.settle() == "start a, until 1s"
+  rig.elapsed = 1200ms
+  expect rig.ready("a") == ""
+  expect rig.tree.worker_status(a) == :running
+  _ = rig.wait_until(2s)
+  expect rig.shut_down() == "stop a, until 2.5s"
+  rig.elapsed = 2700ms
+  expect rig.exit("a") == "done"
+}

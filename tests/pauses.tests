@@ -256,3 +256,18 @@ test "a pause has a deadline however long it is" {
   expect rig.wait(pause - 1us) == "until {2s + pause}"
   expect rig.wait(1us) == "start a"
 }
+
+test "a pause that's over stays over if the clock steps back" {
+  var rig = Rig([], Policy { strategy: :one_for_all, backoff })
+  for name in ["a", "b", "c"] {
+    rig.tree.add_worker(rig.tree.root(), name, stop_timeout: 500ms)
+  }
+
+  _ = rig.settle()
+  _ = rig.wait_until(1s)
+  rig.slow = ["c"]
+  expect rig.crash("b") == "stop c, until 1.1s"
+  expect rig.wait_until(1100ms) == "until 1.5s"
+  rig.elapsed = 1050ms
+  expect rig.exit("c") == "stop a, start a, start b, start c"
+}

@@ -116,3 +116,21 @@ test "a pool that's given handlers faster than they become ready recovers from a
   expect handler_starts == 36_000
   expect metrics_starts == [2550ms]
 }
+
+test "a subtree that's added before the root is ready waits for it, and then holds up no sibling" {
+  var rig = Rig(["a"])
+  rig.slow = ["a", "x"]
+  expect rig.settle() == "start a"
+  _ = rig.wait_until(100ms)
+  group = rig.tree.add_supervisor(rig.tree.root(), Policy {})
+  for name in ["x", "y"] { rig.tree.add_worker(group, name) }
+  expect rig.settle() == ""
+  rig.tree.add_worker(rig.tree.root(), "b")
+  expect rig.settle() == ""
+  _ = rig.wait_until(200ms)
+  expect rig.ready("a") == "start b, start x"
+  expect rig.tree.supervisor_status(rig.tree.root()) == :running
+  expect rig.tree.supervisor_status(group) == :starting
+  _ = rig.wait_until(300ms)
+  expect rig.ready("x") == "start y"
+}

@@ -290,3 +290,46 @@ test "if it delays a failed sibling's start, that restart counts until one windo
   _ = later.wait_until(6500ms)
   expect later.crash("b") == "stop c, start b, start c"
 }
+
+test "a request hides a sibling subtree's giving up" {
+  var rig = Rig(["a"], Policy { strategy: :one_for_all, max_restarts: 0 })
+  group = rig.tree.add_supervisor(rig.tree.root(), Policy { max_restarts: 0 })
+  for name in ["x", "y"] { rig.tree.add_worker(group, name, stop_timeout: 500ms) }
+  _ = rig.settle()
+  _ = rig.wait_until(1s)
+  rig.slow = ["y"]
+  expect rig.crash("x") == "stop y, until 1.5s"
+
+  var left_alone = copy rig
+  _ = left_alone.wait_until(1100ms)
+  expect left_alone.exit("y") == "stop a, gave up on x: crash"
+
+  _ = rig.wait_until(1050ms)
+  expect rig.restart("a") == "until 1.5s"
+  _ = rig.wait_until(1100ms)
+  expect rig.exit("y") == "stop a, start a, start x, start y"
+}
+
+// Restarts a and b in this order. Returns what happens once both have exited cleanly, a before its
+// turn, and whether a has left.
+fn after_two_requests(first: Str, second: Str) -> (Text, Bool) {
+  var rig = Rig([], Policy { strategy: :one_for_all })
+  for name in ["a", "b"] {
+    rig.tree.add_worker(rig.tree.root(), name, :on_failure, stop_timeout: 500ms)
+  }
+
+  _ = rig.settle()
+  _ = rig.wait_until(1s)
+  rig.slow = ["b"]
+  expect rig.restart(first) == "stop b, until 1.5s"
+  expect rig.restart(second) == "until 1.5s"
+  _ = rig.wait_until(1050ms)
+  expect rig.exit("a") == "until 1.5s"
+  _ = rig.wait_until(1100ms)
+  (rig.exit("b"), rig.tree.worker_status(rig.run("a").worker) is none)
+}
+
+test "a second request is ignored, and so doesn't save an on-failure worker that exits cleanly" {
+  expect after_two_requests("b", "a") == ("start b", true)
+  expect after_two_requests("a", "b") == ("start a, start b", false)
+}

@@ -69,3 +69,52 @@ test "asking what to do parts two requests, even if the answer is about another 
   rig.tree.remove_worker(y)
   expect rig.settle() == "stop x, stop y, until 5s"
 }
+
+test "a removed subtree takes its turn like a worker, and a later request waits for all of it" {
+  var rig = Rig(["a"])
+  group = rig.tree.add_supervisor(rig.tree.root(), Policy {})
+  for name in ["x", "y"] { rig.tree.add_worker(group, name, stop_timeout: 500ms) }
+  for name in ["b", "c"] {
+    rig.tree.add_worker(rig.tree.root(), name, stop_timeout: 500ms)
+  }
+
+  _ = rig.settle()
+  rig.slow = ["c", "y"]
+  _ = rig.wait_until(1s)
+  expect rig.remove(["c"]) == "stop c, until 1.5s"
+  _ = rig.wait_until(1100ms)
+  rig.tree.remove_supervisor(group)
+  expect rig.settle() == "until 1.5s"
+  _ = rig.wait_until(1200ms)
+  expect rig.restart("b") == "until 1.5s"
+  _ = rig.wait_until(1300ms)
+  expect rig.exit("c") == "stop y, until 1.8s"
+  expect rig.wait_until(1800ms) == "kill y, stop x, stop b, start b"
+}
+
+test "workers that are restarted together all stop before any is back" {
+  var rig = running(["a", "b", "c"])
+  for name in ["a", "b", "c"] { rig.tree.restart_worker(rig.run(name).worker) }
+  expect rig.settle() == "stop c, stop b, stop a, start a, start b, start c"
+}
+
+test "workers that are restarted one at a time are each back before the next stops" {
+  var rig = running(["a", "b", "c"])
+  for name in ["a", "b", "c"] { expect rig.restart(name) == "stop {name}, start {name}" }
+}
+
+test "a sibling with no stop timeout blocks a restart, and the worker has no deadline meanwhile" {
+  var rig = Rig([])
+  rig.tree.add_worker(rig.tree.root(), "b", stop_timeout: forever)
+  rig.tree.add_worker(rig.tree.root(), "a", stop_timeout: 500ms, start_timeout: 2s)
+  rig.slow = ["a", "b"]
+  _ = rig.settle()
+  expect rig.ready("b") == "start a, until 2s"
+  _ = rig.wait_until(100ms)
+  expect rig.remove(["b"]) == "stop b, until 2s"
+  _ = rig.wait_until(200ms)
+  expect rig.restart("a") == ""
+  expect rig.wait_until(9s) == ""
+  expect rig.exit("b") == "stop a, until 9.5s"
+  expect rig.exit("a") == "start a, until 11s"
+}
