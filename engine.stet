@@ -11,7 +11,9 @@ type Engine<Worker: Copy + Owned, Reason: Copy + Owned> {
   workers: Map<Int, Leaf<Worker>> = Map(),
   supervisors: Map<Int, Branch<Worker, Reason>>,
   runs: Runs = Runs.new(),
-  alarms: Alarms = Alarms.new(),
+
+  // When each paused child's supervisor has to be told that the pause is over.
+  alarms: PriorityMap<MonotonicTime> = PriorityMap.new(),
 
   // The supervisors that may have something to do.
   agenda: SortedSet<Int> = SortedSet.new(),
@@ -267,15 +269,15 @@ fn Engine.next_on_agenda(edit self, now: MonotonicTime) -> Int? {
   proved require @is_valid()
   claim @is_valid() and @follows(old self) and @leaves_workers_alone(old self)
   claim every child: Int {
-    if @alarms.get(child) is some(alarm) { now < alarm.time }
+    if @alarms.get(child) is some(time) { now < time }
   }
 
-  while @alarms.earliest() is some(alarm) and alarm.time <= now {
+  while @alarms.first() is some((time, child)) and time <= now {
     invariant @is_valid() and @follows(old self) and @leaves_workers_alone(old self)
 
     spec before = self
-    @wake(alarm.parent).end_pause(alarm.child, now)
-    @alarms.cancel(alarm.child)
+    @wake(@parent_id(child)).end_pause(child, now)
+    @alarms.remove(child)
 
     // The search for is_valid is slow without these.
     prove every id: Int { @parent(id) == before.parent(id) }
@@ -488,7 +490,7 @@ fn Engine.wake_time(edit self) -> MonotonicTime? {
 
   claim if result is some(time) {
     (old @runs).earliest_deadline() is some(due) and due.time <= time
-      or (old @alarms).earliest() is some(alarm) and alarm.time <= time
+      or (old @alarms).first() is some((alarm, _)) and alarm <= time
   }
 
   pause_end = @next_pause_end()
@@ -502,14 +504,14 @@ fn Engine.wake_time(edit self) -> MonotonicTime? {
 fn Engine.next_pause_end(edit self) -> MonotonicTime? {
   proved require @is_valid()
   claim @is_valid() and @follows(old self) and @leaves_workers_alone(old self)
-  claim result == @alarms.earliest()?.time
+  claim result == @alarms.first()?.0
   claim every child: Int {
     @alarms.get(child) is none or @alarms.get(child) == (old @alarms).get(child)
   }
 
   claim @only_drops_held_pauses(old self)
 
-  while @alarms.earliest() is some(alarm) {
+  while @alarms.first() is some((time, paused)) {
     invariant @only_drops_held_pauses(old self)
     invariant every id: Int { @parent(id) == (old self).parent(id) }
     invariant every parent: Int {
@@ -521,11 +523,12 @@ fn Engine.next_pause_end(edit self) -> MonotonicTime? {
       @alarms.get(child) is none or @alarms.get(child) == (old @alarms).get(child)
     }
 
-    proof holds_only_shrink(old self, self, alarm.parent)
-    if @pause(alarm.parent, alarm.child) is not none { return alarm.time }
+    above = @parent_id(paused)
+    proof holds_only_shrink(old self, self, above)
+    if @pause(above, paused) is not none { return time }
     spec before = self
-    if @is_on_hold(alarm.parent) { @branch(alarm.parent).supervisor.drop_pauses() }
-    @alarms.cancel(alarm.child)
+    if @is_on_hold(above) { @branch(above).supervisor.drop_pauses() }
+    @alarms.remove(paused)
 
     // The search for is_valid is slow without these.
     prove every id: Int { @parent(id) == before.parent(id) }
@@ -656,7 +659,7 @@ fn Engine.fail_child(
   if @wake(parent).child_failed(child, now) == :give_up {
     if parent == root_id { @outcome = :gave_up(failure) } else { @branch(parent).failure = failure }
   } else if @branch(parent).supervisor.pause(child) is some(pause) {
-    @alarms.set(Alarm { time: pause.ends_at, parent, child })
+    @alarms.set(child, pause.ends_at)
   }
 
   // The search for is_valid is slow without these.
@@ -696,7 +699,7 @@ fn Engine.erase(edit self, id: Int) -> List<Int> {
     if (old self).is_loose(other) { @is_loose(other) }
   }
 
-  @alarms.cancel(id)
+  @alarms.remove(id)
   _ = @workers.swap_remove(id)
   branch = @supervisors.swap_remove(id) else return []
   _ = @agenda.remove(id)
@@ -748,6 +751,11 @@ fn deadline_after(now: MonotonicTime, timeout: Timeout) -> MonotonicTime? {
 fn Engine.wake(edit self, id: Int) -> edit Supervisor {
   _ = @agenda.add(id)
   @branch(id).supervisor
+}
+
+fn Engine.parent_id(self, child: Int) -> Int {
+  if @workers.get(child) is some(leaf) { return leaf.parent }
+  @branch(child).parent else panic("the root isn't a child")
 }
 
 fn Engine.parent_of(self, worker: Int) -> read Supervisor {

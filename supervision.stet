@@ -10,8 +10,8 @@ must only panic explicitly
 part engine, shape, lemmas
 
 import sorted { SortedSet }
-import ./alarms { Alarm, Alarms }
 import ./budget
+import ./priority_map { PriorityMap }
 import ./runs { Deadline, Runs }
 import ./streaks
 import ./supervisor { Action, Place, Supervisor }

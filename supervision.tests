@@ -31,7 +31,7 @@ test "children that are removed while they pause leave nothing behind" {
   tree.remove_supervisor(group)
   tree.remove_worker(workers[1])
   expect tree.next(at(0s)) == :wait(none)
-  expect tree.engine.workers.size == 0 and tree.engine.alarms.earliest() is none
+  expect tree.engine.workers.size == 0 and tree.engine.alarms.first() is none
   expect tree.engine.branch(root_id).supervisor.pause(Int(workers[1])) is none
 }
 
