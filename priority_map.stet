@@ -50,3 +50,22 @@ pub fn PriorityMap.first(self) -> (Priority, Int)? {
 
   @order.first()?.key
 }
+
+// Returns the highest id that has the least priority.
+pub fn PriorityMap.last_of_least(self) -> Int? {
+  claim if result is some(last) { @get(last) is not none }
+  claim every id: Int {
+    if @get(id) is not none { result is some(last) and (last == id or @is_ahead(last, id)) }
+  }
+
+  (least, _) = try @first()
+  var tied = @order.iter().at_most((least, Int.max_value())).descending()
+  tied.next()?.key.1
+}
+
+// Whether an id has a lesser priority than another, or the same priority and is higher.
+pub spec fn PriorityMap.is_ahead(self, id: Int, other: Int) -> Bool {
+  @get(id) is some(priority)
+    and @get(other) is some(other_priority)
+    and (priority < other_priority or priority == other_priority and id > other)
+}

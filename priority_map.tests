@@ -20,6 +20,16 @@ test "the least priority comes first, and then the lowest id" (entries: List<(u8
   expect map.first() is none
 }
 
+test "ties can be taken from the highest id down" (entries: List<(u8, u8)>) {
+  var (map, plain) = filled(entries)
+  for id in plain.keys().sorted_by(key => (plain[key], -key)) {
+    expect map.last_of_least() == id
+    map.remove(id)
+  }
+
+  expect map.last_of_least() is none
+}
+
 test "a priority can be replaced or removed" {
   var (map, _) = filled([(1, 10), (2, 20)])
   expect map.first() == (10, 1)

@@ -14,8 +14,7 @@ import ./budget
 import ./priority_map { PriorityMap }
 import ./runs { Deadline, Runs }
 import ./streaks
-import ./supervisor { Action, Place, Supervisor }
-import ./turns { Round }
+import ./supervisor { Action, Place, Round, Supervisor }
 
 pub type Run = runs.Run
 pub type WorkerId = runs.WorkerId

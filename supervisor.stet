@@ -8,8 +8,8 @@
 
 import sorted { SortedMap }
 import ./budget { Budget, Window }
+import ./priority_map { PriorityMap }
 import ./streaks { Backoff, Pause, Streaks }
-import ./turns { Round, Turns }
 
 // Which children are restarted when one fails: just that one, all of them, or that one and those
 // that start after it.
@@ -31,6 +31,9 @@ pub type Status = idle | starting | running | stopping
 pub type Action = start(Int) | skip(Int) | stop(Int) | report_running | report_stopped
 
 pub type Response = restart | give_up
+
+// How many times the caller has asked what to do. Its requests in between are made together.
+pub type Round = Size
 
 // A sorted set. It's a map because proofs can't see into a SortedSet.
 type Children = SortedMap<Int, ()>
@@ -57,9 +60,9 @@ pub type Supervisor {
   // The children that are alive, and will be asked to stop when their turn comes.
   doomed: Children = SortedMap.new(),
 
-  // The order in which they go, under a one-for-one supervisor that isn't stopping. Otherwise this
-  // is empty, and they go last to first.
-  turns: Turns = Turns.new(),
+  // The round in which the caller asked about each of them, under a one-for-one supervisor that
+  // isn't stopping. Otherwise this is empty. They go by round, and then last to first.
+  turns: PriorityMap<Round> = PriorityMap.new(),
 
   // The child that has been asked to stop, and hasn't ended yet.
   pub readonly stopping: Int? = none,
@@ -130,12 +133,12 @@ pub type Supervisor {
 
   // A child keeps its turn until it's asked to stop or ends, or the supervisor itself stops.
   claim every child: Int {
-    (@turns.round(child) is not none) == (@takes_turns() and @doomed.has(child))
+    (@turns.get(child) is not none) == (@takes_turns() and @doomed.has(child))
   }
   claim every pub method {
     every child: Int {
-      if (old @turns).round(child) is some(round) and @takes_turns() and @has_doomed(child) {
-        @turns.round(child) == round
+      if (old @turns).get(child) is some(round) and @takes_turns() and @has_doomed(child) {
+        @turns.get(child) == round
       }
     }
   }
@@ -319,7 +322,7 @@ internal fn Supervisor.stop(edit self) {
 
   move_from(edit @kept, edit @doomed, Int.min_value())
   @status = :stopping
-  @turns = Turns.new()
+  @turns = PriorityMap.new()
   @drop_pauses()
 }
 
@@ -343,9 +346,9 @@ pub fn Supervisor.dismiss(edit self, child: Int, round: Round) {
     @dismissed.has(other) == (other == child or (old @dismissed).has(other))
   }
 
-  claim if (old self).keeps(child) and @takes_turns() { @turns.round(child) == round }
+  claim if (old self).keeps(child) and @takes_turns() { @turns.get(child) == round }
 
-  if @keeps(child) and @takes_turns() { @turns.add(child, round) }
+  if @keeps(child) and @takes_turns() { @turns.set(child, round) }
   @dismissed = proof_only(@dismissed.with_key(child))
   _ = @requested.remove(child)
   if @kept.remove(child) is not none { _ = @doomed.put(child, ()) }
@@ -356,7 +359,7 @@ pub fn Supervisor.dismiss(edit self, child: Int, round: Round) {
 internal fn Supervisor.request_restart(edit self, child: Int, round: Round) {
   proved require @keeps(child)
   claim @has_requested(child, old self) and @stopping == old @stopping
-  claim if @takes_turns() { @turns.round(child) == round }
+  claim if @takes_turns() { @turns.get(child) == round }
   claim identical(self, Supervisor {
     ..old self,
     kept: @kept,
@@ -371,7 +374,7 @@ internal fn Supervisor.request_restart(edit self, child: Int, round: Round) {
   _ = @kept.remove(child)
   _ = @doomed.put(child, ())
   match @strategy {
-    :one_for_one => @turns.add(child, round)
+    :one_for_one => @turns.set(child, round)
     :one_for_all => move_from(edit @kept, edit @doomed, Int.min_value())
     :rest_for_one => move_from(edit @kept, edit @doomed, child)
   }
@@ -593,7 +596,7 @@ pub fn Supervisor.next(edit self, now: MonotonicTime) -> Action? {
     every child: Int { not @departed.has(child) }
   }
 
-  if @stopping is none and (@turns.first() else @doomed.last()?.key) is some(child) {
+  if @stopping is none and (@turns.last_of_least() else @doomed.last()?.key) is some(child) {
     @stopping = child
     _ = @doomed.remove(child)
     @turns.remove(child)
