@@ -196,7 +196,7 @@ fn Engine.started(edit self, run: Run) {
 
   if not @is_current(run) { return }
   id = Int(run.worker)
-  if not @parent_of(id).is_starting(id) or @parent_of(id).is_outdated(id) { return }
+  if not @parent_of(id).is_starting(id) or @parent_of(id).has_request(id) { return }
   @runs.set_deadline(run.worker, none)
   @child_started(@leaf(id).parent, id)
 }
@@ -472,7 +472,7 @@ fn Engine.stays(self, id: Int, cause: Cause<Reason>) -> Bool {
       // A clean exit doesn't mean that its work is finished if it was asked to stop, or if the
       // caller wants it restarted.
       :exited(reason) =>
-        @was_asked_to_stop(id) or @parent_of(id).is_requested(id) or @is_failure(reason)
+        @was_asked_to_stop(id) or @parent_of(id).has_standing_request(id) or @is_failure(reason)
       :timed_out => true
     }
   }

@@ -289,12 +289,12 @@ pub fn Tree.started(edit self, run: Run) {
   claim if not (old self).is_current(run) { identical(self, old self) }
 
   // It's too late once the caller has asked to restart the worker.
-  claim if (old @engine).is_outdated(run.worker) { identical(self, old self) }
+  claim if (old @engine).has_request(run.worker) { identical(self, old self) }
 
   // A worker that's ready has no deadline, and so isn't killed, until it's asked to stop.
   claim if @is_current(run)
       and not @engine.is_asked(run.worker)
-      and not @engine.is_outdated(run.worker) {
+      and not @engine.has_request(run.worker) {
     @engine.runs.deadline(run.worker) is none
   }
 
@@ -390,11 +390,12 @@ spec fn Engine.is_asked(self, worker: WorkerId) -> Bool {
   @workers.get(Int(worker)) is some(leaf) and @place(leaf.parent, Int(worker)) == :stopping
 }
 
-// Whether the caller has asked to restart a worker, whose run hasn't ended yet.
-spec fn Engine.is_outdated(self, worker: WorkerId) -> Bool {
+// Whether the caller has asked to restart a worker's present run, even if it has removed the worker
+// since.
+spec fn Engine.has_request(self, worker: WorkerId) -> Bool {
   @workers.get(Int(worker)) is some(leaf)
     and @supervisors.get(leaf.parent) is some(branch)
-    and branch.supervisor.is_outdated(Int(worker))
+    and branch.supervisor.has_request(Int(worker))
 }
 
 // The deadline that applies to a worker. One that's waiting for its turn to stop has none.
@@ -523,7 +524,7 @@ spec fn Engine.excuses_end(self, id: Int, earlier: Engine<Worker, Reason>) -> Bo
   is_returning = not leaf.is_removed
     and leaf.restart != :no
     and earlier.supervisors.get(leaf.parent) is some(was)
-    and was.supervisor.is_requested(id)
+    and was.supervisor.has_standing_request(id)
   (earlier.is_meant_to_run(id) or @spares_supervisors(earlier))
     and if is_returning {
       identical(@workers, earlier.workers) and @place(leaf.parent, id) == :waiting

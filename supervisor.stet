@@ -35,6 +35,15 @@ pub type Response = restart | give_up
 // How many times the caller has asked what to do. Its requests in between are made together.
 pub type Round = Size
 
+// The caller's request to restart a child, which is withdrawn if the caller then removes that
+// child. One that stands sorts before one that's withdrawn.
+data Request { is_withdrawn: Bool }
+
+Request is Ordered
+
+const standing = Request { is_withdrawn: false }
+const withdrawn = Request { is_withdrawn: true }
+
 // A sorted set. It's a map because proofs can't see into a SortedSet.
 type Children = SortedMap<Int, ()>
 
@@ -70,11 +79,9 @@ pub type Supervisor {
   // The kept or doomed children that have been told to start, and aren't ready yet.
   starting: Children = SortedMap.new(),
 
-  // The doomed or stopping children that the caller has asked to restart, and hasn't removed since.
-  requested: Children = SortedMap.new(),
-
-  // The same, with those that it has removed since. Their runs can no longer become ready.
-  outdated: Set<Int> = Set(),
+  // The doomed or stopping children that the caller has asked to restart. Their runs can no longer
+  // become ready, and their siblings wait for those whose request stands.
+  requests: PriorityMap<Request> = PriorityMap.new(),
 
   // The children that are owed a restart for which siblings were stopped. Those siblings come back
   // even if the child leaves, so such a restart can't be taken back.
@@ -87,7 +94,7 @@ pub type Supervisor {
   pub readonly dismissed: ProofOnly<SpecSet<Int>> = proof_only(SpecSet<Int>()),
 }
   claim @waiting.is_valid() and @kept.is_valid() and @doomed.is_valid() and @starting.is_valid()
-  claim @departed.is_valid() and @paused.is_valid() and @requested.is_valid()
+  claim @departed.is_valid() and @paused.is_valid()
 
   // Each child is in just one of waiting, paused, kept, doomed and stopping.
   claim every child: Int { not @waiting.has(child) or not @is_alive(child) }
@@ -100,9 +107,8 @@ pub type Supervisor {
     not @starting.has(child) or @kept.has(child) or @doomed.has(child)
   }
 
-  claim every child: Int { not @requested.has(child) or @outdated.has(child) }
   claim every child: Int {
-    not @outdated.has(child) or @doomed.has(child) or @stopping == child
+    not @has_request(child) or @doomed.has(child) or @stopping == child
   }
   claim every child: Int { @status != :stopping or not @kept.has(child) }
   claim every child: Int { @status != :idle or not @is_alive(child) }
@@ -145,23 +151,17 @@ pub type Supervisor {
 
   claim every pub method except [dismiss] { identical(@dismissed, old @dismissed) }
 
-  // Only the caller asks for a restart, and the request lasts until the run ends or is dismissed.
+  // Only the caller asks for a restart. The request lasts until the run ends, and is only withdrawn
+  // if the child is dismissed.
   claim every pub method except [request_restart] {
-    every child: Int {
-      (not @is_requested(child) or (old self).is_requested(child))
-        and (not @is_outdated(child) or (old self).is_outdated(child))
-    }
+    every child: Int { not @has_request(child) or (old self).has_request(child) }
   }
   claim every pub method {
     every child: Int {
-      if (old self).is_requested(child) and @is_alive(child) {
-        @is_requested(child) or @dismissed.has(child)
+      if (old @requests).get(child) is some(request) and @is_alive(child) {
+        @requests.get(child) == request
+          or @requests.get(child) == withdrawn and @dismissed.has(child)
       }
-    }
-  }
-  claim every pub method {
-    every child: Int {
-      if (old self).is_outdated(child) and @is_alive(child) { @is_outdated(child) }
     }
   }
 
@@ -266,11 +266,20 @@ pub fn Supervisor.has_doomed(self, child: Int) -> Bool { @doomed.has(child) }
 
 pub fn Supervisor.is_starting(self, child: Int) -> Bool { @starting.has(child) }
 
-// Says whether the caller has asked to restart a child, whose run hasn't ended yet.
-pub fn Supervisor.is_requested(self, child: Int) -> Bool { @requested.has(child) }
+// Says whether the caller has asked to restart a child's present run, even if it has removed the
+// child since.
+pub fn Supervisor.has_request(self, child: Int) -> Bool { @requests.get(child) is not none }
 
-// Says the same, even if the child has been removed since.
-pub fn Supervisor.is_outdated(self, child: Int) -> Bool { @outdated.has(child) }
+// Says whether such a request still stands, so that the child is to start again.
+pub fn Supervisor.has_standing_request(self, child: Int) -> Bool {
+  @requests.get(child) == standing
+}
+
+// Returns the first child whose request stands.
+fn Supervisor.first_requested(self) -> Int? {
+  (request, child) = try @requests.first()
+  if request == standing { child } else { none }
+}
 
 // Returns a child's pause, from its failure until it starts again or the pause is dropped.
 pub fn Supervisor.pause(self, child: Int) -> Pause? { @streaks.pause(child) }
@@ -350,7 +359,7 @@ pub fn Supervisor.dismiss(edit self, child: Int, round: Round) {
 
   if @keeps(child) and @takes_turns() { @turns.set(child, round) }
   @dismissed = proof_only(@dismissed.with_key(child))
-  _ = @requested.remove(child)
+  if @has_request(child) { @requests.set(child, withdrawn) }
   if @kept.remove(child) is not none { _ = @doomed.put(child, ()) }
 }
 
@@ -365,12 +374,10 @@ internal fn Supervisor.request_restart(edit self, child: Int, round: Round) {
     kept: @kept,
     doomed: @doomed,
     turns: @turns,
-    requested: @requested,
-    outdated: @outdated,
+    requests: @requests,
   })
 
-  _ = @requested.put(child, ())
-  @outdated.add(child)
+  @requests.set(child, standing)
   _ = @kept.remove(child)
   _ = @doomed.put(child, ())
   match @strategy {
@@ -498,8 +505,7 @@ fn Supervisor.unlist(edit self, child: Int) {
   _ = @doomed.remove(child)
   @turns.remove(child)
   _ = @starting.remove(child)
-  _ = @requested.remove(child)
-  @outdated.swap_remove(child)
+  @requests.remove(child)
   if @stopping == child { @stopping = none }
 }
 
@@ -543,7 +549,7 @@ pub fn Supervisor.next(edit self, now: MonotonicTime) -> Action? {
     @is_starting(child) and every earlier: Int {
       if earlier < child {
         (@place(earlier) != :waiting or is_independent and @is_paused(earlier))
-          and (not @is_starting(earlier) and not @is_requested(earlier) or is_independent)
+          and (not @is_starting(earlier) and not @has_standing_request(earlier) or is_independent)
       }
     }
   }
@@ -641,8 +647,10 @@ fn Supervisor.start_next(edit self, now: MonotonicTime) -> Action? {
   // The prover needs to be shown a child in each list that isn't empty.
   prove @starting.is_empty() or @starting.first() is some(entry) and @starting.has(entry.key)
   prove @paused.is_empty() or @paused.first() is some(entry) and @paused.has(entry.key)
-  prove @requested.is_empty() or @requested.first() is some(entry) and @requested.has(entry.key)
-  if not @starting.is_empty() or not @paused.is_empty() or not @requested.is_empty() { return none }
+  if not @starting.is_empty() or not @paused.is_empty() or @first_requested() is not none {
+    return none
+  }
+
   @status = :running
   :report_running
 }
@@ -651,7 +659,7 @@ fn Supervisor.start_next(edit self, now: MonotonicTime) -> Action? {
 fn Supervisor.must_wait(self, child: Int) -> Bool {
   follows_unready_sibling = @starting.first()?.key is some(sibling) and sibling < child
     or @paused.first()?.key is some(failed) and failed < child
-    or @requested.first()?.key is some(requested) and requested < child
+    or @first_requested() is some(requested) and requested < child
   match @strategy {
     // Once these children have all started they're independent, and a slow one holds up no other.
     :one_for_one => follows_unready_sibling and @status == :starting
@@ -714,7 +722,7 @@ spec fn Supervisor.stops_alone(self, child: Int) -> Bool {
 
 // Whether the caller has asked to restart a child, and no sibling is restarted with it.
 pub spec fn Supervisor.restarts_alone(self, child: Int) -> Bool {
-  @strategy == :one_for_one and @requested.has(child)
+  @strategy == :one_for_one and @has_standing_request(child)
 }
 
 // Whether a request has been noted for this child alone, and the only children to have moved are
@@ -725,8 +733,8 @@ pub spec fn Supervisor.has_requested(self, child: Int, earlier: Supervisor) -> B
       other == child or @strategy == :one_for_all or @strategy == :rest_for_one and other > child
     was = earlier.place(other)
     @place(other) == (if is_named and was == :kept { :doomed } else { was })
-      and @requested.has(other) == (other == child or earlier.requested.has(other))
-      and @outdated.has(other) == (other == child or earlier.outdated.has(other))
+      and @requests.get(other)
+        == if other == child { some(standing) } else { earlier.requests.get(other) }
   }
 }
 
