@@ -15,6 +15,15 @@ import ./streaks { Backoff, Pause, Streaks }
 // that start after it.
 pub type Strategy = one_for_one | one_for_all | rest_for_one
 
+// The siblings that are restarted with a child are those from this number on, if there are any.
+fn Strategy.first_named(self, child: Int) -> Int? {
+  match self {
+    :one_for_one => none
+    :one_for_all => Int.min_value()
+    :rest_for_one => child
+  }
+}
+
 // A supervisor gives up rather than make more than max_restarts restarts within any one window.
 // Without a backoff, it restarts a child with no pause.
 pub data Policy {
@@ -377,14 +386,11 @@ internal fn Supervisor.request_restart(edit self, child: Int, round: Round) {
     requests: @requests,
   })
 
+  if @takes_turns() { @turns.set(child, round) }
   @requests.set(child, standing)
   _ = @kept.remove(child)
   _ = @doomed.put(child, ())
-  match @strategy {
-    :one_for_one => @turns.set(child, round)
-    :one_for_all => move_from(edit @kept, edit @doomed, Int.min_value())
-    :rest_for_one => move_from(edit @kept, edit @doomed, child)
-  }
+  if @strategy.first_named(child) is some(first) { move_from(edit @kept, edit @doomed, first) }
 }
 
 pub fn Supervisor.child_started(edit self, child: Int) {
@@ -436,7 +442,7 @@ internal fn Supervisor.child_failed(edit self, child: Int, now: MonotonicTime) -
   // A restart dooms just the siblings that the strategy names, and loses track of none.
   claim if result == :restart {
     every sibling: Int {
-      is_named = @strategy == :one_for_all or @strategy == :rest_for_one and sibling > child
+      is_named = @strategy.names(sibling, child)
       sibling == child or @keeps(sibling) == ((old self).keeps(sibling) and not is_named)
     }
   }
@@ -464,12 +470,7 @@ internal fn Supervisor.child_failed(edit self, child: Int, now: MonotonicTime) -
     _ = @paused.put(child, ())
   }
 
-  first = match @strategy {
-    :one_for_one => return :restart
-    :one_for_all => Int.min_value()
-    :rest_for_one => child
-  }
-
+  first = @strategy.first_named(child) else return :restart
   if @kept.last()?.key is some(last) and last >= first { @disruptive.add(child) }
   move_from(edit @kept, edit @doomed, first)
   :restart
@@ -706,6 +707,11 @@ fn move_from(edit source: Children, edit target: Children, first: Int) {
   }
 }
 
+// Whether a sibling is restarted along with a child.
+spec fn Strategy.names(self, sibling: Int, child: Int) -> Bool {
+  self == :one_for_all or self == :rest_for_one and sibling > child
+}
+
 pub spec fn Supervisor.is_alive(self, child: Int) -> Bool {
   @kept.has(child) or @doomed.has(child) or @stopping == child
 }
@@ -729,8 +735,7 @@ pub spec fn Supervisor.restarts_alone(self, child: Int) -> Bool {
 // it and the kept siblings that the strategy names, which are all doomed.
 pub spec fn Supervisor.has_requested(self, child: Int, earlier: Supervisor) -> Bool {
   every other: Int {
-    is_named =
-      other == child or @strategy == :one_for_all or @strategy == :rest_for_one and other > child
+    is_named = other == child or @strategy.names(other, child)
     was = earlier.place(other)
     @place(other) == (if is_named and was == :kept { :doomed } else { was })
       and @requests.get(other)
