@@ -18,6 +18,11 @@ type Engine<Worker: Copy + Owned, Reason: Copy + Owned> {
   // The supervisors that may have something to do.
   agenda: SortedSet<Int> = SortedSet.new(),
 
+  // Whether the caller has asked what to do yet. The root is started when it's made, but its life
+  // only begins then. Any other supervisor's begins when it's started.
+  has_begun: Bool = false,
+  round: Round = 0,
+
   // This is settled as soon as the tree begins to shut down.
   outcome: Outcome<Worker, Reason>? = none,
 }
@@ -62,12 +67,11 @@ fn Engine.add_worker(
   restart: Restart,
   stop_timeout: Timeout,
   start_timeout: Timeout,
-  round: Round,
 ) -> WorkerId fails AddError {
   proved require @is_valid()
   claim @is_valid()
 
-  id = @add_child(Int(parent), round)
+  id = @add_child(Int(parent))
   @workers[id] = Leaf {
     parent: Int(parent),
     description: worker,
@@ -79,21 +83,17 @@ fn Engine.add_worker(
   WorkerId(id)
 }
 
-fn Engine.add_supervisor(
-  edit self,
-  parent: SupervisorId,
-  policy: Policy,
-  round: Round,
-) -> SupervisorId fails AddError {
+fn Engine.add_supervisor(edit self, parent: SupervisorId, policy: Policy) -> SupervisorId
+    fails AddError {
   proved require @is_valid()
   claim @is_valid()
 
-  id = @add_child(Int(parent), round)
+  id = @add_child(Int(parent))
   @supervisors[id] = Branch { parent: Int(parent), supervisor: Supervisor.new(policy) }
   SupervisorId(id)
 }
 
-fn Engine.remove_worker(edit self, worker: WorkerId, round: Round) {
+fn Engine.remove_worker(edit self, worker: WorkerId) {
   proved require @is_valid()
   claim @is_valid() and @keeps_deadlines(old self)
 
@@ -102,10 +102,10 @@ fn Engine.remove_worker(edit self, worker: WorkerId, round: Round) {
   leaf.is_removed = true
   parent = leaf.parent
   prove @keeps_deadlines(old self)
-  if @runs.current(worker) is none { @discard(parent, id) } else { @dismiss(parent, id, round) }
+  if @runs.current(worker) is none { @discard(parent, id) } else { @dismiss(parent, id) }
 }
 
-fn Engine.remove_supervisor(edit self, supervisor: SupervisorId, round: Round) {
+fn Engine.remove_supervisor(edit self, supervisor: SupervisorId) {
   proved require @is_valid()
   claim @is_valid() and @keeps_deadlines(old self)
 
@@ -115,17 +115,17 @@ fn Engine.remove_supervisor(edit self, supervisor: SupervisorId, round: Round) {
   branch.is_removed = true
   is_idle = branch.supervisor.status == :idle
   prove @is_valid() and @leaves_workers_alone(old self)
-  if is_idle { @discard(parent, id) } else { @dismiss(parent, id, round) }
+  if is_idle { @discard(parent, id) } else { @dismiss(parent, id) }
 }
 
-fn Engine.restart_worker(edit self, worker: WorkerId, round: Round) {
+fn Engine.restart_worker(edit self, worker: WorkerId) {
   proved require @is_valid()
   claim @is_valid() and @leaves_workers_alone(old self)
 
   id = Int(worker)
   leaf = @workers.get(id) else return
   parent = leaf.parent
-  if leaf.restart != :no and @is_wanted(parent, id) { @wake(parent).request_restart(id, round) }
+  if leaf.restart != :no and @is_wanted(parent, id) { @wake(parent).request_restart(id, @round) }
 }
 
 fn Engine.next(edit self, now: MonotonicTime) -> Instruction<Worker, Reason> {
@@ -157,6 +157,9 @@ fn Engine.next(edit self, now: MonotonicTime) -> Instruction<Worker, Reason> {
     }
   }
 
+  @has_begun = true
+  @round += 1
+  proof holds_ignore_runs(old self, self)
   if @next_deadline() is some(due) and due.time <= now { return @kill(due.run, now) }
 
   spec checked = self
@@ -253,13 +256,13 @@ fn Engine.pause(self, parent: Int, child: Int) -> Pause? {
   if @is_on_hold(parent) { none } else { pause }
 }
 
-fn Engine.add_child(edit self, parent: Int, round: Round) -> Int fails AddError {
+fn Engine.add_child(edit self, parent: Int) -> Int fails AddError {
   proved require @is_valid()
 
   if @is_shutting_down() { fail :shutting_down }
   if not @supervisors.has(parent) or @is_leaving(parent) { fail :no_such_supervisor }
   @last_id += 1
-  @wake(parent).add(@last_id, round)
+  @wake(parent).add(@last_id, @has_begun)
   @last_id
 }
 
@@ -580,11 +583,11 @@ fn Engine.next_deadline(edit self) -> Deadline? {
 
 fn Engine.was_asked_to_stop(self, worker: Int) -> Bool { @parent_of(worker).stopping == worker }
 
-fn Engine.dismiss(edit self, parent: Int, child: Int, round: Round) {
+fn Engine.dismiss(edit self, parent: Int, child: Int) {
   proved require @is_valid() and @is_removed(child)
   claim @is_valid() and @leaves_workers_alone(old self)
 
-  @wake(parent).dismiss(child, round)
+  @wake(parent).dismiss(child, @round)
 }
 
 fn Engine.child_started(edit self, parent: Int, child: Int) {

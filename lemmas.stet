@@ -23,12 +23,18 @@ proof fn holds_only_shrink<Worker: Copy + Owned, Reason: Copy + Owned>(
   }
 }
 
-// Deadlines have no bearing on which nodes are waiting for their turn.
+// Deadlines and rounds have no bearing on which nodes are waiting for their turn.
 proof fn holds_ignore_runs<Worker: Copy + Owned, Reason: Copy + Owned>(
   earlier: Engine<Worker, Reason>,
   later: Engine<Worker, Reason>,
 ) {
-  require identical(later, Engine { ..earlier, runs: later.runs })
+  require identical(later, Engine {
+    ..earlier,
+    runs: later.runs,
+    has_begun: later.has_begun,
+    round: later.round,
+  })
+
   claim every id: Int { later.is_held(id) == earlier.is_held(id) }
 }
 

@@ -67,10 +67,7 @@ AddError is Shown {
 
 // Worker is your description of a worker, and Reason is why one exited. An id or a Run is only for
 // the tree that it came from.
-pub type Tree<Worker: Copy + Owned, Reason: Copy + Owned> {
-  engine: Engine<Worker, Reason>,
-  round: Round = 0,
-}
+pub type Tree<Worker: Copy + Owned, Reason: Copy + Owned> { engine: Engine<Worker, Reason> }
   // Each supervisor knows just which of its children are alive. shape.stet has the details.
   claim @engine.is_valid()
 
@@ -85,17 +82,19 @@ pub type Tree<Worker: Copy + Owned, Reason: Copy + Owned> {
   // No restart is taken to have been asked for unless it was.
   claim every pub method except [restart_worker] { Supervisor.request_restart never called }
 
-  // A supervisor is told truly how often `next` was called before a child was added, removed or
-  // restarted.
-  claim every pub method except [next] { @round == old @round }
-  claim every pub method {
-    before Supervisor.add(_, _, round) { round == old @round }
+  // A supervisor is told truly whether `next` was called before a child was added, and how often
+  // before one was removed or restarted.
+  claim every pub method except [next] {
+    @engine.has_begun == old @engine.has_begun and @engine.round == old @engine.round
   }
   claim every pub method {
-    before Supervisor.dismiss(_, _, round) { round == old @round }
+    before Supervisor.add(_, _, has_begun) { has_begun == old @engine.has_begun }
   }
   claim every pub method {
-    before Supervisor.request_restart(_, _, round) { round == old @round }
+    before Supervisor.dismiss(_, _, round) { round == old @engine.round }
+  }
+  claim every pub method {
+    before Supervisor.request_restart(_, _, round) { round == old @engine.round }
   }
 
   // Nothing changes a worker's timeouts, or moves the deadline of one that has been asked to stop.
@@ -110,7 +109,8 @@ pub type Tree<Worker: Copy + Owned, Reason: Copy + Owned> {
 // Makes a tree that has just its root supervisor. Nothing starts until you call `next`.
 // is_failure says which exits deserve a restart, for workers that restart `:on_failure`.
 pub fn Tree.new(policy: Policy, take is_failure: fn(Reason) -> Bool) -> Tree<Worker, Reason> {
-  claim result.engine.has_policy(root_id, policy) and result.round == 0
+  claim result.engine.has_policy(root_id, policy)
+  claim not result.engine.has_begun and result.engine.round == 0
 
   Tree { engine: Engine<Worker, Reason>.new(policy, is_failure) }
 }
@@ -136,7 +136,7 @@ pub fn Tree.add_worker(
       and leaf.start_timeout == start_timeout
   }
 
-  @engine.add_worker(parent, worker, restart, stop_timeout, start_timeout, @round)
+  @engine.add_worker(parent, worker, restart, stop_timeout, start_timeout)
 }
 
 // Adds a supervisor as another's last child. It's ready once its own children are. Under
@@ -147,17 +147,17 @@ pub fn Tree.add_supervisor(edit self, parent: SupervisorId, policy: Policy) -> S
     @engine.has_policy(Int(result), policy) and @engine.parent(Int(result)) == Int(parent)
   }
 
-  @engine.add_supervisor(parent, policy, @round)
+  @engine.add_supervisor(parent, policy)
 }
 
 // Stops a worker gracefully, and takes it out of the tree. That isn't a failure, so the other
 // workers carry on. It does nothing if the worker has already left. Under one-for-one, removals and
 // restarts take their turns in the order asked, or last to first with no `next` in between.
-pub fn Tree.remove_worker(edit self, worker: WorkerId) { @engine.remove_worker(worker, @round) }
+pub fn Tree.remove_worker(edit self, worker: WorkerId) { @engine.remove_worker(worker) }
 
 // Does the same for a supervisor and all that's below it. Removing the root shuts the tree down.
 pub fn Tree.remove_supervisor(edit self, supervisor: SupervisorId) {
-  @engine.remove_supervisor(supervisor, @round)
+  @engine.remove_supervisor(supervisor)
 }
 
 // Stops a worker gracefully and starts it afresh, along with the siblings that its supervisor's
@@ -173,7 +173,7 @@ pub fn Tree.restart_worker(edit self, worker: WorkerId) {
   claim @engine.spares_supervisors(old @engine)
     and identical(@engine.workers, (old @engine).workers)
 
-  @engine.restart_worker(worker, @round)
+  @engine.restart_worker(worker)
 }
 
 // Returns the next thing to do. Carry it out before you ask again, and keep asking until you get
@@ -276,10 +276,9 @@ pub fn Tree.next(edit self, now: MonotonicTime) -> Instruction<Worker, Reason> {
   // Whether a pause is over is judged by the caller's time.
   claim before Supervisor.end_pause(_, _, time) { time == now }
 
-  // Whatever the caller adds, removes or restarts from now on is in a later round.
-  claim @round == old @round + 1
+  // The root's life has begun, and whatever the caller asks for from now on is in a later round.
+  claim @engine.has_begun and @engine.round == old @engine.round + 1
 
-  @round += 1
   @engine.next(now)
 }
 

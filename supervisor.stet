@@ -300,17 +300,16 @@ pub fn Supervisor.waiting_children(self) -> List<Int> {
   @waiting.keys() + @paused.keys()
 }
 
-// Adds a last child. It's a newcomer until the next life, unless this is round 0. The root has been
-// started by then, but its life only begins when the caller first asks what to do.
-internal fn Supervisor.add(edit self, child: Int, round: Round) {
+// Adds a last child. If the supervisor's life has begun, it's a newcomer until the next one.
+internal fn Supervisor.add(edit self, child: Int, has_begun: Bool) {
   proved require every other: Int { other < child or @place(other) == :absent }
   claim @has_moved(child, :waiting, old self)
-  claim if round > 0 { @is_newcomer(child) } else { @first_newcomer == old @first_newcomer }
+  claim if has_begun { @is_newcomer(child) } else { @first_newcomer == old @first_newcomer }
   claim every other: Int {
     if other < child { @is_newcomer(other) == (old self).is_newcomer(other) }
   }
 
-  if round > 0 and not @is_newcomer(child) { @first_newcomer = child }
+  if has_begun and not @is_newcomer(child) { @first_newcomer = child }
   _ = @waiting.put(child, ())
 }
 

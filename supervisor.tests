@@ -4,7 +4,7 @@ const now = at(0s)
 
 fn with_children(children: [Int], policy: Policy = Policy {}) -> Supervisor {
   var supervisor = Supervisor.new(policy)
-  for child in children { supervisor.add(child, round: 0) }
+  for child in children { supervisor.add(child, has_begun: false) }
   supervisor.start()
   supervisor
 }
