@@ -102,28 +102,28 @@ pub type Supervisor {
   // The children that have been singled out to be stopped. Only proofs have this.
   pub readonly dismissed: ProofOnly<SpecSet<Int>> = proof_only(SpecSet<Int>()),
 }
-  claim @waiting.is_valid() and @kept.is_valid() and @doomed.is_valid() and @starting.is_valid()
-  claim @departed.is_valid() and @paused.is_valid()
+  // The sorted maps are well formed.
+  claim @waiting.is_valid() and @paused.is_valid() and @kept.is_valid() and @doomed.is_valid()
+  claim @starting.is_valid() and @departed.is_valid()
 
-  // Each child is in just one of waiting, paused, kept, doomed and stopping.
+  // Policy and status. Nothing changes the policy, and only these methods change the status.
+  claim every pub method { @has_same_policy(old self) }
+  claim every pub method except [start, stop, child_failed, next] { @status == old @status }
+
+  // Places. Each child is in just one of waiting, paused, kept, doomed and stopping.
   claim every child: Int { not @waiting.has(child) or not @is_alive(child) }
   claim every child: Int {
     not @paused.has(child) or not @waiting.has(child) and not @is_alive(child)
   }
   claim every child: Int { not @kept.has(child) or not @doomed.has(child) }
   claim if @stopping is some(child) { not @kept.has(child) and not @doomed.has(child) }
-  claim every child: Int {
-    not @starting.has(child) or @kept.has(child) or @doomed.has(child)
-  }
 
-  claim every child: Int {
-    not @has_request(child) or @doomed.has(child) or @stopping == child
-  }
+  // A supervisor that's stopping keeps no child, and one that's idle has none alive.
   claim every child: Int { @status != :stopping or not @kept.has(child) }
   claim every child: Int { @status != :idle or not @is_alive(child) }
 
-  // No later child is alive while one is being stopped, unless that one is stopped alone. The other
-  // two claims are what keeps that so.
+  // Stop order. No later child is alive while one is being stopped, unless that one is stopped
+  // alone. The other three claims are what keeps that so.
   claim if @stopping is some(child) and not @stops_alone(child) {
     every later: Int { later <= child or not @is_alive(later) }
   }
@@ -137,109 +137,70 @@ pub type Supervisor {
       not @is_alive(child) or @kept.has(child) or @stops_alone(child)
     }
   }
-
-  // A newcomer doesn't start until a one-for-one supervisor is ready.
-  claim if @strategy == :one_for_one and @status == :starting {
-    every child: Int {
-      not @is_newcomer(child) or not @is_alive(child) and not @paused.has(child)
-    }
-  }
-  claim every pub method except [add, start] { @first_newcomer == old @first_newcomer }
-
-  // A child keeps its turn until it's asked to stop or ends, or the supervisor itself stops.
-  claim every child: Int {
-    (@turns.get(child) is not none) == (@takes_turns() and @doomed.has(child))
-  }
-  claim every pub method {
-    every child: Int {
-      if (old @turns).get(child) is some(round) and @takes_turns() and @has_doomed(child) {
-        @turns.get(child) == round
-      }
-    }
-  }
-
   claim every pub method except [dismiss] { identical(@dismissed, old @dismissed) }
-
-  // Only the caller asks for a restart. The request lasts until the run ends, and is only withdrawn
-  // if the child is dismissed.
-  claim every pub method except [request_restart] {
-    every child: Int { not @has_request(child) or (old self).has_request(child) }
-  }
-  claim every pub method {
-    every child: Int {
-      if (old @requests).get(child) is some(request) and @is_alive(child) {
-        @requests.get(child) == request
-          or @requests.get(child) == withdrawn and @dismissed.has(child)
-      }
-    }
-  }
-
-  // A child isn't ready until it's reported to be.
-  claim every pub method except [child_started] {
-    every child: Int {
-      if (old self).is_starting(child) and @place(child) is :kept | :doomed { @is_starting(child) }
-    }
-  }
-
-  // Only a failure earns a grant.
-  claim every pub method except [child_failed] {
-    every child: Int { (old @budget).owed.has(child) or not @budget.owed.has(child) }
-  }
-
-  // Other changes leave its status alone.
-  claim every pub method except [start, stop, child_failed, next] { @status == old @status }
-
-  // Only a new life clears the count, and nothing changes the policy.
-  claim every pub method except [start] { (old @budget.history).is_prefix_of(@budget.history) }
-  claim every pub method {
-    @strategy == old @strategy
-      and @budget.max_restarts == old @budget.max_restarts
-      and @budget.window == old @budget.window
-      and @streaks.backoff == old @streaks.backoff
-  }
-
-  // A grant lasts until it's counted. It's only dropped if its child leaves, and no sibling was
-  // stopped for it.
-  claim every child: Int {
-    if @budget.owed.has(child) {
-      @waiting.has(child) or @paused.has(child) or @departed.has(child) and not @is_alive(child)
-    }
-  }
-  claim every child: Int {
-    if @disruptive.has(child) { @budget.owed.has(child) and @strategy != :one_for_one }
-  }
-  claim every child: Int { not @departed.has(child) or @disruptive.has(child) }
-  claim every pub method except [start] { @keeps_grants(old self) }
 
   // A child that has been asked to stop is waited for until it ends.
   claim every pub method except [child_ended, child_failed, forget] {
     old @stopping is none or @stopping == old @stopping
   }
 
-  // Only a failure begins a pause, and only under a backoff. Its end never moves.
-  claim every child: Int { not @paused.has(child) or @streaks.backoff is not none }
+  // A child keeps its turn until it's asked to stop or ends, or the supervisor itself stops.
+  claim every child: Int {
+    (@turns.get(child) is not none) == (@takes_turns() and @doomed.has(child))
+  }
+  claim every pub method { @keeps_turns(old self) }
+
+  // Readiness. A child is starting until it's reported to be ready, is asked to stop or ends.
+  claim every child: Int {
+    not @starting.has(child) or @kept.has(child) or @doomed.has(child)
+  }
+  claim every pub method except [child_started] { @makes_none_ready(old self) }
+
+  // A newcomer stays one until the next life, and doesn't start until a one-for-one supervisor is
+  // ready.
+  claim every pub method except [add, start] { @first_newcomer == old @first_newcomer }
+  claim if @strategy == :one_for_one and @status == :starting {
+    every child: Int {
+      not @is_newcomer(child) or not @is_alive(child) and not @paused.has(child)
+    }
+  }
+
+  // Requests. Only the caller makes one, and its child is then due to stop until the run ends.
+  claim every pub method except [request_restart] {
+    every child: Int { not @has_request(child) or (old self).has_request(child) }
+  }
+  claim every child: Int {
+    not @has_request(child) or @doomed.has(child) or @stopping == child
+  }
+  claim every pub method { @keeps_requests(old self) }
+
+  // Grants. Only a failure earns one, and only a new life clears them or the count.
   claim every pub method except [child_failed] {
-    every child: Int {
-      (not @is_paused(child) or (old self).is_paused(child))
-        and (@pause_end(child) is none or @pause_end(child) == (old self).pause_end(child))
+    every child: Int { (old @budget).owed.has(child) or not @budget.owed.has(child) }
+  }
+  claim every pub method except [start] { @keeps_grants(old self) }
+  claim every pub method except [start] { (old @budget.history).is_prefix_of(@budget.history) }
+
+  // A grant is for a child that's waiting to start, or that has left after siblings were stopped
+  // for it.
+  claim every child: Int {
+    if @budget.owed.has(child) {
+      @waiting.has(child) or @paused.has(child) or @departed.has(child) and not @is_alive(child)
     }
+  }
+  claim every child: Int { not @departed.has(child) or @disruptive.has(child) }
+  claim every child: Int {
+    if @disruptive.has(child) { @budget.owed.has(child) and @strategy != :one_for_one }
   }
 
-  // A child is paused until its pause is over, it leaves, or a new life begins.
-  claim every pub method except [end_pause, start] {
-    every child: Int {
-      if (old self).is_paused(child) { @is_paused(child) or @place(child) == :absent }
-    }
-  }
+  // Pauses. Only a failure begins one, and only under a backoff.
+  claim every pub method except [child_failed] { @begins_no_pause(old self) }
+  claim every child: Int { not @paused.has(child) or @streaks.backoff is not none }
 
-  // A pause is only dropped when the supervisor stops, or is told to drop it.
-  claim every pub method except [drop_pauses] {
-    every child: Int {
-      if (old self).is_paused(child) and @is_paused(child) and @status != :stopping {
-        @pause(child) == (old self).pause(child)
-      }
-    }
-  }
+  // A child is paused until its pause is over, it leaves, or a new life begins. The pause is only
+  // dropped when the supervisor stops, or is told to drop it.
+  claim every pub method except [end_pause, start] { @ends_no_pause(old self) }
+  claim every pub method except [drop_pauses] { @drops_no_pause(old self) }
 
 pub fn Supervisor.new(policy: Policy) -> Supervisor {
   claim result.has_policy(policy) and result.status == :idle
@@ -367,8 +328,8 @@ pub fn Supervisor.dismiss(edit self, child: Int, round: Round) {
 
   if @keeps(child) and @takes_turns() { @turns.set(child, round) }
   @dismissed = proof_only(@dismissed.with_key(child))
-  if @has_request(child) { @requests.set(child, withdrawn) }
   if @kept.remove(child) is not none { _ = @doomed.put(child, ()) }
+  if @has_request(child) { @requests.set(child, withdrawn) }
 }
 
 // Has a kept child stopped in its turn and started again, along with the siblings that the strategy
@@ -767,6 +728,55 @@ pub spec fn Supervisor.keeps_grants(self, earlier: Supervisor) -> Bool {
   }
 }
 
+// Whether each child that had a turn, and still waits for one, has the same.
+spec fn Supervisor.keeps_turns(self, earlier: Supervisor) -> Bool {
+  every child: Int {
+    if earlier.turns.get(child) is some(round) and @takes_turns() and @has_doomed(child) {
+      @turns.get(child) == round
+    }
+  }
+}
+
+// Whether each request whose run hasn't ended is as it was, or was withdrawn by a dismissal.
+spec fn Supervisor.keeps_requests(self, earlier: Supervisor) -> Bool {
+  every child: Int {
+    if earlier.requests.get(child) is some(request) and @is_alive(child) {
+      @requests.get(child) == request or @requests.get(child) == withdrawn and @dismissed.has(child)
+    }
+  }
+}
+
+// Whether each child that was starting still is, unless it has been asked to stop or has ended.
+spec fn Supervisor.makes_none_ready(self, earlier: Supervisor) -> Bool {
+  every child: Int {
+    if earlier.is_starting(child) and @place(child) is :kept | :doomed { @is_starting(child) }
+  }
+}
+
+// Whether no child is newly paused, and no pause's end has moved.
+spec fn Supervisor.begins_no_pause(self, earlier: Supervisor) -> Bool {
+  every child: Int {
+    (not @is_paused(child) or earlier.is_paused(child))
+      and (@pause_end(child) is none or @pause_end(child) == earlier.pause_end(child))
+  }
+}
+
+// Whether each child that was paused still is, unless it has left.
+spec fn Supervisor.ends_no_pause(self, earlier: Supervisor) -> Bool {
+  every child: Int {
+    if earlier.is_paused(child) { @is_paused(child) or @place(child) == :absent }
+  }
+}
+
+// Whether each child that's still paused has the same pause, unless the supervisor is stopping.
+spec fn Supervisor.drops_no_pause(self, earlier: Supervisor) -> Bool {
+  every child: Int {
+    if earlier.is_paused(child) and @is_paused(child) and @status != :stopping {
+      @pause(child) == earlier.pause(child)
+    }
+  }
+}
+
 pub spec fn Supervisor.is_paused(self, child: Int) -> Bool { @paused.has(child) }
 
 // When a paused child's pause ends, unless it has been dropped.
@@ -812,6 +822,13 @@ pub spec fn Supervisor.has_policy(self, policy: Policy) -> Bool {
     and @budget.max_restarts == policy.max_restarts
     and @budget.window == policy.window
     and @streaks.backoff == policy.backoff
+}
+
+spec fn Supervisor.has_same_policy(self, earlier: Supervisor) -> Bool {
+  @strategy == earlier.strategy
+    and @budget.max_restarts == earlier.budget.max_restarts
+    and @budget.window == earlier.budget.window
+    and @streaks.backoff == earlier.streaks.backoff
 }
 
 // Which of the supervisor's lists a child is in. One that's paused counts as waiting.
