@@ -2,12 +2,15 @@
 //
 // A Tree runs nothing and reads no clock. Ask `next` what to do and do it, and report what happens
 // by `started` and `exited`.
+//
+// This file has the calls and their claims, and engine.stet does the work. The claims' terms are in
+// states.stet if they're about one state of the tree, and in changes.stet if they compare two.
 
 pub module
 
 must only panic explicitly
 
-part engine, shape, lemmas
+part engine, states, changes, lemmas
 
 import sorted { SortedSet }
 import ./budget
@@ -68,7 +71,7 @@ AddError is Shown {
 // Worker is your description of a worker, and Reason is why one exited. An id or a Run is only for
 // the tree that it came from.
 pub type Tree<Worker: Copy + Owned, Reason: Copy + Owned> { engine: Engine<Worker, Reason> }
-  // Each supervisor knows just which of its children are alive. shape.stet has the details.
+  // Each supervisor knows just which of its children are alive. states.stet has the details.
   claim @engine.is_valid()
 
   // A shutdown is never undone, and a run that's over never becomes current again.
@@ -357,179 +360,4 @@ pub fn Tree.worker_pause(self, worker: WorkerId) -> Pause? { @engine.worker_paus
 // Does the same for a supervisor that has finished giving up, and that its parent will restart.
 pub fn Tree.supervisor_pause(self, supervisor: SupervisorId) -> Pause? {
   @engine.supervisor_pause(supervisor)
-}
-
-// Whether nothing that's final in an earlier state of the tree has been undone.
-spec fn Engine.follows(self, earlier: Engine<Worker, Reason>) -> Bool {
-  (not earlier.is_shutting_down() or identical(@outcome, earlier.outcome)) and every run: Run {
-    if earlier.runs.is_over(run) { @runs.is_over(run) }
-  }
-}
-
-// Whether each worker has the timeouts that it had earlier, and each run that had been asked to
-// stop is still waited for, with the same deadline, unless it's over.
-spec fn Engine.keeps_deadlines(self, earlier: Engine<Worker, Reason>) -> Bool {
-  @last_id >= earlier.last_id
-    and every id, leaf in @workers {
-      id > earlier.last_id
-        or earlier.workers.get(id) is some(was)
-          and leaf.parent == was.parent
-          and leaf.stop_timeout == was.stop_timeout
-          and leaf.start_timeout == was.start_timeout
-    }
-    and every worker: WorkerId {
-      if earlier.is_asked(worker) and @runs.current(worker) == earlier.runs.current(worker) {
-        @is_asked(worker) and @runs.deadline(worker) == earlier.runs.deadline(worker)
-      }
-    }
-}
-
-// Whether a worker has been asked to stop, and hasn't exited or been killed.
-spec fn Engine.is_asked(self, worker: WorkerId) -> Bool {
-  @workers.get(Int(worker)) is some(leaf) and @place(leaf.parent, Int(worker)) == :stopping
-}
-
-// Whether the caller has asked to restart a worker's present run, even if it has removed the worker
-// since.
-spec fn Engine.has_request(self, worker: WorkerId) -> Bool {
-  @workers.get(Int(worker)) is some(leaf)
-    and @supervisors.get(leaf.parent) is some(branch)
-    and branch.supervisor.has_request(Int(worker))
-}
-
-// The deadline that applies to a worker. One that's waiting for its turn to stop has none.
-spec fn Engine.time_limit(self, worker: WorkerId) -> MonotonicTime? {
-  if @is_asked(worker) or @is_meant_to_run(Int(worker)) { @runs.deadline(worker) } else { none }
-}
-
-// Whether a child is alive, and neither it nor a supervisor above it is waiting to be stopped.
-spec fn Engine.is_meant_to_run(self, id: Int) -> Bool {
-  @parent(id) is some(parent)
-    and @place(parent, id) == :kept
-    and not @is_held(id)
-    and not @is_shutting_down()
-}
-
-// Whether a deadline is right for a timeout that begins now.
-spec fn is_deadline(deadline: MonotonicTime?, now: MonotonicTime, timeout: Timeout) -> Bool {
-  if timeout < forever { deadline == now + timeout } else { deadline is none }
-}
-
-// Whether a worker's turn to stop has come. Take the worker itself, or any supervisor above it that
-// has to stop: nothing after that one is alive, unless it was removed, or is a worker that the
-// caller restarts under one-for-one.
-spec fn Engine.is_in_turn(self, worker: Int) -> Bool {
-  every id: Int {
-    if @is_within(worker, id) and @must_stop(id) and not @stops_alone(id) { @is_last_alive(id) }
-  }
-}
-
-spec fn Engine.stops_alone(self, id: Int) -> Bool {
-  @is_removed(id)
-    or @parent(id) is some(parent)
-      and @supervisors.get(parent) is some(branch)
-      and branch.supervisor.restarts_alone(id)
-}
-
-// Whether no later sibling of a node is a live worker, or has one anywhere below it.
-spec fn Engine.is_last_alive(self, id: Int) -> Bool {
-  every later: Int {
-    if later > id and @parent(later) == @parent(id) { not @has_live_worker(later) }
-  }
-}
-
-spec fn Engine.has_live_worker(self, id: Int) -> Bool {
-  any worker: WorkerId {
-    @runs.current(worker) is not none and @is_within(Int(worker), id)
-  }
-}
-
-// Whether a child is to be stopped, by a shutdown, by its supervisor or along with one above it.
-spec fn Engine.must_stop(self, id: Int) -> Bool {
-  decreases id
-
-  @parent(id) is some(parent)
-    and root_id <= parent < id
-    and (@is_shutting_down()
-      or @status(parent) == :stopping
-      or @place(parent, id) is :doomed | :stopping
-      or @must_stop(parent))
-}
-
-// Whether a node is top, or is anywhere below it.
-spec fn Engine.is_within(self, id: Int, top: Int) -> Bool {
-  decreases id
-
-  id == top or @parent(id) is some(parent) and root_id <= parent < id and @is_within(parent, top)
-}
-
-// Whether a node has been removed by the caller, or has left the tree.
-spec fn Engine.is_removed(self, id: Int) -> Bool {
-  if @workers.get(id) is some(leaf) { return leaf.is_removed }
-  if @supervisors.get(id) is some(branch) { branch.is_removed } else { id <= @last_id }
-}
-
-// Whether the end of a worker's run is a failure: it was meant to run, and is to be restarted.
-spec fn Engine.has_failed(self, id: Int, cause: Cause<Reason>) -> Bool {
-  leaf = @workers.get(id) else return false
-  @is_meant_to_run(id) and not leaf.is_removed and match (leaf.restart, cause) {
-    (:no, _) => false
-    (:on_failure, :exited(reason)) => @is_failure(reason)
-    else => true
-  }
-}
-
-// Whether a child's supervisor has granted it a restart, or has given up if it had to.
-spec fn Engine.has_answered(
-  self,
-  child: Int,
-  now: MonotonicTime,
-  earlier: Engine<Worker, Reason>,
-) -> Bool {
-  earlier.parent(child) is some(parent)
-    and earlier.supervisors.get(parent) is some(was)
-    and @supervisors.get(parent) is some(branch)
-    and branch.supervisor.has_answered(child, now, was.supervisor)
-}
-
-// Whether a request to restart this worker is taken up.
-spec fn Engine.may_request(self, id: Int) -> Bool {
-  @workers.get(id) is some(leaf) and leaf.restart != :no and @is_meant_to_run(id)
-}
-
-// Whether a worker's supervisor has taken up a request to restart it, and no other has changed.
-spec fn Engine.has_requested(self, id: Int, earlier: Engine<Worker, Reason>) -> Bool {
-  every above, was in earlier.supervisors {
-    @supervisors.get(above) is some(branch)
-      and if earlier.parent(id) == above {
-        branch.supervisor.has_requested(id, was.supervisor)
-      } else {
-        identical(branch, was)
-      }
-  }
-}
-
-// Whether nothing has been held against any supervisor.
-spec fn Engine.spares_supervisors(self, earlier: Engine<Worker, Reason>) -> Bool {
-  every id, branch in @supervisors {
-    earlier.supervisors.get(id) is some(was) and branch.supervisor.is_spared(was.supervisor)
-  }
-}
-
-// Whether the end of a worker's run was no failure if it was due to stop, and has left it waiting
-// in its place if the caller had asked to restart it.
-spec fn Engine.excuses_end(self, id: Int, earlier: Engine<Worker, Reason>) -> Bool {
-  leaf = earlier.workers.get(id) else return false
-  is_returning = not leaf.is_removed
-    and leaf.restart != :no
-    and earlier.supervisors.get(leaf.parent) is some(was)
-    and was.supervisor.has_standing_request(id)
-  (earlier.is_meant_to_run(id) or @spares_supervisors(earlier))
-    and if is_returning {
-      identical(@workers, earlier.workers) and @place(leaf.parent, id) == :waiting
-    }
-}
-
-spec fn Engine.has_policy(self, id: Int, policy: Policy) -> Bool {
-  @supervisors.get(id) is some(branch) and branch.supervisor.has_policy(policy)
 }
