@@ -67,11 +67,11 @@ spec fn Engine.has_only_lifted_deadlines(self, earlier: Engine<Worker, Reason>) 
 }
 
 // Whether each pause is as it was, unless its supervisor had to stop.
-spec fn Engine.only_drops_held_pauses(self, earlier: Engine<Worker, Reason>) -> Bool {
+spec fn Engine.only_drops_doomed_pauses(self, earlier: Engine<Worker, Reason>) -> Bool {
   every parent: Int {
     every child: Int {
       @pause_end(parent, child) == earlier.pause_end(parent, child)
-        or earlier.is_held(parent)
+        or earlier.is_within_doomed(parent)
         or earlier.is_shutting_down()
     }
   }

@@ -1,5 +1,8 @@
 // Joins supervisors into a tree, by passing stops and starts down and failures up. The methods that
 // Tree also has are described there.
+//
+// A child is doomed while it waits for its turn to be asked to stop. Only its own supervisor notes
+// that, but all that's below the child has to wait too, so `is_doomed_or_below` looks up the tree.
 
 part of supervision
 
@@ -132,7 +135,7 @@ fn Engine.next(edit self, now: MonotonicTime) -> Instruction<Worker, Reason> {
   proved require @is_valid()
   claim @is_valid() and @keeps_deadlines(old self)
   claim if result is :start(run, _) | :stop(run, _) {
-    @is_current(run) and not @is_held(Int(run.worker))
+    @is_current(run) and not @is_within_doomed(Int(run.worker))
   }
 
   claim if result is :kill(run, _) { @runs.is_over(run) }
@@ -159,7 +162,7 @@ fn Engine.next(edit self, now: MonotonicTime) -> Instruction<Worker, Reason> {
 
   @has_begun = true
   @round += 1
-  proof holds_ignore_runs(old self, self)
+  proof doom_ignores_runs(old self, self)
   if @next_deadline() is some(due) and due.time <= now { return @kill(due.run, now) }
 
   spec checked = self
@@ -174,12 +177,12 @@ fn Engine.next(edit self, now: MonotonicTime) -> Instruction<Worker, Reason> {
     invariant @is_valid() and @follows(old self)
     invariant @leaves_workers_alone(checked)
 
-    if @is_on_hold(id) { continue }
+    if @is_doomed_or_below(id) { continue }
     spec before = self
     if @step(id, now) is some(instruction) {
       prove before.keeps_deadlines(old self)
       prove @keeps_deadlines(before)
-      proof holds_only_shrink(before, self, id)
+      proof doom_only_shrinks(before, self, id)
       prove if instruction is :stop(run, _) {
         not before.is_asked(run.worker) and not checked.is_asked(run.worker)
       }
@@ -253,7 +256,7 @@ fn Engine.pause(self, parent: Int, child: Int) -> Pause? {
   proved require @is_linked()
 
   pause = try @branch(parent).supervisor.pause(child)
-  if @is_on_hold(parent) { none } else { pause }
+  if @is_doomed_or_below(parent) { none } else { pause }
 }
 
 fn Engine.add_child(edit self, parent: Int) -> Int fails AddError {
@@ -449,7 +452,7 @@ fn Engine.end_run(edit self, run: Run, take cause: Cause<Reason>, now: Monotonic
   id = Int(run.worker)
   parent = @leaf(id).parent
   @runs.end(run.worker)
-  proof holds_ignore_runs(old self, self)
+  proof doom_ignores_runs(old self, self)
 
   if not @stays(id, cause) {
     @discard(parent, id)
@@ -501,9 +504,8 @@ fn Engine.wake_time(edit self) -> MonotonicTime? {
   min(deadline, pause_end else deadline)
 }
 
-// Returns the earliest end of a pause that still applies. A supervisor isn't told when it's put on
-// hold, since there may be any number below the one that has to stop, so its pauses are dropped
-// here.
+// Returns the earliest end of a pause that still applies. A supervisor isn't told when it or one
+// above it is doomed, since there may be any number below that one, so its pauses are dropped here.
 fn Engine.next_pause_end(edit self) -> MonotonicTime? {
   proved require @is_valid()
   claim @is_valid() and @follows(old self) and @leaves_workers_alone(old self)
@@ -512,10 +514,10 @@ fn Engine.next_pause_end(edit self) -> MonotonicTime? {
     @alarms.get(child) is none or @alarms.get(child) == (old @alarms).get(child)
   }
 
-  claim @only_drops_held_pauses(old self)
+  claim @only_drops_doomed_pauses(old self)
 
   while @alarms.first() is some((time, paused)) {
-    invariant @only_drops_held_pauses(old self)
+    invariant @only_drops_doomed_pauses(old self)
     invariant every id: Int { @parent(id) == (old self).parent(id) }
     invariant every parent: Int {
       every child: Int { @place(parent, child) == (old self).place(parent, child) }
@@ -527,10 +529,10 @@ fn Engine.next_pause_end(edit self) -> MonotonicTime? {
     }
 
     above = @parent_id(paused)
-    proof holds_only_shrink(old self, self, above)
+    proof doom_only_shrinks(old self, self, above)
     if @pause(above, paused) is not none { return time }
     spec before = self
-    if @is_on_hold(above) { @branch(above).supervisor.drop_pauses() }
+    if @is_doomed_or_below(above) { @branch(above).supervisor.drop_pauses() }
     @alarms.remove(paused)
 
     // The search for is_valid is slow without these.
@@ -555,8 +557,8 @@ fn Engine.next_deadline(edit self) -> Deadline? {
     }
   }
 
-  claim every id: Int { @is_held(id) == (old self).is_held(id) } by {
-    holds_ignore_runs(old self, self)
+  claim every id: Int { @is_within_doomed(id) == (old self).is_within_doomed(id) } by {
+    doom_ignores_runs(old self, self)
   }
 
   claim if result is some(due) { @time_limit(due.run.worker) == due.time }
@@ -572,7 +574,7 @@ fn Engine.next_deadline(edit self) -> Deadline? {
     invariant @is_valid() and @follows(old self)
     invariant @has_only_lifted_deadlines(old self)
 
-    proof holds_ignore_runs(old self, self)
+    proof doom_ignores_runs(old self, self)
     id = Int(deadline.run.worker)
     if @was_asked_to_stop(id) or @is_wanted(@leaf(id).parent, id) { return deadline }
     @runs.set_deadline(deadline.run.worker, none)
@@ -612,7 +614,7 @@ fn Engine.stop_supervisor(edit self, id: Int) {
 
   @wake(id).stop()
 
-  // Those below it that had already been asked to stop were on hold until now.
+  // Those below it that had already been asked to stop could do nothing while it was doomed.
   var above = id
   while @branch(above).supervisor.stopping is some(child) and @supervisors.has(child) {
     _ = @agenda.add(child)
@@ -635,7 +637,7 @@ fn Engine.end_supervisor(edit self, id: Int, now: MonotonicTime) {
   }
 
   failure = @branch(id).failure.take()
-  proof holds_only_shrink(old self, self, id)
+  proof doom_only_shrinks(old self, self, id)
   parent = @branch(id).parent else return
   if @branch(id).is_removed {
     @discard(parent, id)
@@ -722,22 +724,26 @@ fn Engine.is_wanted(self, parent: Int, child: Int) -> Bool {
   claim if result { @place(parent, child) == :kept }
   claim if @parent(child) == parent { result == @is_meant_to_run(child) }
 
-  @branch(parent).supervisor.keeps(child) and not @is_on_hold(parent)
+  @branch(parent).supervisor.keeps(child) and not @is_doomed_or_below(parent)
 }
 
-// A supervisor does nothing while it, or one above it, waits for its turn to be stopped. Whatever
-// it started would only be stopped again, and whatever it stopped would go out of turn.
-fn Engine.is_on_hold(self, id: Int) -> Bool {
+// Says whether a supervisor is doomed, or is below one that is. It does nothing meanwhile, since
+// whatever it started would only be stopped again, and whatever it stopped would go out of turn.
+fn Engine.is_doomed_or_below(self, id: Int) -> Bool {
   proved require @is_linked()
   claim if @is_shutting_down() and @status(id) is :starting | :running { result }
-  claim if not @is_shutting_down() { result == @is_held(id) } else { result or not @is_held(id) }
+  claim if not @is_shutting_down() {
+    result == @is_within_doomed(id)
+  } else {
+    result or not @is_within_doomed(id)
+  }
 
-  // In a shutdown, that's so of every supervisor that hasn't begun to stop.
+  // In a shutdown, that's so of every supervisor that hasn't begun to stop, which saves the climb.
   if @is_shutting_down() and @branch(id).supervisor.status is :starting | :running { return true }
 
   var child = id
   while @branch(child).parent is some(parent) {
-    invariant @is_held(child) == @is_held(id)
+    invariant @is_within_doomed(child) == @is_within_doomed(id)
 
     if @branch(parent).supervisor.has_doomed(child) { return true }
     child = parent

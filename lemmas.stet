@@ -2,8 +2,8 @@
 
 part of supervision
 
-// A node that wasn't waiting for its turn still isn't, if nothing more has been doomed.
-proof fn holds_only_shrink<Worker: Copy + Owned, Reason: Copy + Owned>(
+// No more nodes are within a doomed one than earlier, if nothing more has been doomed.
+proof fn doom_only_shrinks<Worker: Copy + Owned, Reason: Copy + Owned>(
   earlier: Engine<Worker, Reason>,
   later: Engine<Worker, Reason>,
   id: Int,
@@ -16,15 +16,15 @@ proof fn holds_only_shrink<Worker: Copy + Owned, Reason: Copy + Owned>(
   }
 
   decreases id
-  claim earlier.is_held(id) or not later.is_held(id)
+  claim earlier.is_within_doomed(id) or not later.is_within_doomed(id)
 
   if later.parent(id) is some(parent) and root_id <= parent < id {
-    holds_only_shrink(earlier, later, parent)
+    doom_only_shrinks(earlier, later, parent)
   }
 }
 
-// Deadlines and rounds have no bearing on which nodes are waiting for their turn.
-proof fn holds_ignore_runs<Worker: Copy + Owned, Reason: Copy + Owned>(
+// Deadlines and rounds have no bearing on which nodes are within a doomed one.
+proof fn doom_ignores_runs<Worker: Copy + Owned, Reason: Copy + Owned>(
   earlier: Engine<Worker, Reason>,
   later: Engine<Worker, Reason>,
 ) {
@@ -35,7 +35,7 @@ proof fn holds_ignore_runs<Worker: Copy + Owned, Reason: Copy + Owned>(
     round: later.round,
   })
 
-  claim every id: Int { later.is_held(id) == earlier.is_held(id) }
+  claim every id: Int { later.is_within_doomed(id) == earlier.is_within_doomed(id) }
 }
 
 // Every supervisor above a node that's alive is alive too.
@@ -51,20 +51,20 @@ proof fn life_is_inherited<Worker: Copy + Owned, Reason: Copy + Owned>(
   if engine.parent(id) is some(parent) { life_is_inherited(engine, parent) }
 }
 
-// Whatever is below a supervisor that's waiting for its turn waits too.
-proof fn holds_are_inherited<Worker: Copy + Owned, Reason: Copy + Owned>(
+// Whatever is below a supervisor is within any doomed node that the supervisor is.
+proof fn doom_is_inherited<Worker: Copy + Owned, Reason: Copy + Owned>(
   engine: Engine<Worker, Reason>,
   id: Int,
   top: Int,
 ) {
-  require engine.is_within(id, top) and engine.is_held(top)
+  require engine.is_within(id, top) and engine.is_within_doomed(top)
   decreases id
-  claim engine.is_held(id)
+  claim engine.is_within_doomed(id)
 
-  if id != top and engine.parent(id) is some(parent) { holds_are_inherited(engine, parent, top) }
+  if id != top and engine.parent(id) is some(parent) { doom_is_inherited(engine, parent, top) }
 }
 
-// A node that has to stop, and isn't waiting for its turn, has been asked to.
+// A node that has to stop, and isn't within a doomed one, has been asked to.
 proof fn it_has_been_asked<Worker: Copy + Owned, Reason: Copy + Owned>(
   engine: Engine<Worker, Reason>,
   id: Int,
@@ -72,7 +72,7 @@ proof fn it_has_been_asked<Worker: Copy + Owned, Reason: Copy + Owned>(
   require engine.is_valid()
     and engine.is_alive(id)
     and engine.must_stop(id)
-    and not engine.is_held(id)
+    and not engine.is_within_doomed(id)
   decreases id
   claim engine.parent(id) is some(parent) and engine.place(parent, id) == :stopping
 
@@ -81,12 +81,12 @@ proof fn it_has_been_asked<Worker: Copy + Owned, Reason: Copy + Owned>(
   }
 }
 
-// A live node that isn't waiting for its turn can be stopped without breaking the order.
+// A live node that isn't within a doomed one can be stopped without breaking the order.
 proof fn later_workers_have_ended<Worker: Copy + Owned, Reason: Copy + Owned>(
   engine: Engine<Worker, Reason>,
   id: Int,
 ) {
-  require engine.is_valid() and engine.is_alive(id) and not engine.is_held(id)
+  require engine.is_valid() and engine.is_alive(id) and not engine.is_within_doomed(id)
   claim engine.is_in_turn(id)
 
   life_is_inherited(engine, id)
@@ -95,7 +95,7 @@ proof fn later_workers_have_ended<Worker: Copy + Owned, Reason: Copy + Owned>(
       engine.is_last_alive(own)
     }
   } by {
-    if engine.is_held(own) { holds_are_inherited(engine, id, own) }
+    if engine.is_within_doomed(own) { doom_is_inherited(engine, id, own) }
     it_has_been_asked(engine, own)
     prove every later: Int {
       if later > own and engine.parent(later) == engine.parent(own) {

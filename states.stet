@@ -112,20 +112,20 @@ spec fn Engine.is_loose(self, id: Int) -> Bool {
 
 // Which nodes have to stop, and in what order.
 
-// Whether a node, or a supervisor above it, is waiting for its turn to be stopped.
-spec fn Engine.is_held(self, id: Int) -> Bool {
+// Whether a node is doomed, or is below one that is. The code asks `is_doomed_or_below`.
+spec fn Engine.is_within_doomed(self, id: Int) -> Bool {
   decreases id
 
   @parent(id) is some(parent)
     and root_id <= parent < id
-    and (@place(parent, id) == :doomed or @is_held(parent))
+    and (@place(parent, id) == :doomed or @is_within_doomed(parent))
 }
 
 // Whether a child is alive, and neither it nor a supervisor above it is waiting to be stopped.
 spec fn Engine.is_meant_to_run(self, id: Int) -> Bool {
   @parent(id) is some(parent)
     and @place(parent, id) == :kept
-    and not @is_held(id)
+    and not @is_within_doomed(id)
     and not @is_shutting_down()
 }
 
