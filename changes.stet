@@ -30,6 +30,15 @@ spec fn Engine.keeps_deadlines(self, earlier: Engine<Worker, Reason>) -> Bool {
     }
 }
 
+// Whether each run that's still meant to go on has the deadline that it had.
+spec fn Engine.keeps_start_deadlines(self, earlier: Engine<Worker, Reason>) -> Bool {
+  every worker: WorkerId {
+    if earlier.is_meant_to_run(Int(worker)) and @is_meant_to_run(Int(worker)) {
+      @runs.current(worker) is none or @runs.deadline(worker) == earlier.runs.deadline(worker)
+    }
+  }
+}
+
 // Whether the only changes since an earlier state are to supervisors, or are nodes that have left,
 // and no worker has been asked to stop or is no longer waited for.
 spec fn Engine.leaves_workers_alone(self, earlier: Engine<Worker, Reason>) -> Bool {
@@ -41,6 +50,13 @@ spec fn Engine.leaves_workers_alone(self, earlier: Engine<Worker, Reason>) -> Bo
     and every worker: WorkerId {
       @runs.current(worker) is none or @is_asked(worker) == earlier.is_asked(worker)
     }
+}
+
+// Whether each node has the parent and the place that it had.
+spec fn Engine.has_same_places(self, earlier: Engine<Worker, Reason>) -> Bool {
+  every id: Int { @parent(id) == earlier.parent(id) } and every parent: Int {
+    every child: Int { @place(parent, child) == earlier.place(parent, child) }
+  }
 }
 
 // Whether nothing has been held against any supervisor.
@@ -63,6 +79,13 @@ spec fn Engine.has_only_lifted_deadlines(self, earlier: Engine<Worker, Reason>) 
     @runs.current(worker) == earlier.runs.current(worker)
       and (@runs.deadline(worker) == earlier.runs.deadline(worker)
         or @runs.deadline(worker) is none and earlier.time_limit(worker) is none)
+  }
+}
+
+// Whether each alarm that's left is as it was.
+spec fn Engine.only_cancels_alarms(self, earlier: Engine<Worker, Reason>) -> Bool {
+  every child: Int {
+    @alarms.get(child) is none or @alarms.get(child) == earlier.alarms.get(child)
   }
 }
 

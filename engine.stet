@@ -154,11 +154,7 @@ fn Engine.next(edit self, now: MonotonicTime) -> Instruction<Worker, Reason> {
   }
 
   claim if result is :kill(run, _) { @excuses_end(Int(run.worker), old self) }
-  claim every worker: WorkerId {
-    if (old self).is_meant_to_run(Int(worker)) and @is_meant_to_run(Int(worker)) {
-      @runs.current(worker) is none or @runs.deadline(worker) == (old @runs).deadline(worker)
-    }
-  }
+  claim @keeps_start_deadlines(old self)
 
   @has_begun = true
   @round += 1
@@ -284,12 +280,7 @@ fn Engine.next_on_agenda(edit self, now: MonotonicTime) -> Int? {
     spec before = self
     @wake(@parent_id(child)).end_pause(child, now)
     @alarms.remove(child)
-
-    // The search for is_valid is slow without these.
-    prove every id: Int { @parent(id) == before.parent(id) }
-    prove every id: Int { @is_alive(id) == before.is_alive(id) }
-    prove @has_alarms()
-    prove @is_linked()
+    proof shape_is_kept(before, self)
   }
 
   @agenda.pop_first()
@@ -364,11 +355,7 @@ fn Engine.decide(edit self, id: Int, now: MonotonicTime) -> Action? {
 
   action = try @branch(id).supervisor.next(now)
   _ = @agenda.add(id)
-
-  // The search for is_valid_except is slow without these.
-  prove every node: Int { @parent(node) == (old self).parent(node) }
-  prove @has_alarms()
-  prove @is_linked()
+  proof shape_is_kept(old self, self)
   prove if action is :start(child) {
     (old self).place(id, child) == :waiting
       and (old self).parent_knows(child)
@@ -460,11 +447,7 @@ fn Engine.end_run(edit self, run: Run, take cause: Cause<Reason>, now: Monotonic
     @fail_child(parent, id, Failure { worker: @leaf(id).description, cause }, now)
   } else {
     @wake(parent).child_ended(id, now)
-
-    // The search for is_valid is slow without these.
-    prove every node: Int { @parent(node) == (old self).parent(node) }
-    prove @has_alarms()
-    prove @is_linked()
+    proof shape_is_kept(old self, self)
   }
 }
 
@@ -510,23 +493,12 @@ fn Engine.next_pause_end(edit self) -> MonotonicTime? {
   proved require @is_valid()
   claim @is_valid() and @follows(old self) and @leaves_workers_alone(old self)
   claim result == @alarms.first()?.0
-  claim every child: Int {
-    @alarms.get(child) is none or @alarms.get(child) == (old @alarms).get(child)
-  }
-
-  claim @only_drops_doomed_pauses(old self)
+  claim @only_cancels_alarms(old self) and @only_drops_doomed_pauses(old self)
 
   while @alarms.first() is some((time, paused)) {
-    invariant @only_drops_doomed_pauses(old self)
-    invariant every id: Int { @parent(id) == (old self).parent(id) }
-    invariant every parent: Int {
-      every child: Int { @place(parent, child) == (old self).place(parent, child) }
-    }
-
+    invariant @only_cancels_alarms(old self) and @only_drops_doomed_pauses(old self)
+    invariant @has_same_places(old self)
     invariant @is_valid() and @follows(old self) and @leaves_workers_alone(old self)
-    invariant every child: Int {
-      @alarms.get(child) is none or @alarms.get(child) == (old @alarms).get(child)
-    }
 
     above = @parent_id(paused)
     proof doom_only_shrinks(old self, self, above)
@@ -534,12 +506,7 @@ fn Engine.next_pause_end(edit self) -> MonotonicTime? {
     spec before = self
     if @is_doomed_or_below(above) { @branch(above).supervisor.drop_pauses() }
     @alarms.remove(paused)
-
-    // The search for is_valid is slow without these.
-    prove every id: Int { @parent(id) == before.parent(id) }
-    prove every id: Int { @is_alive(id) == before.is_alive(id) }
-    prove @has_alarms()
-    prove @is_linked()
+    proof shape_is_kept(before, self)
   }
 
   none
@@ -667,11 +634,7 @@ fn Engine.fail_child(
     @alarms.set(child, pause.ends_at)
   }
 
-  // The search for is_valid is slow without these.
-  prove every id: Int { @parent(id) == (old self).parent(id) }
-  prove every id: Int { @is_alive(id) == (old self).is_alive(id) }
-  prove @has_alarms()
-  prove @is_linked()
+  proof shape_is_kept(old self, self)
 }
 
 // Takes a child that isn't alive out of the tree, along with all that's below it.

@@ -1,4 +1,5 @@
-// Carries what each supervisor knows of its own children down through the whole tree.
+// The lemmas of the engine's proofs. Most carry what each supervisor knows of its own children down
+// through the whole tree.
 
 part of supervision
 
@@ -121,4 +122,17 @@ proof fn idle_means_no_workers<Worker: Copy + Owned, Reason: Copy + Owned>(
   } by {
     life_is_inherited(engine, Int(worker))
   }
+}
+
+// The steps toward is_valid after a change to a supervisor, without which the search is slow. A
+// call proves each `require` by itself, which is quicker than proving them as one spec function.
+proof fn shape_is_kept<Worker: Copy + Owned, Reason: Copy + Owned>(
+  earlier: Engine<Worker, Reason>,
+  later: Engine<Worker, Reason>,
+) {
+  require every id: Int { later.parent(id) == earlier.parent(id) }
+  require later.has_alarms()
+  require later.is_linked()
+  claim every id: Int { later.parent(id) == earlier.parent(id) }
+  claim later.is_linked() and later.has_alarms()
 }

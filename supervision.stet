@@ -231,12 +231,7 @@ pub fn Tree.next(edit self, now: MonotonicTime) -> Instruction<Worker, Reason> {
       and is_deadline(@engine.runs.deadline(run.worker), now, leaf.start_timeout)
   }
 
-  claim every worker: WorkerId {
-    if (old @engine).is_meant_to_run(Int(worker)) and @engine.is_meant_to_run(Int(worker)) {
-      @engine.runs.current(worker) is none
-        or @engine.runs.deadline(worker) == (old @engine).runs.deadline(worker)
-    }
-  }
+  claim @engine.keeps_start_deadlines(old @engine)
 
   // A worker is never killed early. Once its time is up, the tree does nothing but kill until it's
   // gone.
