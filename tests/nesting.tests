@@ -1,23 +1,21 @@
 import supervision { Policy }
 import ./rig { Rig }
 
-// Returns a tree whose root has a, then a supervisor of x, y and z, and then b.
-fn nested(outer: Policy, inner: Policy) -> Rig {
+// Returns a tree whose root has a, then a supervisor of x, y and z, and then b. It has just
+// started, at 0s.
+fn around_xyz(outer: Policy, inner: Policy) -> Rig {
   var rig = Rig(["a"], outer)
-  group = rig.tree.add_supervisor(rig.tree.root(), inner)
+  group = rig.add_subtree([], inner)
   rig.tree.add_worker(rig.tree.root(), "b")
   for name in ["x", "y", "z"] { rig.tree.add_worker(group, name) }
-  rig
-}
-
-fn running(outer: Policy, inner: Policy) -> Rig {
-  var rig = nested(outer, inner)
   _ = rig.settle()
   rig
 }
 
 test "a subtree starts and stops as one child" {
-  var rig = nested(Policy {}, Policy {})
+  var rig = Rig(["a"])
+  rig.add_subtree(["x", "y", "z"])
+  rig.tree.add_worker(rig.tree.root(), "b")
   rig.slow = ["z"]
   expect rig.settle() == "start a, start x, start y, start z"
   expect rig.ready("z") == "start b"
@@ -26,12 +24,13 @@ test "a subtree starts and stops as one child" {
 }
 
 test "a restart within the limit doesn't concern the parent" {
-  var rig = running(Policy { strategy: :one_for_all, max_restarts: 0 }, Policy {})
+  var rig = around_xyz(Policy { strategy: :one_for_all, max_restarts: 0 }, Policy {})
   expect rig.crash("y") == "start y"
 }
 
 test "a supervisor at its limit stops its children, fails upward, and comes back with a fresh count" {
-  var rig = running(Policy { strategy: :rest_for_one, max_restarts: 1 }, Policy { max_restarts: 1 })
+  var rig =
+    around_xyz(Policy { strategy: :rest_for_one, max_restarts: 1 }, Policy { max_restarts: 1 })
   expect rig.crash("y") == "start y"
   expect rig.crash("y") == "stop z, stop x, stop b, start x, start y, start z, start b"
   expect rig.crash("x") == "start x"
@@ -39,14 +38,14 @@ test "a supervisor at its limit stops its children, fails upward, and comes back
 }
 
 test "a supervisor that's restarted along with a sibling has a fresh count too" {
-  var rig = running(Policy { strategy: :rest_for_one }, Policy { max_restarts: 1 })
+  var rig = around_xyz(Policy { strategy: :rest_for_one }, Policy { max_restarts: 1 })
   expect rig.crash("y") == "start y"
   _ = rig.crash("a")
   expect rig.crash("y") == "start y"
 }
 
 test "a subtree that waits for its turn to stop restarts nothing" {
-  var rig = running(Policy {}, Policy {})
+  var rig = around_xyz(Policy {}, Policy {})
   rig.slow = ["b"]
   expect rig.shut_down() == "stop b, until 5s"
   expect rig.crash("y") == "until 5s"
@@ -54,7 +53,7 @@ test "a subtree that waits for its turn to stop restarts nothing" {
 }
 
 test "a shutdown holds up a subtree's own stops until its turn, but not its deadline" {
-  var rig = running(Policy {}, Policy { strategy: :one_for_all })
+  var rig = around_xyz(Policy {}, Policy { strategy: :one_for_all })
   rig.slow = ["z", "b"]
   expect rig.crash("x") == "stop z, until 5s"
   _ = rig.wait(1s)
@@ -79,7 +78,8 @@ test "a stop that was held up two levels down carries on" {
 }
 
 test "a supervisor that gives up as its parent stops it isn't counted as failing" {
-  var rig = running(Policy { strategy: :one_for_all, max_restarts: 1 }, Policy { max_restarts: 0 })
+  var rig =
+    around_xyz(Policy { strategy: :one_for_all, max_restarts: 1 }, Policy { max_restarts: 0 })
   rig.slow = ["z"]
   expect rig.crash("x") == "stop z, until 5s"
   expect rig.crash("a") == "stop b, until 5s"
@@ -87,7 +87,7 @@ test "a supervisor that gives up as its parent stops it isn't counted as failing
 }
 
 test "a slow restart in one subtree doesn't hold up another" {
-  var rig = running(Policy {}, Policy { strategy: :one_for_all })
+  var rig = around_xyz(Policy {}, Policy { strategy: :one_for_all })
   rig.slow = ["z"]
   expect rig.crash("x") == "stop z, until 5s"
   expect rig.crash("b") == "start b, until 5s"
@@ -95,12 +95,7 @@ test "a slow restart in one subtree doesn't hold up another" {
 
 test "a failure climbs a deep chain of supervisors" {
   var rig = Rig([], Policy { max_restarts: 0 })
-  var parent = rig.tree.root()
-  for _ in 0..200 {
-    parent = rig.tree.add_supervisor(parent, Policy { max_restarts: 0 })
-  }
-
-  rig.tree.add_worker(parent, "a")
+  rig.add_subtree(["a"], Policy { max_restarts: 0 }, depth: 200)
   expect rig.settle() == "start a"
   expect rig.crash("a") == "gave up on a: crash"
 }

@@ -1,83 +1,70 @@
 import supervision { Backoff, Pause, Policy }
 import ../helpers { at }
-import ./rig { Rig }
+import ./rig { Rig, backoff, running }
 
-const backoff = Backoff { first_pause: 100ms, longest_pause: 400ms, steady_time: 1s }
 const usual = Policy { max_restarts: 100, backoff }
 
-// Returns a tree that started at 0s, and has run until 2s.
-fn running(names: [Str], policy: Policy = usual) -> Rig {
-  var rig = Rig([], policy)
-  for name in names {
-    rig.tree.add_worker(rig.tree.root(), name, stop_timeout: 500ms, start_timeout: 2s)
-  }
-
-  _ = rig.settle()
-  _ = rig.wait(2s)
-  rig
-}
-
 test "each child's pauses grow with its own streak, until it has a steady run" {
-  var rig = running(["a", "b"])
+  var rig = running(["a", "b"], usual, start_timeout: 2s)
   rig.broken = ["a"]
-  expect rig.crash("a") == "until 2.1s"
-  expect rig.wait_until(2099ms) == "until 2.1s"
-  expect rig.wait_until(2100ms) == "start a, until 2.3s"
-  expect rig.wait_until(2300ms) == "start a, until 2.7s"
-  expect rig.wait_until(2700ms) == "start a, until 3.1s"
-  expect rig.pause("a") == Pause { streak: 4, ends_at: at(3100ms) } and rig.pause("b") is none
-  _ = rig.wait_until(2750ms)
-  expect rig.crash("b") == "until 2.85s"
+  expect rig.crash("a") == "until 1.1s"
+  expect rig.wait_until(1099ms) == "until 1.1s"
+  expect rig.wait_until(1100ms) == "start a, until 1.3s"
+  expect rig.wait_until(1300ms) == "start a, until 1.7s"
+  expect rig.wait_until(1700ms) == "start a, until 2.1s"
+  expect rig.pause("a") == Pause { streak: 4, ends_at: at(2100ms) } and rig.pause("b") is none
+  _ = rig.wait_until(1750ms)
+  expect rig.crash("b") == "until 1.85s"
   rig.tree.add_worker(rig.tree.root(), "c")
-  expect rig.wait_until(2760ms) == "start c, until 2.85s"
-  expect rig.wait_until(2850ms) == "start b, until 3.1s"
+  expect rig.wait_until(1760ms) == "start c, until 1.85s"
+  expect rig.wait_until(1850ms) == "start b, until 2.1s"
   rig.broken = []
-  expect rig.wait_until(3100ms) == "start a"
+  expect rig.wait_until(2100ms) == "start a"
   expect rig.pause("a") is none
 
-  _ = rig.wait_until(4099ms)
-  expect rig.crash("a") == "until 4.499s"
-  expect rig.wait_until(4499ms) == "start a"
-  _ = rig.wait_until(5499ms)
-  expect rig.crash("a") == "until 5.599s"
+  _ = rig.wait_until(3099ms)
+  expect rig.crash("a") == "until 3.499s"
+  expect rig.wait_until(3499ms) == "start a"
+  _ = rig.wait_until(4499ms)
+  expect rig.crash("a") == "until 4.599s"
   rig.slow = ["a"]
-  expect rig.wait_until(5599ms) == "start a, until 7.599s"
-  expect rig.wait_until(7599ms) == "kill a, until 7.799s"
-  expect rig.wait_until(7799ms) == "start a, until 9.799s"
+  expect rig.wait_until(4599ms) == "start a, until 6.599s"
+  expect rig.wait_until(6599ms) == "kill a, until 6.799s"
+  expect rig.wait_until(6799ms) == "start a, until 8.799s"
 }
 
 test "one-for-all stops the siblings at once, and starts no child until the pause is over" {
   var rig = running(["a", "b", "c"], Policy { ..usual, strategy: :one_for_all })
-  expect rig.crash("b") == "stop c, stop a, until 2.1s"
-  expect rig.wait_until(2100ms) == "start a, start b, start c"
+  expect rig.crash("b") == "stop c, stop a, until 1.1s"
+  expect rig.wait_until(1100ms) == "start a, start b, start c"
 }
 
 test "a pause runs while a sibling is slow to stop" {
   var rig = running(["a", "b", "c"], Policy { ..usual, strategy: :one_for_all })
   rig.slow = ["c"]
-  expect rig.crash("b") == "stop c, until 2.1s"
-  expect rig.wait_until(2100ms) == "until 2.5s"
-  expect rig.pause("b") == Pause { streak: 1, ends_at: at(2100ms) } and rig.pause("c") is none
+  expect rig.crash("b") == "stop c, until 1.1s"
+  expect rig.wait_until(1100ms) == "until 1.5s"
+  expect rig.pause("b") == Pause { streak: 1, ends_at: at(1100ms) } and rig.pause("c") is none
   rig.slow = []
-  expect rig.wait_until(2500ms) == "kill c, stop a, start a, start b, start c"
+  expect rig.wait_until(1500ms) == "kill c, stop a, start a, start b, start c"
 }
 
-// Returns a rest-for-one tree at 2150ms, whose b has failed twice and is pausing until 2300ms.
+// Returns a rest-for-one tree at 1150ms, whose b has failed twice and is pausing until 1300ms.
 fn with_b_pausing() -> Rig {
   var rig = running(["a", "b", "c"], Policy { ..usual, strategy: :rest_for_one })
   rig.broken = ["b"]
-  expect rig.crash("b") == "stop c, until 2.1s"
-  expect rig.wait_until(2100ms) == "start b, until 2.3s"
+  expect rig.crash("b") == "stop c, until 1.1s"
+  expect rig.wait_until(1100ms) == "start b, until 1.3s"
   rig.broken = []
-  _ = rig.wait_until(2150ms)
+  _ = rig.wait_until(1150ms)
   rig
 }
 
 test "under rest-for-one only the later children wait, and a sibling's failure moves no pause" {
   var rig = with_b_pausing()
-  expect rig.crash("a") == "until 2.25s"
-  expect rig.wait_until(2250ms) == "start a, until 2.3s"
-  expect rig.wait_until(2300ms) == "start b, start c"
+  expect rig.crash("a") == "until 1.25s"
+  expect rig.wait_until(1250ms) == "start a, until 1.3s"
+  expect rig.wait_until(1300ms) == "start b, start c"
 }
 
 test "removing a child ends its pause, and frees those that waited for it" {
@@ -90,8 +77,7 @@ test "removing a child ends its pause, and frees those that waited for it" {
 test "a subtree has a streak of its own, and its children have none in its next life" {
   outer = Backoff { first_pause: 1s, longest_pause: 4s, steady_time: 10s }
   var rig = Rig([], Policy { ..usual, backoff: outer })
-  group = rig.tree.add_supervisor(rig.tree.root(), Policy { ..usual, max_restarts: 2 })
-  rig.tree.add_worker(group, "a")
+  group = rig.add_subtree(["a"], Policy { ..usual, max_restarts: 2 })
   rig.broken = ["a"]
   starts = [0ms, 100ms, 300ms, 1300ms, 1400ms, 1600ms, 3600ms, 3700ms]
   for i in 1..starts.size {
@@ -129,48 +115,45 @@ test "with no longest streak, a child that stays under the limit is restarted fo
 test "a restart counts against the limit throughout its pause" {
   var rig = running(["a", "b"], Policy { ..usual, max_restarts: 1, window: 50ms })
   _ = rig.crash("a")
-  _ = rig.wait_until(2090ms)
+  _ = rig.wait_until(1090ms)
   expect rig.crash("b") == "gave up on b: crash"
 }
 
-// Returns a tree at 2s whose root has a supervisor of a, this far down, and then b, which is slow.
-fn nested(depth: Int, root: Policy = usual) -> Rig {
+// Returns a tree at 1s whose root has a supervisor of a, this far down, and then b, which is slow.
+fn with_a_below(depth: Int, root: Policy = usual) -> Rig {
   var rig = Rig([], root)
-  var parent = rig.tree.root()
-  for _ in 0..depth { parent = rig.tree.add_supervisor(parent, usual) }
-  rig.tree.add_worker(parent, "a")
+  rig.add_subtree(["a"], usual, depth)
   rig.tree.add_worker(rig.tree.root(), "b", stop_timeout: 500ms)
   _ = rig.settle()
-  _ = rig.wait(2s)
+  _ = rig.wait(1s)
   rig.slow = ["b"]
   rig
 }
 
 test "a shutdown drops the pauses of a subtree that awaits its turn" {
-  var rig = nested(each(0, 1, 3))
-  expect rig.crash("a") == "until 2.1s"
-  _ = rig.wait_until(2050ms)
+  var rig = with_a_below(each(0, 1, 3))
+  expect rig.crash("a") == "until 1.1s"
+  _ = rig.wait_until(1050ms)
   rig.tree.shut_down()
   expect rig.pause("a") is none
-  expect rig.settle() == "stop b, until 2.55s"
+  expect rig.settle() == "stop b, until 1.55s"
   expect rig.pause("a") is none
-  _ = rig.wait_until(2060ms)
+  _ = rig.wait_until(1060ms)
   expect rig.exit("b") == "done"
 }
 
 test "so does a restart from above, and the subtree's next life doesn't wait for them" {
-  var rig = nested(each(1, 3), Policy { strategy: :one_for_all })
+  var rig = with_a_below(each(1, 3), Policy { strategy: :one_for_all })
   rig.tree.add_worker(rig.tree.root(), "c")
-  expect rig.crash("a") == "start c, until 2.1s"
-  expect rig.crash("c") == "stop b, until 2.5s"
+  expect rig.crash("a") == "start c, until 1.1s"
+  expect rig.crash("c") == "stop b, until 1.5s"
   expect rig.pause("a") is none
   expect rig.exit("b") == "start a, start b"
 }
 
 test "until a one-for-one supervisor is ready, the children after a pause wait, and so does its parent" {
   var rig = Rig([])
-  group = rig.tree.add_supervisor(rig.tree.root(), usual)
-  for name in ["a", "b"] { rig.tree.add_worker(group, name) }
+  rig.add_subtree(["a", "b"], usual)
   rig.tree.add_worker(rig.tree.root(), "c")
   rig.broken = ["a"]
   expect rig.settle() == "start a, until 100ms"
@@ -181,9 +164,9 @@ test "until a one-for-one supervisor is ready, the children after a pause wait, 
 }
 
 test "a ready subtree stays ready while its children pause" {
-  var rig = nested(1, Policy { strategy: :rest_for_one })
-  expect rig.crash("a") == "until 2.1s"
-  expect rig.crash("b") == "start b, until 2.1s"
+  var rig = with_a_below(1, Policy { strategy: :rest_for_one })
+  expect rig.crash("a") == "until 1.1s"
+  expect rig.crash("b") == "start b, until 1.1s"
 }
 
 // Returns a's streak after it fails, has a run that's stopped for b, and fails again at once.
@@ -212,8 +195,7 @@ test "being stopped for a sibling adds nothing to a streak, and ends it if the r
 
 test "a subtree's streak ends after a steady life" {
   var rig = Rig([], usual)
-  group = rig.tree.add_supervisor(rig.tree.root(), Policy { max_restarts: 0 })
-  rig.tree.add_worker(group, "a")
+  rig.add_subtree(["a"], Policy { max_restarts: 0 })
   _ = rig.settle()
   for (life, pause) in [(0s, 100ms), (999ms, 200ms), (1s, 100ms)] {
     _ = rig.wait(life)
@@ -224,8 +206,7 @@ test "a subtree's streak ends after a steady life" {
 
 test "a subtree's pause runs from when it has finished giving up" {
   var rig = Rig([], usual)
-  group = rig.tree.add_supervisor(rig.tree.root(), Policy { max_restarts: 0 })
-  for name in ["a", "b"] { rig.tree.add_worker(group, name) }
+  group = rig.add_subtree(["a", "b"], Policy { max_restarts: 0 })
   _ = rig.settle()
   rig.slow = ["b"]
   expect rig.crash("a") == "stop b, until 5s"
@@ -234,16 +215,15 @@ test "a subtree's pause runs from when it has finished giving up" {
 }
 
 test "a pause runs from the time that's reported with the exit" {
-  var rig = running(["a", "b"])
-  rig.tree.exited(rig.run("a"), :crash, at(1950ms))
-  rig.tree.exited(rig.run("b"), :crash, at(1900ms))
-  expect rig.settle() == "start b, until 2.05s"
+  var rig = running(["a", "b"], usual)
+  rig.tree.exited(rig.run("a"), :crash, at(950ms))
+  rig.tree.exited(rig.run("b"), :crash, at(900ms))
+  expect rig.settle() == "start b, until 1.05s"
 }
 
 test "a pause of 0s is over at once, even if it begins in the middle of a call" {
   var rig = Rig([], Policy { backoff: Backoff { ..backoff, first_pause: 0s } })
-  group = rig.tree.add_supervisor(rig.tree.root(), Policy { max_restarts: 0 })
-  rig.tree.add_worker(group, "a")
+  rig.add_subtree(["a"], Policy { max_restarts: 0 })
   _ = rig.settle()
   expect rig.crash("a") == "start a"
 }
@@ -252,19 +232,13 @@ test "a pause has a deadline however long it is" {
   pause = each(24h, forever, forever * 2)
   long = Backoff { ..backoff, first_pause: pause, longest_pause: pause }
   var rig = running(["a"], Policy { backoff: long })
-  expect rig.crash("a") == "until {2s + pause}"
-  expect rig.wait(pause - 1us) == "until {2s + pause}"
+  expect rig.crash("a") == "until {1s + pause}"
+  expect rig.wait(pause - 1us) == "until {1s + pause}"
   expect rig.wait(1us) == "start a"
 }
 
 test "a pause that's over stays over if the clock steps back" {
-  var rig = Rig([], Policy { strategy: :one_for_all, backoff })
-  for name in ["a", "b", "c"] {
-    rig.tree.add_worker(rig.tree.root(), name, stop_timeout: 500ms)
-  }
-
-  _ = rig.settle()
-  _ = rig.wait_until(1s)
+  var rig = running(["a", "b", "c"], Policy { strategy: :one_for_all, backoff })
   rig.slow = ["c"]
   expect rig.crash("b") == "stop c, until 1.1s"
   expect rig.wait_until(1100ms) == "until 1.5s"

@@ -7,7 +7,7 @@ import ./rig { Rig }
 // Returns a tree of db, an empty pool and metrics, in which db will be slow to become ready again.
 fn server(strategy: Strategy) -> (Rig, SupervisorId) {
   var rig = Rig(["db"], Policy { strategy: :rest_for_one })
-  pool = rig.tree.add_supervisor(rig.tree.root(), Policy { strategy })
+  pool = rig.add_subtree([], Policy { strategy })
   rig.tree.add_worker(rig.tree.root(), "metrics")
   _ = rig.settle()
   rig.slow = ["db"]
@@ -122,8 +122,7 @@ test "a subtree that's added before the root is ready waits for it, and then hol
   rig.slow = ["a", "x"]
   expect rig.settle() == "start a"
   _ = rig.wait_until(100ms)
-  group = rig.tree.add_supervisor(rig.tree.root(), Policy {})
-  for name in ["x", "y"] { rig.tree.add_worker(group, name) }
+  group = rig.add_subtree(["x", "y"])
   expect rig.settle() == ""
   rig.tree.add_worker(rig.tree.root(), "b")
   expect rig.settle() == ""

@@ -6,12 +6,10 @@ test "a removed worker is stopped, and neither counts as a failure nor comes bac
   var rig = Rig(["a", "b", "c"], Policy { strategy: each(Strategy.all), max_restarts: 0 })
   _ = rig.settle()
   rig.slow = ["b"]
-  b = rig.run("b").worker
-  rig.tree.remove_worker(b)
-  expect rig.settle() == "stop b, until 5s"
-  rig.tree.remove_worker(b)
+  expect rig.remove(["b"]) == "stop b, until 5s"
+  expect rig.remove(["b"]) == "until 5s"
   expect rig.crash("b") == ""
-  rig.tree.remove_worker(b)
+  expect rig.remove(["b"]) == ""
   expect rig.shut_down() == "stop c, stop a, done"
 }
 
@@ -36,7 +34,7 @@ test "a restart that has stopped a sibling still counts if the failed worker is 
   _ = rig.settle()
   rig.slow = ["b"]
   expect rig.crash("a") == "stop b, until 5s"
-  rig.tree.remove_worker(rig.run("a").worker)
+  expect rig.remove(["a"]) == "until 5s"
   expect rig.wait(5s) == "kill b, start b"
 
   // It counts for one window from then, and no longer.
@@ -53,7 +51,7 @@ test "it also counts if the sibling has already been started again" {
   rig.slow = ["a"]
   _ = rig.crash("b")
   expect rig.exit("a") == "start a"
-  rig.tree.remove_worker(rig.run("b").worker)
+  expect rig.remove(["b"]) == ""
   expect rig.ready("a") == ""
   expect rig.crash("a") == "gave up on a: crash"
 }
@@ -64,8 +62,7 @@ test "removing a failed worker frees its place in the count if no sibling was st
 
   _ = rig.settle()
   rig.tree.exited(rig.run("b"), :crash, at(0s))
-  rig.tree.remove_worker(rig.run("b").worker)
-  expect rig.settle() == ""
+  expect rig.remove(["b"]) == ""
   expect rig.crash("a") == "start a"
 }
 
@@ -95,8 +92,7 @@ test "a worker's status follows its life" {
   _ = rig.ready("a")
   expect rig.tree.worker_status(a) == :running
   expect rig.tree.supervisor_status(rig.tree.root()) == :running
-  rig.tree.remove_worker(a)
-  _ = rig.settle()
+  _ = rig.remove(["a"])
   expect rig.tree.worker_status(a) == :stopping
   _ = rig.exit("a")
   expect rig.tree.worker_status(a) is none
@@ -104,17 +100,12 @@ test "a worker's status follows its life" {
 
 test "a supervisor isn't ready while a child is being stopped for a restart, whatever is removed" {
   var rig = Rig([])
-  group = rig.tree.add_supervisor(rig.tree.root(), Policy {
-    strategy: each(Strategy.one_for_all, :rest_for_one),
-  })
-
-  for name in ["x", "y"] { rig.tree.add_worker(group, name) }
+  rig.add_subtree(["x", "y"], Policy { strategy: each(Strategy.one_for_all, :rest_for_one) })
   rig.tree.add_worker(rig.tree.root(), "b")
   rig.slow = ["y"]
   expect rig.settle() == "start x, start y"
   expect rig.crash("x") == "stop y, until 5s"
-  rig.tree.remove_worker(rig.run("x").worker)
-  expect rig.settle() == "until 5s"
+  expect rig.remove(["x"]) == "until 5s"
   expect rig.exit("y") == "start y"
   expect rig.ready("y") == "start b"
 }

@@ -1,10 +1,8 @@
 // Restarts that the caller asks for.
 
-import supervision { Backoff, Pause, Policy, Strategy }
+import supervision { Pause, Policy, Strategy }
 import ../helpers { at }
-import ./rig { Rig, running }
-
-const backoff = Backoff { first_pause: 100ms, longest_pause: 400ms, steady_time: 1s }
+import ./rig { Rig, backoff, running }
 
 test "a restarted worker has a new run, and keeps its id and its place" {
   var rig = running(["a", "b", "c"])
@@ -107,8 +105,7 @@ test "an on-failure worker comes back, one that never restarts goes on, and a re
   c = rig.tree.add_worker(rig.tree.root(), "c")
   _ = rig.settle()
   _ = rig.wait_until(500ms)
-  rig.tree.remove_worker(c)
-  expect rig.settle() == "stop c"
+  expect rig.remove(["c"]) == "stop c"
   _ = rig.wait_until(1s)
   for worker in [a, b, c] { rig.tree.restart_worker(worker) }
   expect rig.settle() == "stop a, start a"
@@ -117,8 +114,7 @@ test "an on-failure worker comes back, one that never restarts goes on, and a re
 
 test "a restart in a subtree goes no higher, and the subtree stays running" {
   var rig = Rig(["a"], Policy { strategy: :one_for_all })
-  group = rig.tree.add_supervisor(rig.tree.root(), Policy {})
-  rig.tree.add_worker(group, "b", stop_timeout: 500ms)
+  group = rig.add_subtree(["b"], stop_timeout: 500ms)
   _ = rig.settle()
   _ = rig.wait_until(1s)
   rig.slow = ["b"]
@@ -132,8 +128,7 @@ test "a restart in a subtree goes no higher, and the subtree stays running" {
 
 test "a sibling subtree is restarted whole, and its workers are already due to stop" {
   var rig = Rig(["a"], Policy { strategy: :rest_for_one })
-  group = rig.tree.add_supervisor(rig.tree.root(), Policy {})
-  for name in ["x", "y"] { rig.tree.add_worker(group, name) }
+  rig.add_subtree(["x", "y"])
   rig.tree.add_worker(rig.tree.root(), "b")
   _ = rig.settle()
   rig.slow = ["b"]
@@ -158,7 +153,7 @@ test "a worker that's being restarted doesn't come back after a removal or a shu
   rig.slow = ["b"]
   _ = rig.restart("b")
   var other = copy rig
-  other.tree.remove_worker(other.run("b").worker)
+  expect other.remove(["b"]) == "until 1.5s"
   expect other.exit("b") == ""
 
   expect rig.shut_down() == "until 1.5s"
@@ -191,8 +186,7 @@ test "a worker that isn't ready is stopped too, and the next waits for its new r
 // yet, and x is slow to stop for a restart.
 fn restarting_before_ready() -> Rig {
   var rig = Rig([])
-  group = rig.tree.add_supervisor(rig.tree.root(), Policy {})
-  for name in ["x", "y"] { rig.tree.add_worker(group, name) }
+  rig.add_subtree(["x", "y"])
   rig.tree.add_worker(rig.tree.root(), "b")
   rig.slow = ["x", "y"]
   _ = rig.settle()
@@ -210,8 +204,7 @@ test "a supervisor doesn't become ready until a restarted worker's new run is" {
 
 test "removing the worker frees those that waited for it" {
   var rig = restarting_before_ready()
-  rig.tree.remove_worker(rig.run("x").worker)
-  expect rig.settle() == "start b, until 5s"
+  expect rig.remove(["x"]) == "start b, until 5s"
 }
 
 test "under a ready one-for-one supervisor, no sibling waits for a restart" {
@@ -293,8 +286,7 @@ test "if it delays a failed sibling's start, that restart counts until one windo
 
 test "a request hides a sibling subtree's giving up" {
   var rig = Rig(["a"], Policy { strategy: :one_for_all, max_restarts: 0 })
-  group = rig.tree.add_supervisor(rig.tree.root(), Policy { max_restarts: 0 })
-  for name in ["x", "y"] { rig.tree.add_worker(group, name, stop_timeout: 500ms) }
+  rig.add_subtree(["x", "y"], Policy { max_restarts: 0 }, stop_timeout: 500ms)
   _ = rig.settle()
   _ = rig.wait_until(1s)
   rig.slow = ["y"]
@@ -313,13 +305,8 @@ test "a request hides a sibling subtree's giving up" {
 // Restarts a and b in this order. Returns what happens once both have exited cleanly, a before its
 // turn, and whether a has left.
 fn after_two_requests(first: Str, second: Str) -> (Text, Bool) {
-  var rig = Rig([], Policy { strategy: :one_for_all })
-  for name in ["a", "b"] {
-    rig.tree.add_worker(rig.tree.root(), name, :on_failure, stop_timeout: 500ms)
-  }
-
-  _ = rig.settle()
-  _ = rig.wait_until(1s)
+  var rig =
+    running(["a", "b"], Policy { strategy: :one_for_all }, [("a", :on_failure), ("b", :on_failure)])
   rig.slow = ["b"]
   expect rig.restart(first) == "stop b, until 1.5s"
   expect rig.restart(second) == "until 1.5s"

@@ -1,18 +1,9 @@
 import supervision { Policy, Restart, Strategy }
 import ../helpers { at }
-import ./rig { Exit, Rig }
-
-// Returns a running tree of a, b and c, in which b has this way of restarting.
-fn three(policy: Policy, restart: Restart = :always) -> Rig {
-  var rig = Rig(["a"], policy)
-  rig.tree.add_worker(rig.tree.root(), "b", restart)
-  rig.tree.add_worker(rig.tree.root(), "c")
-  _ = rig.settle()
-  rig
-}
+import ./rig { Exit, Rig, running }
 
 fn after_exit(strategy: Strategy, restart: Restart, exit: Exit) -> Text {
-  var rig = three(Policy { strategy }, restart)
+  var rig = running(["a", "b", "c"], Policy { strategy }, [("b", restart)])
   rig.exit("b", exit)
 }
 
@@ -28,7 +19,7 @@ test after_exit {
 }
 
 fn after_sibling_crashes(restart: Restart) -> Text {
-  var rig = three(Policy { strategy: :rest_for_one }, restart)
+  var rig = running(["a", "b", "c"], Policy { strategy: :rest_for_one }, [("b", restart)])
   rig.crash("a")
 }
 
@@ -38,13 +29,13 @@ test after_sibling_crashes {
 }
 
 test "a worker that has finished isn't brought back by a sibling's restart" {
-  var rig = three(Policy { strategy: :one_for_all }, :on_failure)
+  var rig = running(["a", "b", "c"], Policy { strategy: :one_for_all }, [("b", :on_failure)])
   expect rig.exit("b") == ""
   expect rig.crash("a") == "stop c, start a, start c"
 }
 
 test "restarts that are spread out never reach the limit" {
-  var rig = three(Policy { max_restarts: 2, window: 10s })
+  var rig = running(["a", "b", "c"], Policy { max_restarts: 2, window: 10s })
   for _ in 0..20 {
     expect rig.crash("b") == "start b"
     _ = rig.wait(5s)
@@ -52,7 +43,7 @@ test "restarts that are spread out never reach the limit" {
 }
 
 test "the root gives up at its limit, stops the rest in their first order, and says why" {
-  var rig = three(Policy { max_restarts: 2, window: 10s })
+  var rig = running(["a", "b", "c"], Policy { max_restarts: 2, window: 10s })
   expect rig.crash("a") == "start a" and rig.crash("a") == "start a"
   _ = rig.wait(10s - 1us)
   expect rig.crash("b") == "stop c, stop a, gave up on b: crash"
@@ -60,27 +51,28 @@ test "the root gives up at its limit, stops the rest in their first order, and s
 }
 
 test "a crash loop reaches the limit even if each restart takes longer than the window" {
-  var rig = three(Policy { strategy: :rest_for_one, max_restarts: 1, window: 1s })
+  var rig =
+    running(["a", "b", "c"], Policy { strategy: :rest_for_one, max_restarts: 1, window: 100ms })
   rig.slow = ["c"]
-  expect rig.crash("b") == "stop c, until 5s"
-  expect rig.wait(5s) == "kill c, start b, start c"
-  expect rig.crash("b") == "stop c, until 10s"
-  expect rig.wait(5s) == "kill c, stop a, gave up on b: crash"
+  expect rig.crash("b") == "stop c, until 1.5s"
+  expect rig.wait(500ms) == "kill c, start b, start c"
+  expect rig.crash("b") == "stop c, until 2s"
+  expect rig.wait(500ms) == "kill c, stop a, gave up on b: crash"
 }
 
 test "workers that fail together cost one restart if they'd be restarted together" {
-  var rig = three(Policy { strategy: :one_for_all, max_restarts: 1 })
-  for name in ["b", "a", "c"] { rig.tree.exited(rig.run(name), :crash, at(0s)) }
+  var rig = running(["a", "b", "c"], Policy { strategy: :one_for_all, max_restarts: 1 })
+  for name in ["b", "a", "c"] { rig.tree.exited(rig.run(name), :crash, at(1s)) }
   expect rig.settle() == "start a, start b, start c"
 }
 
 test "an earlier worker's failure widens a restart that's under way" {
-  var rig = three(Policy { strategy: :rest_for_one })
+  var rig = running(["a", "b", "c"], Policy { strategy: :rest_for_one })
   rig.tree.add_worker(rig.tree.root(), "d")
   _ = rig.settle()
   rig.slow = ["d"]
-  expect rig.crash("c") == "stop d, until 5s"
-  expect rig.crash("a") == "until 5s"
+  expect rig.crash("c") == "stop d, until 6s"
+  expect rig.crash("a") == "until 6s"
   expect rig.exit("d") == "stop b, start a, start b, start c, start d"
 }
 
@@ -93,16 +85,16 @@ test "a worker that exits before it's ready has failed" {
 }
 
 test "late and repeated reports change nothing" {
-  var rig = three(Policy { strategy: :rest_for_one, max_restarts: 1 })
+  var rig = running(["a", "b", "c"], Policy { strategy: :rest_for_one, max_restarts: 1 })
   first_b = rig.run("b")
   killed_c = rig.run("c")
   rig.slow = ["b", "c"]
   _ = rig.crash("b")
-  expect rig.wait(5s) == "kill c, start b"
+  expect rig.wait(500ms) == "kill c, start b"
 
   for run in [first_b, killed_c] {
     rig.tree.started(run)
-    rig.tree.exited(run, :crash, at(5s))
+    rig.tree.exited(run, :crash, at(1500ms))
   }
 
   expect rig.settle() == ""
@@ -110,16 +102,16 @@ test "late and repeated reports change nothing" {
 }
 
 test "a shutdown calls off a restart, and no later crash starts anything" {
-  var rig = three(Policy { strategy: :rest_for_one, max_restarts: 1 })
+  var rig = running(["a", "b", "c"], Policy { strategy: :rest_for_one, max_restarts: 1 })
   rig.slow = ["c"]
-  expect rig.crash("b") == "stop c, until 5s"
-  expect rig.shut_down() == "until 5s"
-  expect rig.crash("a") == "until 5s"
+  expect rig.crash("b") == "stop c, until 1.5s"
+  expect rig.shut_down() == "until 1.5s"
+  expect rig.crash("a") == "until 1.5s"
   expect rig.crash("c") == "done"
 }
 
 test "under one-for-one, a worker that's slow to restart holds up no other" {
-  var rig = three(Policy {})
+  var rig = running(["a", "b", "c"])
   rig.slow = ["b"]
   expect rig.crash("b") == "start b"
   expect rig.crash("a") == "start a" and rig.crash("c") == "start c"
@@ -136,7 +128,7 @@ test "during startup, a restart doesn't wait for a later worker that may need it
 }
 
 test "a group restarts in order, each once the one before is ready" {
-  var rig = three(Policy { strategy: :rest_for_one })
+  var rig = running(["a", "b", "c"], Policy { strategy: :rest_for_one })
   rig.slow = ["a"]
   expect rig.crash("a") == "stop c, stop b, start a"
   expect rig.ready("a") == "start b, start c"

@@ -1,11 +1,13 @@
 // Drives a tree of named workers as a caller would, and writes down its instructions.
 
-import supervision { Pause, Policy, Run, Tree }
+import supervision { Backoff, Pause, Policy, Restart, Run, SupervisorId, Tree }
 import ../helpers { at }
 
 pub type Exit = clean | crash
 
 pub fn is_crash(exit: Exit) -> Bool { exit == :crash }
+
+pub const backoff = Backoff { first_pause: 100ms, longest_pause: 400ms, steady_time: 1s }
 
 pub data Rig {
   tree: Tree<Text, Exit>,
@@ -21,23 +23,44 @@ pub data Rig {
   broken: List<Text> = [],
 }
 
-// Returns a rig whose root has these workers.
+// Returns a rig whose root has these workers, with the package's defaults. Nothing has started yet.
 pub fn Rig.new(names: [Str], policy: Policy = Policy {}) -> Rig {
   var tree = Tree<Text, Exit>.new(policy, is_crash)
   for name in names { tree.add_worker(tree.root(), name) }
   Rig { tree }
 }
 
-// Returns a tree that started at 0s, and has run until 1s.
-pub fn running(names: [Str], policy: Policy = Policy {}) -> Rig {
+// Returns a tree that started at 0s, and has run until 1s. Its workers have 500ms to stop, and
+// always restart unless they're listed in restarts.
+pub fn running(
+  names: [Str],
+  policy: Policy = Policy {},
+  restarts: [(Str, Restart)] = [],
+  start_timeout: Duration = forever,
+) -> Rig {
   var rig = Rig([], policy)
   for name in names {
-    rig.tree.add_worker(rig.tree.root(), name, stop_timeout: 500ms)
+    restart = restarts.first_where(entry => entry.0 == name)?.1 else :always
+    rig.tree.add_worker(rig.tree.root(), name, restart, stop_timeout: 500ms, start_timeout)
   }
 
   _ = rig.settle()
   _ = rig.wait(1s)
   rig
+}
+
+// Gives the root a subtree, with these workers this many supervisors down. Returns their parent.
+pub fn Rig.add_subtree(
+  edit self,
+  names: [Str],
+  policy: Policy = Policy {},
+  depth: Int = 1,
+  stop_timeout: Duration = 5s,
+) -> ignorable SupervisorId {
+  var parent = @tree.root()
+  for _ in 0..depth { parent = @tree.add_supervisor(parent, policy) }
+  for name in names { @tree.add_worker(parent, name, stop_timeout: stop_timeout) }
+  parent
 }
 
 // Follows instructions until there are none, and lists them. A deadline is given as elapsed time.

@@ -72,8 +72,7 @@ test "asking what to do parts two requests, even if the answer is about another 
 
 test "a removed subtree takes its turn like a worker, and a later request waits for all of it" {
   var rig = Rig(["a"])
-  group = rig.tree.add_supervisor(rig.tree.root(), Policy {})
-  for name in ["x", "y"] { rig.tree.add_worker(group, name, stop_timeout: 500ms) }
+  group = rig.add_subtree(["x", "y"], stop_timeout: 500ms)
   for name in ["b", "c"] {
     rig.tree.add_worker(rig.tree.root(), name, stop_timeout: 500ms)
   }
