@@ -1,10 +1,9 @@
 // Checks README.md's advice on ending a child that always fails, below another supervisor.
 
 import random
-import supervision { Backoff, Policy, Run, Strategy, Tree }
-import ../helpers { at }
+import supervision { Backoff, Policy, Strategy }
 import ./outage { patient }
-import ./rig { Exit, is_crash }
+import ./rig { Rig }
 
 const above_patient = Policy {
   max_restarts: 10,
@@ -23,46 +22,21 @@ data Trouble {
   sibling_delay: Duration = 0s,
 }
 
-data Report { time: MonotonicTime, run: Run, is_exit: Bool }
-
 // Returns how often x was started and when the tree gave up, or none if it outlasts 1,000 starts.
 fn ending(root: Policy, subtree: Policy, trouble: Trouble) -> (Int, Duration)? {
-  var tree = Tree<Text, Exit>.new(root, is_crash)
-  group = tree.add_supervisor(tree.root(), subtree)
-  for n in -trouble.siblings_before..=trouble.siblings_after {
-    tree.add_worker(
-      group,
-      if n == 0 { "x" } else { "sibling" },
-      stop_timeout: trouble.sibling_delay,
-    )
-  }
+  var rig = Rig([], root)
+  var names = List<Str>.filled(trouble.siblings_before + trouble.siblings_after, "sibling")
+  names.insert(trouble.siblings_before, "x")
+  rig.add_subtree(names, subtree, stop_timeout: trouble.sibling_delay)
+  rig.slow = if trouble.becomes_ready { ["sibling"] } else { ["sibling", "x"] }
+  rig.ready_after["sibling"] = trouble.sibling_delay
+  rig.crash_after["x"] = trouble.life
 
-  var now = at(0s), starts = 0, reports = List<Report>()
+  var starts = rig.settle().count("start x")
   while starts < 1000 {
-    match tree.next(now) {
-      :start(run, "x") => {
-        starts += 1
-        if trouble.becomes_ready { tree.started(run) }
-        reports.push(Report { time: now + trouble.life, run, is_exit: true })
-      }
-      :start(run, _) =>
-        reports.push(Report { time: now + trouble.sibling_delay, run, is_exit: false })
-      :stop(_, _) | :kill(_, _) => {}
-      :wait(deadline) => {
-        next_report = reports.map(report => report.time).min()
-        now = [deadline, next_report].filter_map(time => time).min() else panic("x always fails")
-        for report in reports.filter(report => report.time <= now) {
-          if report.is_exit {
-            tree.exited(report.run, :crash, now)
-          } else {
-            tree.started(report.run)
-          }
-        }
-
-        reports.retain(report => report.time > now)
-      }
-      :done(_) => return (starts, now - at(0s))
-    }
+    log = rig.wait_for_news()
+    starts += log.count("start x")
+    if log.contains("gave up") { return (starts, rig.elapsed) }
   }
 
   none

@@ -1,6 +1,6 @@
 // Children that are added while their supervisor isn't ready yet.
 
-import supervision { Policy, Run, Strategy, SupervisorId }
+import supervision { Policy, Strategy, SupervisorId }
 import ../helpers { at }
 import ./rig { Rig }
 
@@ -84,33 +84,17 @@ test "the root's life begins when it's first asked what to do" {
 test "a pool that's given handlers faster than they become ready recovers from a restart" {
   set_time_limit(120s)
   var (rig, pool) = server(:one_for_one)
-  var becoming_ready = Deque<(Duration, Run)>()
+  rig.slow = []
+  rig.ready_after = Map.of_pairs([("db", 500ms), ("handler", 200ms)])
   var handler_starts = 0
   var metrics_starts = List<Duration>()
   for tick in 1..=72_000 {
     now = 50ms * tick
     if tick % 2 == 0 { rig.tree.add_worker(pool, "handler", :no) }
     if now == 1050ms { rig.tree.exited(rig.run("db"), :crash, at(now)) }
-    while becoming_ready.first() is some((time, run)) and time <= now {
-      rig.tree.started(run)
-      becoming_ready.pop_front()
-    }
-
-    loop {
-      match rig.tree.next(at(now)) {
-        :start(run, "db") => becoming_ready.push_back((now + 500ms, run))
-        :start(run, "handler") => {
-          handler_starts += 1
-          becoming_ready.push_back((now + 200ms, run))
-        }
-        :start(run, _) => {
-          metrics_starts.push(now)
-          rig.tree.started(run)
-        }
-        :stop(run, _) => rig.tree.exited(run, :clean, at(now))
-        else => break
-      }
-    }
+    log = rig.wait_until(now)
+    handler_starts += log.count("start handler")
+    for _ in 0..log.count("start metrics") { metrics_starts.push(now) }
   }
 
   expect handler_starts == 36_000

@@ -21,7 +21,17 @@ pub data Rig {
 
   // These crash as soon as they're started, without becoming ready.
   broken: List<Text> = [],
+
+  // These report that they're ready, or that they have crashed, this long after each start.
+  ready_after: Map<Text, Duration> = Map(),
+  crash_after: Map<Text, Duration> = Map(),
+
+  // Their reports that are still to come, and the tree's latest deadline.
+  reports: List<Report> = [],
+  deadline: Duration? = none,
 }
+
+pub data Report { due: Duration, run: Run, is_crash: Bool }
 
 // Returns a rig whose root has these workers, with the package's defaults. Nothing has started yet.
 pub fn Rig.new(names: [Str], policy: Policy = Policy {}) -> Rig {
@@ -70,9 +80,7 @@ pub fn Rig.settle(edit self) -> Text {
     match @tree.next(at(@elapsed)) {
       :start(run, name) => {
         log.push("start {name}")
-        @runs[name] = run
-        if @broken.has(name) { @tree.exited(run, :crash, at(@elapsed)) }
-        if not @slow.has(name) { @tree.started(run) }
+        @start(run, name)
       }
       :stop(run, name) => {
         log.push("stop {name}")
@@ -80,7 +88,8 @@ pub fn Rig.settle(edit self) -> Text {
       }
       :kill(_, name) => log.push("kill {name}")
       :wait(deadline) => {
-        if deadline is some(time) { log.push("until {time - at(0s)}") }
+        @deadline = deadline.map(time => time - at(0s))
+        if @deadline is some(time) { log.push("until {time}") }
         break
       }
       :done(outcome) => {
@@ -100,17 +109,48 @@ pub fn Rig.settle(edit self) -> Text {
   log.join(", ")
 }
 
+fn Rig.start(edit self, run: Run, name: Str) {
+  @runs[name] = run
+  if @broken.has(name) { @tree.exited(run, :crash, at(@elapsed)) }
+  if @ready_after.get(name) is some(delay) {
+    @reports.push(Report { due: @elapsed + delay, run, is_crash: false })
+  } else if not @slow.has(name) {
+    @tree.started(run)
+  }
+
+  if @crash_after.get(name) is some(delay) {
+    @reports.push(Report { due: @elapsed + delay, run, is_crash: true })
+  }
+}
+
 pub fn Rig.run(self, name: Str) -> Run { @runs.get(name) else panic("{name} never started") }
 
 pub fn Rig.pause(self, name: Str) -> Pause? { @tree.worker_pause(@run(name).worker) }
 
+// Moves the clock on, makes the reports that have come due, and follows instructions.
 pub fn Rig.wait(edit self, time: Duration) -> Text {
   @elapsed += time
+  now = @elapsed
+  for report in @reports.filter(pending => pending.due <= now) {
+    if report.is_crash {
+      @tree.exited(report.run, :crash, at(now))
+    } else {
+      @tree.started(report.run)
+    }
+  }
+
+  @reports.retain(report => report.due > now)
   @settle()
 }
 
 // Waits until this long after the test's clock began.
 pub fn Rig.wait_until(edit self, elapsed: Duration) -> Text { @wait(elapsed - @elapsed) }
+
+// Waits for the next report or deadline.
+pub fn Rig.wait_for_news(edit self) -> Text {
+  times = [@deadline, @reports.map(report => report.due).min()].filter_map(time => time)
+  @wait_until(times.min() else panic("there's nothing to wait for"))
+}
 
 pub fn Rig.ready(edit self, name: Str) -> Text {
   @tree.started(@run(name))
