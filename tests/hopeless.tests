@@ -47,7 +47,7 @@ test "a parent with a steady time of two minutes ends a worker that fails at onc
   expect ending(Policy { ..patient, backoff }, patient, Trouble { life: 1ms }) == (256, 1_576_156ms)
 }
 
-test "so does the parent's policy in README.md, however long the worker and its siblings take" {
+test "README.md's parent policy ends a hopeless worker, however long it and its siblings take" {
   trouble = Trouble {
     life: each(1ms, 5s, 30s - 1us),
     becomes_ready: each(true, false),
@@ -67,7 +67,7 @@ fn advised(backoff: Backoff, trouble: Trouble) -> Backoff {
   Backoff { ..backoff, steady_time: for_each_run * (streak + 1) }
 }
 
-test "the advice ends a hopeless child under any backoff" (seed: u64) {
+test "README.md's advice ends a hopeless child under any backoff" (seed: u64) {
   var rng = random.new(seed)
   runs = 1 + rng.below(6)
   backoff = Backoff {

@@ -25,15 +25,15 @@ fn after_outage(length: Duration, policy: Policy) -> (Text, Duration) {
   (log, rig.elapsed)
 }
 
-test "the policy rides out a minute's outage" {
+test "README.md's policy rides out a minute's outage" {
   expect after_outage(1m, patient) == ("start connection", 62700ms)
 }
 
-test "it gives up on one that doesn't end" {
+test "README.md's policy gives up on an outage that doesn't end" {
   expect after_outage(1h, patient) == ("start connection, gave up on connection: crash", 92700ms)
 }
 
-test "its first pauses need a limit of 6" {
+test "the first pauses of README.md's policy need a limit of 6" {
   expect after_outage(1m, Policy { ..patient, max_restarts: 6 }).1 == 62700ms
   expect after_outage(1m, Policy { ..patient, max_restarts: 5 }).1 == 3100ms
   expect after_outage(1m, Policy { backoff: patient.backoff }).1 == 700ms

@@ -142,7 +142,7 @@ test "a shutdown drops the pauses of a subtree that awaits its turn" {
   expect rig.exit("b") == "done"
 }
 
-test "so does a restart from above, and the subtree's next life doesn't wait for them" {
+test "a restart from above drops a subtree's pauses, and its next life doesn't wait for them" {
   var rig = with_a_below(each(1, 3), Policy { strategy: :one_for_all })
   rig.tree.add_worker(rig.tree.root(), "c")
   expect rig.crash("a") == "start c, until 1.1s"

@@ -49,12 +49,12 @@ test "a one-for-one pool is ready once the children that its life began with are
   expect rig.tree.supervisor_status(pool) == :running
 }
 
-test "or once they have left" {
+test "a one-for-one pool doesn't wait to be ready for a child that has been removed" {
   var (rig, _) = recovering(:one_for_one)
   expect rig.remove(["h2"]) == "stop h2, start metrics, start h3, start h4, until 6.9s"
 }
 
-test "under the other strategies it waits for them all" {
+test "a one-for-all or rest-for-one pool isn't ready until its newcomers are" {
   var (rig, _) = recovering(each(Strategy.rest_for_one, :one_for_all))
   expect rig.ready("h2") == "start h3"
   _ = rig.wait_until(2100ms)
@@ -63,7 +63,7 @@ test "under the other strategies it waits for them all" {
   expect rig.ready("h4") == "start metrics"
 }
 
-test "in its next life they count like any others, even if they never started" {
+test "a pool's next life waits for the last one's newcomers, even if they never started" {
   var (rig, _) = recovering(:one_for_one)
   rig.slow = ["h3", "h4"]
   expect rig.crash("db") == "stop h2, stop h1, start db, start h1, start h2, start h3"

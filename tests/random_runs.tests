@@ -227,7 +227,7 @@ test "a tree agrees with the plain model and does no harm, and its shutdown ends
   }
 }
 
-test "so does one whose caller asks for restarts" (seed: u64) {
+test "a tree whose caller asks for restarts agrees with the model and does no harm" (seed: u64) {
   set_time_limit(120s)
   for round in 0..20 {
     run_until_done(World(seed +% u64(round), has_backoffs: round >= 10, has_requests: true))

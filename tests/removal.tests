@@ -45,7 +45,7 @@ test "a restart that has stopped a sibling still counts if the failed worker is 
   expect later.crash("b") == "start b"
 }
 
-test "it also counts if the sibling has already been started again" {
+test "a removed worker's restart still counts if its sibling has already started again" {
   var rig = Rig(["a", "b"], Policy { strategy: :one_for_all, max_restarts: 1 })
   _ = rig.settle()
   rig.slow = ["a"]

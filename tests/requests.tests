@@ -17,7 +17,7 @@ test "a restarted worker has a new run, and keeps its id and its place" {
   expect rig.shut_down() == "stop c, stop b, stop a, done"
 }
 
-test "asking again moves no deadline, and the worker is killed and started just once" {
+test "a repeated request moves no deadline, and the worker is killed and started just once" {
   var rig = running(["a", "b", "c"])
   rig.slow = ["b"]
   _ = rig.restart("b")
@@ -41,7 +41,7 @@ test after_restart {
   :one_for_one, "b"  => "stop b, start b"
 }
 
-test "a worker waits for a sibling that's being stopped, and then has all of its time" {
+test "a requested restart waits for a sibling's stop, and the worker then has all of its time" {
   var rig = running(["a", "b", "c"])
   rig.slow = ["a", "b", "c"]
   expect rig.restart("b") == "stop b, until 1.5s"
@@ -52,7 +52,7 @@ test "a worker waits for a sibling that's being stopped, and then has all of its
   expect rig.exit("c") == "start c"
 }
 
-test "it uses none of the limit, and works when the limit is used up" {
+test "a request uses none of the limit, and works when the limit is used up" {
   var rig = running(["a"], Policy { max_restarts: 1 })
   for time in [1000ms, 1010ms, 1020ms] {
     _ = rig.wait_until(time)
@@ -67,7 +67,7 @@ test "it uses none of the limit, and works when the limit is used up" {
   expect rig.crash("a") == "gave up on a: crash"
 }
 
-test "it adds nothing to a streak, and begins no pause" {
+test "a request adds nothing to a streak, and begins no pause" {
   var rig = running(["a"], Policy { backoff })
   _ = rig.wait_until(2s)
   _ = rig.crash("a")
@@ -90,7 +90,7 @@ test "a steady run that's ended by a request still ends the streak" {
   expect rig.pause("a")?.streak == 1
 }
 
-test "it cuts no pause short, and isn't remembered for a worker that's pausing" {
+test "a request cuts no pause short, and isn't remembered for a worker that's pausing" {
   var rig = running(["a", "b", "c"], Policy { strategy: :rest_for_one, backoff })
   expect rig.crash("b") == "stop c, until 1.1s"
   expect rig.restart("b") == "until 1.1s"
@@ -98,7 +98,7 @@ test "it cuts no pause short, and isn't remembered for a worker that's pausing" 
   expect rig.wait_until(1100ms) == "start b, start c"
 }
 
-test "an on-failure worker comes back, one that never restarts goes on, and a removed one stays gone" {
+test "a request restarts an on-failure worker, but not one that never restarts or was removed" {
   var rig = Rig([])
   a = rig.tree.add_worker(rig.tree.root(), "a", :on_failure)
   b = rig.tree.add_worker(rig.tree.root(), "b", :no)
@@ -112,7 +112,7 @@ test "an on-failure worker comes back, one that never restarts goes on, and a re
   expect rig.tree.is_current(rig.run("b")) and rig.tree.worker_status(c) is none
 }
 
-test "a restart in a subtree goes no higher, and the subtree stays running" {
+test "a requested restart in a subtree goes no higher, and the subtree stays running" {
   var rig = Rig(["a"], Policy { strategy: :one_for_all })
   group = rig.add_subtree(["b"], stop_timeout: 500ms)
   _ = rig.settle()
@@ -126,7 +126,7 @@ test "a restart in a subtree goes no higher, and the subtree stays running" {
   expect rig.tree.supervisor_status(group) == :running
 }
 
-test "a sibling subtree is restarted whole, and its workers are already due to stop" {
+test "a request restarts a sibling subtree whole, and its workers are already due to stop" {
   var rig = Rig(["a"], Policy { strategy: :rest_for_one })
   rig.add_subtree(["x", "y"])
   rig.tree.add_worker(rig.tree.root(), "b")
@@ -161,13 +161,13 @@ test "a worker that's being restarted doesn't come back after a removal or a shu
   expect rig.exit("b") == "stop c, stop a, done"
 }
 
-test "a shutdown that comes before the worker has been asked stops it in its turn" {
+test "a shutdown straight after a request stops the worker in its turn" {
   var rig = running(["a", "b", "c"])
   rig.tree.restart_worker(rig.run("b").worker)
   expect rig.shut_down() == "stop c, stop b, stop a, done"
 }
 
-test "a worker that isn't ready is stopped too, and the next waits for its new run" {
+test "a request stops a worker that isn't ready, and the next waits for its new run" {
   var rig = Rig([])
   rig.tree.add_worker(rig.tree.root(), "a", stop_timeout: 500ms, start_timeout: 2s)
   rig.tree.add_worker(rig.tree.root(), "b")
@@ -202,7 +202,7 @@ test "a supervisor doesn't become ready until a restarted worker's new run is" {
   expect rig.ready("x") == "start b"
 }
 
-test "removing the worker frees those that waited for it" {
+test "removing a worker that's being restarted frees those that waited for it" {
   var rig = restarting_before_ready()
   expect rig.remove(["x"]) == "start b, until 5s"
 }
@@ -214,7 +214,7 @@ test "under a ready one-for-one supervisor, no sibling waits for a restart" {
   expect rig.crash("b") == "start b, until 1.5s"
 }
 
-test "an on-failure worker comes back, just once, if it exits cleanly before its turn to stop" {
+test "a request brings back an on-failure worker, just once, if it exits cleanly before its turn" {
   var rig = Rig([], Policy { strategy: :rest_for_one, max_restarts: 0 })
   a = rig.tree.add_worker(rig.tree.root(), "a", :on_failure)
   rig.tree.add_worker(rig.tree.root(), "b")
@@ -228,7 +228,7 @@ test "an on-failure worker comes back, just once, if it exits cleanly before its
   expect rig.tree.worker_status(a) is none
 }
 
-test "its siblings stay or leave as they do when it fails" {
+test "after a request, a worker's siblings stay or leave as they do when it fails" {
   var rig = Rig(["a"], Policy { strategy: :one_for_all })
   rig.tree.add_worker(rig.tree.root(), "finished", :on_failure)
   rig.tree.add_worker(rig.tree.root(), "once", :no)
@@ -254,7 +254,7 @@ test "a report that it's ready changes nothing while a worker awaits its turn to
   expect rig.pause("a") == Pause { streak: 2, ends_at: at(2400ms) }
 }
 
-test "nor does it count if the worker has been removed since" {
+test "a report that a worker is ready changes nothing after a request and then a removal" {
   var rig = running(["a", "b"])
   rig.slow = ["a", "b"]
   _ = rig.crash("a")
@@ -265,7 +265,7 @@ test "nor does it count if the worker has been removed since" {
   expect rig.tree.worker_status(rig.run("a").worker) == :starting
 }
 
-test "if it delays a failed sibling's start, that restart counts until one window after it's made" {
+test "a failed sibling's restart that a request delays counts until one window after it's made" {
   var rig = running(["a", "b", "c"], Policy { strategy: :rest_for_one, max_restarts: 1 })
   rig.slow = ["a", "c"]
   expect rig.crash("b") == "stop c, until 1.5s"

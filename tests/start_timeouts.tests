@@ -17,13 +17,13 @@ test "a worker that isn't ready in time is killed, and has failed" {
   expect rig.wait(2s) == "kill a, gave up on a: timed out"
 }
 
-test "one that's never restarted makes way for the next" {
+test "a slow starter that's never restarted is killed, and makes way for the next" {
   var rig = slow_starter(:no)
   _ = rig.settle()
   expect rig.wait(2s) == "kill a, start b"
 }
 
-test "being ready lifts the deadline" {
+test "being ready lifts a worker's deadline to start" {
   var rig = slow_starter()
   _ = rig.settle()
   expect rig.ready("a") == "start b"

@@ -38,7 +38,7 @@ test "children that are asked about together go last to first" {
   expect rig.exit("e") == "stop c, stop a, stop d, stop b"
 }
 
-test "asking about a child again doesn't move it" {
+test "asking about a child again doesn't move its turn" {
   var rig = queued_behind_e(:one_for_one)
   _ = rig.remove(["c"])
   _ = rig.restart("a")
@@ -52,7 +52,7 @@ test "once the supervisor has to stop, all that it hasn't asked go last to first
   expect rig.exit("e") == "stop d, stop c, stop b, stop a, done"
 }
 
-test "the other strategies always go last to first" {
+test "one-for-all and rest-for-one always stop removed children last to first" {
   var rig = queued_behind_e(each(Strategy.one_for_all, :rest_for_one))
   expect rig.exit("e") == "stop d, stop c, stop b, stop a"
 }
