@@ -53,7 +53,7 @@ pub fn Model.new(policy: Policy) -> Model {
 }
 
 // Returns a node's position, followed by those of the supervisors above it.
-pub fn Model.lineage(self, id: Int) -> List<Int> {
+fn Model.lineage(self, id: Int) -> List<Int> {
   var ids: List<Int> = [id]
   while @nodes[ids[ids.size - 1]].parent is some(parent) { ids.push(parent) }
   ids

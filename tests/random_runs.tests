@@ -8,7 +8,7 @@ import supervision {
 import ../helpers { at }
 import ./model { Model, Node }
 import ./rig { Exit, is_crash }
-import ./watcher { Supervisor, Watcher, Worker }
+import ./watcher { Watcher }
 
 type World {
   rng: Rng,
@@ -82,9 +82,7 @@ fn World.add_to(edit self, parent: Int) {
     added = @tree.add_worker(SupervisorId(parent), id, restart, stop_timeout, start_timeout)
     expect added == WorkerId(id)
     @model.add(Node { parent, restart, stop_timeout, start_timeout })
-    path = @model.lineage(id).reversed()
-    @watcher.workers[id] = Worker { path, restart, stop_timeout, start_timeout }
-    @watcher.see_added(id, parent)
+    @watcher.see_new_worker(id, parent, restart, stop_timeout, start_timeout)
   }
 }
 
@@ -92,8 +90,7 @@ fn World.add_supervisor(edit self, parent: Int, policy: Policy) -> Int {
   id = @model.nodes.size
   expect @tree.add_supervisor(SupervisorId(parent), policy) == SupervisorId(id)
   @model.add(Node { parent, policy })
-  @watcher.supervisors[id] = Supervisor { path: @model.lineage(id).reversed(), policy }
-  @watcher.see_added(id, parent)
+  @watcher.see_new_supervisor(id, parent, policy)
   id
 }
 
@@ -105,42 +102,38 @@ fn World.remove(edit self, id: Int) {
   }
 
   @model.remove(id)
-  @watcher.remove(id)
-  @watcher.see_statuses(@tree, @now)
+  @watcher.see_removal(id, @tree, @now)
 }
 
 fn World.restart(edit self, worker: WorkerId) {
   @tree.restart_worker(worker)
   @model.restart(Int(worker))
-  @watcher.restart(Int(worker))
-  @watcher.see_statuses(@tree, @now)
+  @watcher.see_request(Int(worker), @tree, @now)
 }
 
 fn World.started(edit self, run: Run) {
   @tree.started(run)
   @model.started(run)
-  @watcher.started(run)
+  @watcher.see_ready(run)
 }
 
 fn World.exited(edit self, run: Run) {
   exit = pick(edit @rng, [Exit.clean, :crash, :crash])
   @tree.exited(run, exit, @now)
   @model.exited(run, exit, @now)
-  @watcher.ended(run, :exited(exit), @tree, @now)
-  @watcher.see_statuses(@tree, @now)
+  @watcher.see_exit(run, exit, @tree, @now)
 }
 
 fn World.shut_down(edit self) {
   @tree.shut_down()
   @model.shut_down()
-  @watcher.is_shutting_down = true
-  @watcher.see_statuses(@tree, @now)
+  @watcher.see_shutdown(@tree, @now)
 }
 
 fn World.next(edit self) -> Instruction<Int, Exit> {
   instruction = @tree.next(@now)
   expect instruction == @model.next(@now)
-  @watcher.see(instruction, @tree, @now)
+  @watcher.see_instruction(instruction, @tree, @now)
   expect @tree.is_shutting_down() == @watcher.is_shutting_down
   if instruction is :start(run, _) { @runs.push(run) }
   instruction
@@ -168,7 +161,7 @@ fn World.step(edit self) {
     192..=197 => @add()
     198..=199 => @remove(@rng.below(@model.nodes.size))
     // A caller may well remove a child because it has just failed.
-    200..=209 => if @rng.choice(@watcher.failed.keys()) is some(id) { @remove(id) }
+    200..=209 => if @rng.choice(@watcher.failed_children()) is some(id) { @remove(id) }
     210..=224 => if live_run is some(run) { @restart(run.worker) }
     else => if @rng.choice(@watcher.workers.keys()) is some(id) { @restart(WorkerId(id)) }
   }
@@ -246,11 +239,11 @@ test "once the trouble is over, a tree that hasn't given up has every worker run
 
   expect last == :wait(none)
   for id, worker in world.watcher.workers {
-    is_removed = world.watcher.is_removed(worker.path)
+    is_removed = world.watcher.is_removed(id)
     status = world.tree.worker_status(WorkerId(id))
     expect status == if is_removed { none } else { some(Status.running) }
     expect (worker.run is not none) == (status is not none)
-    expect is_removed or not worker.is_sure_to_return
+    expect is_removed or worker.request != :certain
   }
 }
 
