@@ -4,34 +4,22 @@
 # minutes. Run it from the package's top.
 set -eu
 
-package=$PWD
-work=$(mktemp -d)
-trap 'rm -rf "$work"' EXIT
+. test/shared/importer.sh
 
 # Makes a program of standard input, and proves and releases it.
 release() {
-  cd "$work"
-  cat > main.txt
-  stet new "$1" tool empty > /dev/null
-  cd "$1"
-  stet add "$package" local/supervision > /dev/null 2>&1
-  rm -f src/main.tests
-  mv ../main.txt src/main.stet
+  make_importer "$1"
   for command in prove release; do
     began=$(date +%s)
-    stet "$command" > log.txt 2>&1 || { cat log.txt; exit 1; }
+    quietly stet "$command"
     echo "$1: stet $command took $(($(date +%s) - began)) s"
   done
 
   out/main > printed.txt
 }
 
-first_example() {
-  awk '/^```/ { is_example = ($0 == "```stet" && ++seen == 1); next } is_example' "$package/README.md"
-}
-
 {
-  first_example | sed 's/^  loop {/  Console.print("{larger(1, 2)}")\n&/'
+  readme_example 1 | sed 's/^  loop {/  Console.print("{larger(1, 2)}")\n&/'
   cat <<'END'
 
 fn larger(a: Int, b: Int) -> Int {
@@ -44,7 +32,7 @@ END
 grep -qx 2 "$work/unrelated/printed.txt"
 
 {
-  first_example | sed 's/tree.shut_down()/{ _ = finish(edit tree, Clock.monotonic()) }/'
+  readme_example 1 | sed 's/tree.shut_down()/{ _ = finish(edit tree, Clock.monotonic()) }/'
   cat <<'END'
 
 fn finish(edit tree: Tree<Text, Int>, now: MonotonicTime) -> Bool {

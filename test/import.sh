@@ -3,23 +3,13 @@
 # the package's again, as it would if a `pub` function had a `proved require`.
 set -eu
 
-package=$PWD
-work=$(mktemp -d)
-trap 'rm -rf "$work"' EXIT
+. test/shared/importer.sh
 
-cd "$work"
-stet new app tool empty
-cd app
-stet add "$package" local/supervision
-rm -f src/main.tests
-example() {
-  awk -v wanted="$1" '/^```/ { is_example = ($0 == "```stet" && ++seen == wanted); next } is_example' \
-    "$package/README.md"
-}
-example 1 > src/main.stet
+readme_example 1 | make_importer app
+cd "$work/app"
 
-stet prove > proved.txt 2>&1 || { cat proved.txt; exit 1; }
-if grep '^Proved' proved.txt; then
+quietly stet prove
+if grep '^Proved' "$work/log.txt"; then
   echo "the example has no claims, but had to prove some of the package's" >&2
   exit 1
 fi
@@ -31,7 +21,7 @@ diff expected.txt printed.txt
 
 # The other examples are policies. Each has to be the one that its tests try out.
 check_policy() {
-  example "$1" > src/policy.stet
+  readme_example "$1" > src/policy.stet
   stet check src/policy.stet
   grep -v '^import' src/policy.stet | grep . > advised.txt
   sed -n 's/^pub //; /^const .*patient/,/^}/p' "$package/tests/$2.tests" | diff advised.txt -

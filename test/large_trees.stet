@@ -17,6 +17,15 @@ fn Server.add(edit self, parent: SupervisorId) {
   @runs.push(none)
 }
 
+fn Server.add_handlers(edit self) {
+  for _ in 0..handler_count { @add(@tree.root()) }
+}
+
+// Gives each handler a supervisor of its own.
+fn Server.add_subtrees(edit self, policy: Policy) {
+  for _ in 0..handler_count { @add(@tree.add_supervisor(@tree.root(), policy)) }
+}
+
 fn Server.exit(edit self, worker: Int, is_crash: Bool) {
   @tree.exited(@runs[worker] else panic("worker {worker} never started"), is_crash, @now)
 }
@@ -68,11 +77,30 @@ fn server(strategy: Strategy, backoff: Backoff? = none) -> Server {
   Server { tree: Tree<Int, Bool>.new(policy, has_crashed), now: Clock.monotonic() }
 }
 
+// Returns a server whose handlers are all running.
+fn running_pool(strategy: Strategy) -> Server {
+  var pool = server(strategy)
+  pool.add_handlers()
+  _ = pool.settle()
+  pool
+}
+
 fn main() {
+  time_pool()
+  time_subtrees()
+  time_pauses(has_subtrees: false)
+  time_pauses(has_subtrees: true)
+  for strategy in Strategy.all { time_requests(strategy) }
+  time_turns()
+  time_newcomers()
+}
+
+// Takes one pool through its whole life.
+fn time_pool() {
   n = handler_count
   var pool = server(:one_for_one)
   timed("accept {n} handlers", Tally { starts: n }, () => {
-    for _ in 0..n { pool.add(pool.tree.root()) }
+    pool.add_handlers()
     pool.settle()
   })
 
@@ -101,13 +129,14 @@ fn main() {
     pool.tree.shut_down()
     pool.settle()
   })
+}
 
+// Starts a subtree for each handler, and has one's failure restart them all.
+fn time_subtrees() {
+  n = handler_count
   var groups = server(:one_for_all)
   timed("start {n} subtrees", Tally { starts: n }, () => {
-    for _ in 0..n {
-      groups.add(groups.tree.add_supervisor(groups.tree.root(), Policy { max_restarts: 0 }))
-    }
-
+    groups.add_subtrees(Policy { max_restarts: 0 })
     groups.settle()
   })
 
@@ -115,20 +144,49 @@ fn main() {
     groups.exit(1, is_crash: true)
     groups.settle()
   })
+}
 
-  time_pauses(has_subtrees: false)
-  time_pauses(has_subtrees: true)
-  for strategy in Strategy.all { time_requests(strategy) }
-  time_turns()
-  time_newcomers()
+// Has every handler pause at once, either under the root or each under a supervisor of its own.
+fn time_pauses(has_subtrees: Bool) {
+  n = handler_count
+  backoff = Backoff { first_pause: 10s, longest_pause: 1m, steady_time: 1h }
+  var pool = server(:one_for_one, backoff)
+  if has_subtrees { pool.add_subtrees(Policy { backoff }) } else { pool.add_handlers() }
+  _ = pool.settle()
+  title = if has_subtrees { "{n} subtrees" } else { "{n} handlers" }
+  timed("pause in {title}, and restart each", Tally { starts: n }, () => {
+    pool.crash_all(gap: 1us)
+    pool.settle()
+  })
+
+  timed("pause again, and restart all at once", Tally { starts: n }, () => {
+    pool.now += 5s
+    pool.crash_all(gap: 0s)
+    pool.settle()
+  })
+
+  timed("pause again, and shut down", Tally {}, () => {
+    pool.now += 5s
+    pool.crash_all(gap: 1us)
+    pool.tree.shut_down()
+    pool.settle()
+  })
+}
+
+// Asks for every handler's restart at once. Each is stopped and started just once.
+fn time_requests(strategy: Strategy) {
+  n = handler_count
+  var pool = running_pool(strategy)
+  timed("ask to restart each, {strategy}", Tally { starts: n, stops: n, kills: n / 10 }, () => {
+    for worker in reverse 0..n { pool.restart(worker) }
+    pool.settle()
+  })
 }
 
 // Asks for each handler's restart in a round of its own, while the first is slow to stop.
 fn time_turns() {
   n = handler_count
-  var pool = server(:one_for_one)
-  for _ in 0..n { pool.add(pool.tree.root()) }
-  _ = pool.settle()
+  var pool = running_pool(:one_for_one)
   pool.restart(0)
   if pool.tree.next(pool.now) is not :stop(_, 0) { panic("the first handler wasn't asked") }
   timed("queue a restart of each", Tally { starts: n, stops: n - 1, kills: n / 10 }, () => {
@@ -154,49 +212,6 @@ fn time_newcomers() {
     }
 
     pool.tree.started(first)
-    pool.settle()
-  })
-}
-
-// Asks for every handler's restart at once. Each is stopped and started just once.
-fn time_requests(strategy: Strategy) {
-  n = handler_count
-  var pool = server(strategy)
-  for _ in 0..n { pool.add(pool.tree.root()) }
-  _ = pool.settle()
-  timed("ask to restart each, {strategy}", Tally { starts: n, stops: n, kills: n / 10 }, () => {
-    for worker in reverse 0..n { pool.restart(worker) }
-    pool.settle()
-  })
-}
-
-// Has every handler pause at once, either under the root or each under a supervisor of its own.
-fn time_pauses(has_subtrees: Bool) {
-  n = handler_count
-  backoff = Backoff { first_pause: 10s, longest_pause: 1m, steady_time: 1h }
-  var pool = server(:one_for_one, backoff)
-  for _ in 0..n {
-    root = pool.tree.root()
-    pool.add(if has_subtrees { pool.tree.add_supervisor(root, Policy { backoff }) } else { root })
-  }
-
-  _ = pool.settle()
-  title = if has_subtrees { "{n} subtrees" } else { "{n} handlers" }
-  timed("pause in {title}, and restart each", Tally { starts: n }, () => {
-    pool.crash_all(gap: 1us)
-    pool.settle()
-  })
-
-  timed("pause again, and restart all at once", Tally { starts: n }, () => {
-    pool.now += 5s
-    pool.crash_all(gap: 0s)
-    pool.settle()
-  })
-
-  timed("pause again, and shut down", Tally {}, () => {
-    pool.now += 5s
-    pool.crash_all(gap: 1us)
-    pool.tree.shut_down()
     pool.settle()
   })
 }
