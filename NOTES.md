@@ -19,6 +19,7 @@ None.
 ## Other rules
 
 ### Starting
+- Adding a child fails if the tree is shutting down, or its parent or a supervisor above that has been removed.
 - The root's life begins when I first ask what to do, and a subtree's when its parent starts it.
 - Children added during a one-for-one supervisor's life wait until it's ready. In its next life they count like any others, even if they never started. Under the other strategies it waits for all of its children, whenever they were added.
 - Once a one-for-one supervisor is ready, its children are restarted and added without waiting for each other.
@@ -35,7 +36,7 @@ None.
 
 ### Failures and the limit
 - A worker that exits before it's ready is treated like any other that exits. One that's killed for being slow to start has failed.
-- The end of a child that was going to be stopped anyway isn't a failure.
+- The end of a child that was due to stop isn't a failure.
 - An `:on_failure` worker that's asked to stop for a sibling's restart comes back, whatever its exit reason. A `:no` worker doesn't.
 - Only the failed child's new start dates a restart, however long it waited for a pause or a sibling. If that child is removed first, its restart only counts if it has siblings to stop. It's then dated from when they have all stopped, or from the first `next` after the removal if that's later.
 - For a supervisor's count, a time that's earlier than one it has already counted is taken as that later time.
