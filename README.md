@@ -103,7 +103,7 @@ If that's the root, a worker that fails at once ends the tree after 256 starts, 
 
 ## What can surprise you
 - **A request can hide a failure.** If it restarts a sibling subtree that's in the middle of giving up, that subtree begins a new life, and its parent never counts the failure.
-- **A second request can be ignored.** That happens if the first has already made the worker due to stop. If it's an `:on_failure` worker and exits cleanly before its turn, it's then lost for good.
+- **A second request can be ignored.** That happens if the first, for another worker, has already made this one due to stop. If it's an `:on_failure` worker and exits cleanly before its turn, it's then lost for good.
 - **Requests made together can stop every worker before any is back.** For a rolling restart, ask for one at a time, and wait until each is ready again.
 - **A sibling with no stop timeout can block a restart.** If it's asked to stop and never exits, no other child of its supervisor gets a turn.
 - **A shutdown can overlap a subtree's own stop.** If the subtree has already asked a worker to stop, the shutdown asks a later worker outside it without waiting.
