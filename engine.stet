@@ -16,7 +16,7 @@ type Engine<Worker: Copy + Owned, Reason: Copy + Owned> {
   runs: Runs = Runs.new(),
 
   // When each paused child's supervisor has to be told that the pause is over.
-  alarms: PriorityMap<MonotonicTime> = PriorityMap.new(),
+  alarms: PriorityMap<Alarm> = PriorityMap.new(),
 
   // The supervisors that may have something to do.
   agenda: SortedSet<Int> = SortedSet.new(),
@@ -31,6 +31,11 @@ type Engine<Worker: Copy + Owned, Reason: Copy + Owned> {
 }
 
 const root_id = 0
+
+// An alarm has its child's parent, since looking that up is slow in a large tree.
+data Alarm { time: MonotonicTime, parent: Int }
+
+Alarm is Ordered
 
 type Leaf<Worker: Owned> {
   parent: Int,
@@ -271,14 +276,14 @@ fn Engine.next_on_agenda(edit self, now: MonotonicTime) -> Int? {
   proved require @is_valid()
   claim @is_valid() and @follows(old self) and @leaves_workers_alone(old self)
   claim every child: Int {
-    if @alarms.get(child) is some(time) { now < time }
+    if @alarms.get(child) is some(alarm) { now < alarm.time }
   }
 
-  while @alarms.first() is some((time, child)) and time <= now {
+  while @alarms.first() is some((alarm, child)) and alarm.time <= now {
     invariant @is_valid() and @follows(old self) and @leaves_workers_alone(old self)
 
     spec before = self
-    @wake(@parent_id(child)).end_pause(child, now)
+    @wake(alarm.parent).end_pause(child, now)
     @alarms.remove(child)
     proof shape_is_kept(before, self)
   }
@@ -479,7 +484,7 @@ fn Engine.wake_time(edit self) -> MonotonicTime? {
 
   claim if result is some(time) {
     (old @runs).earliest_deadline() is some(due) and due.time <= time
-      or (old @alarms).first() is some((alarm, _)) and alarm <= time
+      or (old @alarms).first() is some((alarm, _)) and alarm.time <= time
   }
 
   pause_end = @next_pause_end()
@@ -492,20 +497,23 @@ fn Engine.wake_time(edit self) -> MonotonicTime? {
 fn Engine.next_pause_end(edit self) -> MonotonicTime? {
   proved require @is_valid()
   claim @is_valid() and @follows(old self) and @leaves_workers_alone(old self)
-  claim result == @alarms.first()?.0
+  claim result == @alarms.first()?.0.time
   claim @only_cancels_alarms(old self) and @only_drops_doomed_pauses(old self)
 
-  while @alarms.first() is some((time, paused)) {
+  while @alarms.first() is some((alarm, child)) {
     invariant @only_cancels_alarms(old self) and @only_drops_doomed_pauses(old self)
     invariant @has_same_places(old self)
     invariant @is_valid() and @follows(old self) and @leaves_workers_alone(old self)
 
-    above = @parent_id(paused)
-    proof doom_only_shrinks(old self, self, above)
-    if @pause(above, paused) is not none { return time }
+    proof doom_only_shrinks(old self, self, alarm.parent)
     spec before = self
-    if @is_doomed_or_below(above) { @branch(above).supervisor.drop_pauses() }
-    @alarms.remove(paused)
+    if @is_doomed_or_below(alarm.parent) {
+      @branch(alarm.parent).supervisor.drop_pauses()
+    } else if @branch(alarm.parent).supervisor.pause(child) is not none {
+      return alarm.time
+    }
+
+    @alarms.remove(child)
     proof shape_is_kept(before, self)
   }
 
@@ -631,7 +639,7 @@ fn Engine.fail_child(
   if @wake(parent).child_failed(child, now) == :give_up {
     if parent == root_id { @outcome = :gave_up(failure) } else { @branch(parent).failure = failure }
   } else if @branch(parent).supervisor.pause(child) is some(pause) {
-    @alarms.set(child, pause.ends_at)
+    @alarms.set(child, Alarm { time: pause.ends_at, parent })
   }
 
   proof shape_is_kept(old self, self)
@@ -723,11 +731,6 @@ fn deadline_after(now: MonotonicTime, timeout: Timeout) -> MonotonicTime? {
 fn Engine.wake(edit self, id: Int) -> edit Supervisor {
   _ = @agenda.add(id)
   @branch(id).supervisor
-}
-
-fn Engine.parent_id(self, child: Int) -> Int {
-  if @workers.get(child) is some(leaf) { return leaf.parent }
-  @branch(child).parent else panic("the root isn't a child")
 }
 
 fn Engine.parent_of(self, worker: Int) -> read Supervisor {

@@ -44,7 +44,9 @@ spec fn Engine.root_follows_outcome(self) -> Bool {
 spec fn Engine.has_alarms(self) -> Bool {
   every parent: Int {
     every child: Int {
-      if @pause_end(parent, child) is some(end) { @alarms.get(child) == end }
+      if @pause_end(parent, child) is some(end) {
+        @alarms.get(child) is some(alarm) and alarm.time == end and alarm.parent == parent
+      }
     }
   }
 }
@@ -216,6 +218,6 @@ spec fn Engine.has_no_deadline_before(self, until: MonotonicTime?) -> Bool {
     if @runs.deadline(worker) is some(deadline) { until is some(time) and time <= deadline }
   }
     and every child: Int {
-      if @alarms.get(child) is some(alarm) { until is some(time) and time <= alarm }
+      if @alarms.get(child) is some(alarm) { until is some(time) and time <= alarm.time }
     }
 }
